@@ -1,0 +1,78 @@
+// One room's slots for one day, and the rule for which changes to them are safe.
+import ./period { Period }
+
+// This program writes only `empty` and `booked` slots. The others are the caretaker's.
+pub type Slot = empty | booked(Period) | frost(Period) | override_on(Period) | override_off(Period)
+
+pub fn Slot.period(self) -> Period? {
+  match self {
+    :empty => none
+    :booked(period) | :frost(period) | :override_on(period) | :override_off(period) => period
+  }
+}
+
+pub fn Slot.is_protected(self) -> Bool { self is not :empty | :booked(_) }
+
+pub fn Slot.overlaps(self, other: Slot) -> Bool {
+  @period() is some(own) and other.period() is some(theirs) and own.overlaps(theirs)
+}
+
+pub data Timetable { slots: List<Slot> }
+
+// Replaces one slot. `index` counts from 0.
+pub data Write { index: Size, slot: Slot }
+
+pub fn Timetable.booked_periods(self) -> List<Period> {
+  @slots.filter_map(slot => if slot is :booked(period) { period } else { none })
+}
+
+pub fn Timetable.protected_periods(self) -> List<Period> {
+  @slots.filter_map(slot => if slot.is_protected() { slot.period() } else { none })
+}
+
+// How many slots are left for bookings.
+pub fn Timetable.capacity(self) -> Size { @slots.count(slot => not slot.is_protected()) }
+
+// A frost period keeps the pipes from freezing, but doesn't make the room fit to use.
+pub fn Timetable.heats(self, minute: Int) -> Bool {
+  @slots.any(slot => slot is :booked(period) | :override_on(period) and period.has(minute))
+}
+
+pub fn Timetable.allows(self, write: Write) -> Bool {
+  // **Only slots that exist.**
+  claim if result {
+    write.index < @slots.size and @after(write).slots.size == @slots.size
+  }
+
+  // **No overlap.** Any two slots that overlap afterward are ones that the write didn't touch.
+  claim if result {
+    every i, first in @after(write).slots {
+      every j, second in @after(write).slots {
+        if i != j and first.overlaps(second) { i != write.index and j != write.index }
+      }
+    }
+  }
+
+  // **Frost periods and overrides stay.**
+  claim if result {
+    every i, slot in @slots {
+      if slot is :frost(_) | :override_on(_) | :override_off(_) { @after(write).slots[i] == slot }
+    }
+  }
+
+  replaced = @slots.get(write.index) else return false
+  if replaced.is_protected() or write.slot.is_protected() { return false }
+  for index, slot in @slots {
+    if index != write.index and slot.overlaps(write.slot) { return false }
+  }
+
+  true
+}
+
+pub fn Timetable.after(self, write: Write) -> Timetable {
+  require write.index < @slots.size
+
+  var slots = @slots
+  slots[write.index] = write.slot
+  Timetable { slots }
+}
