@@ -8,3 +8,13 @@ pub fn at(text: Str) -> Period {
   end = period.parse_minute(to) else panic("a period ends with a time")
   Period { start, end }
 }
+
+// Reads periods that have spaces between them.
+pub fn all_at(text: Str) -> List<Period> { text.words().map(word => at(word)) }
+
+// Generated periods are whole hours, so that they often touch, overlap and tie.
+pub data Hours { first: FirstHour, count: HourCount }
+pub type FirstHour = Int where 0 <= it <= 21
+pub type HourCount = Int where 1 <= it <= 3
+
+pub fn Hours.period(self) -> Period { Period { start: @first * 60, end: (@first + @count) * 60 } }
