@@ -1,0 +1,142 @@
+// The terms of the planner's claims, and the promises that follow from them.
+part of plan
+
+pub spec fn covers(list: [Period], minute: Int) -> Bool {
+  any period in list { period.start <= minute < period.end }
+}
+
+// **Canceling one booking never removes another's heat.** If the needs shrink to `fewer`, each
+// minute that was heated and is still needed stays heated.
+pub proof fn canceling_keeps_other_heat(
+  needs: [Period],
+  fewer: [Period],
+  protected: [Period],
+  capacity: Size,
+  minute: Int,
+) {
+  require every each in 0..minutes_per_day {
+    if covers(fewer, each) { covers(needs, each) }
+  }
+
+  require covers(fewer, minute)
+  claim if covers(periods(needs, protected, capacity), minute) {
+    covers(periods(fewer, protected, capacity), minute)
+  }
+
+  fewer_needs_fewer_stretches(needs, fewer, protected, minute + 1)
+}
+
+// **Nobody goes cold for want of a slot,** however many bookings there are, as long as they have
+// more slots than the caretaker does.
+pub proof fn enough_slots_heat_every_need(
+  needs: [Period],
+  protected: [Period],
+  capacity: Size,
+  minute: Int,
+) {
+  require capacity > protected.size
+  require covers(needs, minute) and not covers(protected, minute)
+  claim covers(periods(needs, protected, capacity), minute)
+
+  protected_periods_limit_stretches(needs, protected, minute + 1)
+}
+
+// Whether heat has been needed since the last protected minute before `end`.
+spec fn has_need_in_stretch(needs: [Period], protected: [Period], end: Int) -> Bool {
+  if end <= 0 or covers(protected, end - 1) { return false }
+  covers(needs, end - 1) or has_need_in_stretch(needs, protected, end - 1)
+}
+
+// How many stretches need heat before `end`.
+spec fn stretches_before(needs: [Period], protected: [Period], end: Int) -> Int {
+  if end <= 0 { return 0 }
+  is_first_need = has_need_in_stretch(needs, protected, end)
+    and not has_need_in_stretch(needs, protected, end - 1)
+  stretches_before(needs, protected, end - 1) + if is_first_need { 1 } else { 0 }
+}
+
+spec fn heats(runs: [Run], minute: Int) -> Bool {
+  any run in runs { run.period.start <= minute < run.period.end }
+}
+
+spec fn is_idle(needs: [Period], protected: [Period], start: Int, end: Int) -> Bool {
+  every minute in start..end { not covers(needs, minute) and not covers(protected, minute) }
+}
+
+// The runs are in order, start and end with a need and keep clear of the protected periods, and
+// there's nothing in any gap that may be joined.
+spec fn is_sound(runs: [Run], needs: [Period], protected: [Period]) -> Bool {
+  (every j in 0..runs.size {
+    every i in 0..j { runs[i].period.end <= runs[j].period.start }
+  })
+    and (every run in runs {
+      covers(needs, run.period.start) and covers(needs, run.period.end - 1)
+    })
+    and (every run in runs {
+      every minute in run.period.start..run.period.end { not covers(protected, minute) }
+    })
+    and (every at, run in runs {
+      if run.can_join {
+        at > 0 and is_idle(needs, protected, runs[at - 1].period.end, run.period.start)
+      }
+    })
+}
+
+spec fn serves_earliest(
+  runs: [Run],
+  needs: [Period],
+  protected: [Period],
+  capacity: Int,
+  end: Int,
+) -> Bool {
+  every minute in 0..end {
+    if covers(needs, minute) and not covers(protected, minute) {
+      heats(runs, minute) == (stretches_before(needs, protected, minute + 1) <= capacity)
+    }
+  }
+}
+
+proof fn fewer_needs_fewer_stretches(
+  needs: [Period],
+  fewer: [Period],
+  protected: [Period],
+  end: Int,
+) {
+  require every minute in 0..end {
+    if covers(fewer, minute) { covers(needs, minute) }
+  }
+
+  claim if has_need_in_stretch(fewer, protected, end) { has_need_in_stretch(needs, protected, end) }
+  claim stretches_before(fewer, protected, end) <= stretches_before(needs, protected, end)
+  claim if has_need_in_stretch(needs, protected, end)
+      and not has_need_in_stretch(fewer, protected, end) {
+    stretches_before(fewer, protected, end) < stretches_before(needs, protected, end)
+  }
+
+  if end > 0 {
+    fewer_needs_fewer_stretches(needs, fewer, protected, end - 1)
+  }
+}
+
+// Each stretch that's over was ended by the start of a protected period.
+proof fn protected_periods_limit_stretches(needs: [Period], protected: [Period], end: Int) {
+  claim stretches_before(needs, protected, end)
+    <= started_before(protected, end)
+      + if has_need_in_stretch(needs, protected, end) { 1 } else { 0 }
+
+  if end > 0 {
+    protected_periods_limit_stretches(needs, protected, end - 1)
+    a_start_is_counted(protected, end - 1)
+  }
+}
+
+spec fn started_before(list: [Period], end: Int) -> Int { list.count(period => period.start < end) }
+
+proof fn a_start_is_counted(list: [Period], minute: Int) {
+  claim started_before(list, minute) <= started_before(list, minute + 1)
+  claim if any period in list { period.start == minute } {
+    started_before(list, minute) < started_before(list, minute + 1)
+  }
+
+  if list.size > 0 { a_start_is_counted(list[..list.size - 1], minute) }
+}
