@@ -60,6 +60,13 @@ pub fn Timetable.allows(self, write: Write) -> Bool {
     }
   }
 
+  // Nothing else is refused.
+  claim result
+    == (write.index < @slots.size
+      and not @slots[write.index].is_protected()
+      and not write.slot.is_protected()
+      and every i, slot in @slots { i == write.index or not slot.overlaps(write.slot) })
+
   replaced = @slots.get(write.index) else return false
   if replaced.is_protected() or write.slot.is_protected() { return false }
   for index, slot in @slots {
@@ -71,8 +78,11 @@ pub fn Timetable.allows(self, write: Write) -> Bool {
 
 pub fn Timetable.after(self, write: Write) -> Timetable {
   require write.index < @slots.size
+  claim if not @slots[write.index].is_protected() and not write.slot.is_protected() {
+    result.capacity() == @capacity()
+  }
 
-  var slots = @slots
+  var slots = copy @slots
   slots[write.index] = write.slot
   Timetable { slots }
 }
