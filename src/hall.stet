@@ -1,0 +1,49 @@
+// The hall as its committee describes it, and how long its rooms take to warm up.
+import json { Json }
+import tzdata
+import unicode
+import zone { Zone }
+
+type Hundredths = Decimal(2)
+
+// The ranges are wide enough for any hall, and catch a target that was typed in Fahrenheit.
+pub type Celsius = Hundredths where -60 <= it <= 55
+pub type DegreesPerHour = Hundredths where 0.01 <= it <= 100
+
+// A room's name becomes one part of the controller's addresses.
+pub type RoomName = Text
+  where not it.is_blank() and not it.contains("/") and it != "." and it != "..",
+    "must be a name with no slash"
+
+pub data Room { name: RoomName, target_celsius: Celsius, degrees_per_hour: DegreesPerHour }
+
+pub data Hall { time_zone: ZoneName, rooms: List<Room> }
+  where rooms.size > 0, "there are no rooms",
+    has_distinct_names(rooms), "two rooms have the same name"
+
+pub Hall is Json
+
+pub type ZoneName = Text
+  where tzdata.load(it) is not none, "must be a time zone, such as Europe/London"
+
+fn has_distinct_names(rooms: [Room]) -> Bool {
+  Set.of(rooms.map(room => unicode.name_key(room.name))).size == rooms.size
+}
+
+pub fn Hall.zone(self) -> Zone {
+  tzdata.load(@time_zone) else panic("a ZoneName names a zone")
+}
+
+// People type the calendar's room names, so case and outer spaces don't count.
+pub fn Room.is_named(self, name: Str) -> Bool { unicode.name_key(name) == unicode.name_key(@name) }
+
+// The room is taken to have cooled to the outdoor temperature, which errs toward warmth.
+pub fn Room.warm_up_minutes(self, outdoor: Celsius) -> Size {
+  // The room reaches its target in this time, and wouldn't in a minute less.
+  spec rise = @target_celsius.units - outdoor.units
+  claim result * @degrees_per_hour.units >= rise * 60
+  claim result == 0 or (result - 1) * @degrees_per_hour.units < rise * 60
+
+  if outdoor >= @target_celsius { return 0 }
+  ((@target_celsius.units - outdoor.units) * 60).ceil_div(@degrees_per_hour.units)
+}

@@ -1,0 +1,37 @@
+fn warm_up(target_celsius: Celsius, degrees_per_hour: DegreesPerHour, outdoor: Celsius) -> Int {
+  Room { name: "Main", target_celsius, degrees_per_hour }.warm_up_minutes(outdoor)
+}
+
+test warm_up {
+  18, 6, 12     => 60
+  18, 6, -3     => 210
+  18, 7, 17     => 9
+  18, 6, 18     => 0
+  18, 6, 25     => 0
+  55, 0.01, -60 => 690_000
+}
+
+const main_room = `{"name": "Main", "target_celsius": 18.5, "degrees_per_hour": 6}`
+
+fn hall_json(rooms: Str) -> Text { `{"time_zone": "Europe/London", "rooms": [` + rooms + "]}" }
+
+fn problem(text: Str) -> Text {
+  _ = json.decode_strict<Hall>(text) catch e { return "{e}" }
+  ""
+}
+
+test "a hall is read from JSON, and its rooms are found however their names are typed" {
+  [room] = json.decode_strict<Hall>(hall_json(main_room)).rooms else panic("there's one room")
+  expect room.target_celsius == 18.5
+  expect room.is_named(" MAIN") and not room.is_named("Main 2")
+}
+
+test "a hall that makes no sense is refused, with the reason" {
+  good = hall_json(main_room)
+  expect problem(hall_json("")).contains("there are no rooms")
+  expect problem(hall_json("{main_room},{main_room.lower_ascii()}")).contains("the same name")
+  expect problem(good.replace("London", "Ambridge")).contains("must be a time zone")
+  expect problem(good.replace(": 6", ": 0")).contains("degrees_per_hour")
+  expect problem(good.replace("18.5", "65")).contains("target_celsius")
+  expect problem(good.replace("Main", each(" ", "..", "a/b"))).contains("must be a name")
+}
