@@ -1,5 +1,16 @@
 // Shorthand that the tests share.
+import time { Date }
+import tzdata
+import zone { Zone }
 import ./period { Period }
+
+pub fn london() -> Zone { tzdata.load("Europe/London") else panic("London has a zone") }
+pub fn date(text: Str) -> Date { Date.parse(text) else panic("that's a date") }
+
+// Reads a time in UTC, such as "2027-03-01 09:00".
+pub fn utc(text: Str) -> Moment {
+  time.parse("{text}:00Z") else panic("that's a date and a time")
+}
 
 // Reads a period such as "08:00-10:30".
 pub fn at(text: Str) -> Period {

@@ -1,0 +1,39 @@
+import ./helpers { at, date, london, utc }
+
+fn shown(start: Str, end: Str, day: Str) -> Period? {
+  span(london(), utc(start), utc(end)).on(date(day))
+}
+
+test "the clock is an hour ahead in summer" {
+  expect shown("2027-01-10 09:00", "2027-01-10 11:00", "2027-01-10") == at("09:00-11:00")
+  expect shown("2027-06-10 09:00", "2027-06-10 11:00", "2027-06-10") == at("10:00-12:00")
+  expect earliest_to_come(london(), utc("2027-06-10 23:30")) == (date("2027-06-11"), 30)
+}
+
+test "a span is cut at each midnight" {
+  weekend = span(london(), utc("2027-01-08 18:00"), utc("2027-01-10 00:00"))
+  expect weekend.on(date("2027-01-07")) is none
+  expect weekend.on(date("2027-01-08")) == at("18:00-24:00")
+  expect weekend.on(date("2027-01-09")) == at("00:00-24:00")
+  expect weekend.on(date("2027-01-10")) is none
+}
+
+test "a part of a minute counts as all of it" {
+  start = utc("2027-01-10 09:00")
+  expect span(london(), start + 59s, start + 61s).on(date("2027-01-10")) == at("09:00-09:02")
+}
+
+test "a span reaches over the hour that's skipped in spring" {
+  expect shown("2027-03-28 00:30", "2027-03-28 01:30", "2027-03-28") == at("00:30-02:30")
+  expect shown("2027-03-28 00:30", "2027-03-28 01:00", "2027-03-28") == at("00:30-01:00")
+}
+
+test "a span has every reading of the hour that's repeated in autumn" {
+  expect shown("2027-10-31 00:45", "2027-10-31 01:15", "2027-10-31") == at("01:00-02:00")
+  expect earliest_to_come(london(), utc("2027-10-31 00:45")) == (date("2027-10-31"), 60)
+  expect earliest_to_come(london(), utc("2027-10-31 01:45")) == (date("2027-10-31"), 105)
+}
+
+test "the longest span that a calendar can send covers today" {
+  expect shown("0000-01-01 00:00", "9999-12-31 23:59", "2027-01-10") == at("00:00-24:00")
+}
