@@ -1,0 +1,44 @@
+// The booking calendar's API, which is only read.
+import json { Json }
+import settings
+import web
+
+pub type Calendar { api: web.Client }
+
+pub data Booking {
+  id: Text,
+  room: Text,
+  hirer: Text,
+  start: Moment,
+  end: Moment,
+  canceled: Bool = false,
+}
+
+pub Booking is Json
+
+// `bookings` has no default, so that a reply that lacks it can't pass for an empty calendar.
+data Listing is Json { bookings: List<Booking> }
+
+pub fn from_settings() -> Calendar {
+  url = settings.url("CALENDAR_URL") else fail settings.invalid("CALENDAR_URL", "must be set")
+  auth = if settings.has("CALENDAR_TOKEN") {
+    some(web.bearer_from_env("CALENDAR_TOKEN", url))
+  } else {
+    none
+  }
+
+  Calendar { api: web.Client { site: web.site(url), auth, retry: web.Retry { max_attempts: 3 } } }
+}
+
+// Returns the bookings that stand and aren't over by `from`, earliest first. One unreadable entry
+// fails the whole call, since skipping it would take its heat away as if it had been canceled.
+pub fn Calendar.bookings(self, from: Moment, to: Moment) -> List<Booking> {
+  @api.get_json<Listing>("/bookings?from={from}&to={to}").bookings
+    .filter(booking => not booking.canceled and booking.is_within(from, to))
+    .sorted_by(booking => (booking.start, booking.id[..]))
+}
+
+// A booking whose times are the wrong way round is kept, so that it can be reported.
+fn Booking.is_within(self, from: Moment, to: Moment) -> Bool {
+  max(@start, @end) > from and @start < to
+}
