@@ -4,7 +4,7 @@ import tzdata
 import unicode
 import zone { Zone }
 
-type Hundredths = Decimal(2)
+pub type Hundredths = Decimal(2)
 
 // The ranges are wide enough for any hall, and catch a target that was typed in Fahrenheit.
 pub type Celsius = Hundredths where -60 <= it <= 55

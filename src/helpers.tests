@@ -2,6 +2,8 @@
 import time { Date }
 import tzdata
 import zone { Zone }
+import ./calendar { Booking }
+import ./hall { Hall, Room }
 import ./period { Period }
 
 pub fn london() -> Zone { tzdata.load("Europe/London") else panic("London has a zone") }
@@ -29,3 +31,27 @@ pub type FirstHour = Int where 0 <= it <= 21
 pub type HourCount = Int where 1 <= it <= 3
 
 pub fn Hours.period(self) -> Period { Period { start: @first * 60, end: (@first + @count) * 60 } }
+
+// At 12 °C outdoors, Main takes an hour to warm up, and Annex takes half an hour.
+pub fn sample_hall() -> Hall {
+  Hall {
+    time_zone: "Europe/London",
+    rooms: [
+      Room { name: "Main", target_celsius: 18, degrees_per_hour: 6 },
+      Room { name: "Annex", target_celsius: 20, degrees_per_hour: 16 },
+    ],
+  }
+}
+
+// A booking on 2027-03-01, which is the date on a test's clock, or some days after it.
+pub fn booking(hirer: Str, times: Str, room: Str = "Main", days_ahead: Int = 0) -> Booking {
+  midnight = utc("2027-03-01 00:00") + 24h * days_ahead
+  Period { start, end } = at(times)
+  Booking {
+    id: hirer.lower_ascii(),
+    room,
+    hirer,
+    start: midnight + 1m * start,
+    end: midnight + 1m * end,
+  }
+}

@@ -23,10 +23,12 @@ pub fn next_write(timetable: Timetable, wanted: [Period]) -> Write? {
 // Returns the timetable as it will be after all the writes.
 pub fn outcome(timetable: Timetable, wanted: [Period]) -> Timetable {
   claim if fits(timetable, wanted) { holds_exactly(result, wanted) }
+  claim has_same_protected(result, timetable)
 
   var current = timetable
   while next_write(current, wanted) is some(write) {
     invariant if fits(timetable, wanted) { fits(current, wanted) }
+    invariant has_same_protected(current, timetable)
 
     proof a_safe_write_keeps_the_fit(current, wanted, write)
     current = current.after(write)
@@ -100,6 +102,12 @@ pub spec fn holds_exactly(timetable: Timetable, wanted: [Period]) -> Bool {
     and (every slot in timetable.slots {
       if slot is :booked(period) { wanted.has(period) }
     })
+}
+
+pub spec fn has_same_protected(after: Timetable, before: Timetable) -> Bool {
+  after.slots.size == before.slots.size and every index, slot in before.slots {
+    if slot.is_protected() or after.slots[index].is_protected() { after.slots[index] == slot }
+  }
 }
 
 proof fn a_safe_write_keeps_the_fit(timetable: Timetable, wanted: [Period], write: Write) {

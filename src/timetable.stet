@@ -1,5 +1,5 @@
 // One room's slots for one day, and the rule for which changes to them are safe.
-import ./period { Period }
+import ./period { Minute, Period }
 
 // This program writes only `empty` and `booked` slots. The others are the caretaker's.
 pub type Slot = empty | booked(Period) | frost(Period) | override_on(Period) | override_off(Period)
@@ -36,6 +36,22 @@ pub fn Timetable.capacity(self) -> Size { @slots.count(slot => not slot.is_prote
 // A frost period keeps the pipes from freezing, but doesn't make the room fit to use.
 pub fn Timetable.heats(self, minute: Int) -> Bool {
   @slots.any(slot => slot is :booked(period) | :override_on(period) and period.has(minute))
+}
+
+// Returns when the latest protected period up to `now` began, or midnight if none has.
+pub fn Timetable.last_interruption(self, now: Minute) -> Minute {
+  claim result <= now
+
+  @protected_periods().map(period => period.start).filter(start => start <= now).max() else 0
+}
+
+// Returns since when a booked period has been running without interruption, or `now` if none is.
+pub fn Timetable.running_since(self, now: Minute) -> Minute {
+  claim result <= now
+
+  periods = @booked_periods()
+  running = periods.first_where(period => period.start < now <= period.end) else return now
+  max(running.start, @last_interruption(now))
 }
 
 pub fn Timetable.allows(self, write: Write) -> Bool {
