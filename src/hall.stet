@@ -47,3 +47,8 @@ pub fn Room.warm_up_minutes(self, outdoor: Celsius) -> Size {
   if outdoor >= @target_celsius { return 0 }
   ((@target_celsius.units - outdoor.units) * 60).ceil_div(@degrees_per_hour.units)
 }
+
+pub fn Hall.longest_warm_up(self, outdoor: Celsius) -> Duration {
+  minutes = @rooms.map(room => room.warm_up_minutes(outdoor)).max() else panic("a hall has a room")
+  1m * minutes
+}

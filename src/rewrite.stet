@@ -110,7 +110,7 @@ pub spec fn has_same_protected(after: Timetable, before: Timetable) -> Bool {
   }
 }
 
-proof fn a_safe_write_keeps_the_fit(timetable: Timetable, wanted: [Period], write: Write) {
+pub proof fn a_safe_write_keeps_the_fit(timetable: Timetable, wanted: [Period], write: Write) {
   require timetable.allows(write)
   claim if fits(timetable, wanted) { fits(timetable.after(write), wanted) }
 }

@@ -1,0 +1,45 @@
+// The report that the committee reads.
+import time { Date }
+import unicode
+import zone
+import ./timetable { Slot, Timetable }
+import ./update { DayResult }
+
+pub fn periods(results: [DayResult]) -> Text {
+  var rows = List<List<Text>>()
+  for DayResult { day, outcome } in results {
+    description = match outcome {
+      :programmed(timetable) => describe_timetable(timetable)
+      :failed(reason) => "FAILED: {reason}"
+    }
+
+    if not description.is_empty() { rows.push([format_date(day.date), day.room, description]) }
+  }
+
+  section("Heating periods", rows)
+}
+
+fn describe_timetable(timetable: Timetable) -> Text {
+  timetable.slots
+    .sorted_by(slot => slot.period()?.start else 0)
+    .filter_map(slot => describe_slot(slot))
+    .join(", ")
+}
+
+fn describe_slot(slot: Slot) -> Text? {
+  match slot {
+    :empty => none
+    :booked(period) => "{period}"
+    :frost(period) => "{period} (frost)"
+    :override_on(period) => "{period} (override on)"
+    :override_off(period) => "{period} (override off)"
+  }
+}
+
+fn format_date(date: Date) -> Text { zone.format("%a %-d %b", date.start_of_day()) }
+
+// All text from the services goes through the table, which replaces any control characters.
+fn section(title: Str, rows: [List<Text>], alignments: [unicode.Align] = []) -> Text {
+  body = if rows.is_empty() { "None.\n" } else { unicode.format_table(rows, alignments) }
+  "{title}\n{"-".repeat(title.size)}\n{body}"
+}

@@ -1,0 +1,66 @@
+// Brings the controller into line with the bookings, one room's day at a time.
+import backoff
+import error
+import ./controller { Controller }
+import ./rewrite
+import ./room_day { RoomDay }
+import ./timetable { Timetable }
+
+// After a failure, any number of a day's writes may have been made.
+pub type Outcome = programmed(Timetable) | failed(reason: Text)
+pub data DayResult { day: RoomDay, outcome: Outcome }
+
+// A day that fails doesn't hold up the others, unless the controller has stopped answering.
+pub fn program_days(controller: Controller, days: [RoomDay]) -> List<DayResult> {
+  var results = List<DayResult>(), is_answering = true
+  for day in days {
+    outcome: Outcome = if not is_answering {
+      :failed("not tried, since the controller had stopped answering")
+    } else {
+      Outcome.programmed(program_with_retries(controller, day)) catch e {
+        is_answering = e.cause is not :down | :timed_out
+        :failed(e.operator_message())
+      }
+    }
+
+    results.push(DayResult { day, outcome })
+  }
+
+  results
+}
+
+// Each attempt reads and plans afresh, since a write may have been made though its reply was lost,
+// or been refused because the caretaker had just changed the day.
+fn program_with_retries(controller: Controller, day: RoomDay) -> Timetable {
+  backoff.retry(
+    () => program_day(controller, day),
+    should_retry: may_pass,
+    max_attempts: 6,
+    first_delay: 500ms,
+  )
+}
+
+// A wrong token or an unknown room won't mend itself.
+fn may_pass(failure: error.Error) -> Bool { failure.code is not "401" | "403" | "404" }
+
+fn program_day(controller: Controller, day: RoomDay) -> Timetable {
+  claim if succeeds {
+    any Controller.read(_, _, _) returned found {
+      rewrite.holds_exactly(result, day.wanted(found.timetable))
+        and rewrite.has_same_protected(result, found.timetable)
+    }
+  }
+
+  var seen = controller.read(day.room, day.date)
+  spec at_first = seen.timetable
+  wanted = day.wanted(seen.timetable)
+  while rewrite.next_write(seen.timetable, wanted) is some(write) {
+    invariant rewrite.fits(seen.timetable, wanted)
+    invariant rewrite.has_same_protected(seen.timetable, at_first)
+
+    proof rewrite.a_safe_write_keeps_the_fit(seen.timetable, wanted, write)
+    seen = controller.write(seen, write)
+  }
+
+  seen.timetable
+}
