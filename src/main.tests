@@ -103,6 +103,111 @@ test "the frost period and an override stay, with bookings or without" {
   })
 }
 
+// ## Failures and races
+
+// Leaves the controller three writes from `busy_slots`, with both a split and a join to make.
+fn set_up_a_hard_update() {
+  Peers.set_slots(["booked 12:15-18:00", "frost 00:00-05:00", "booked 10:00-12:00", "empty"])
+  Peers.set_bookings(busy_day())
+}
+
+fn has_finished_the_hard_update() -> Bool { Peers.slots() == ["frost 00:00-05:00"] + busy_slots }
+
+test "whatever fails, success is true, and the next run finishes the job" {
+  with_hall(() => {
+    set_up_a_hard_update()
+    if simulate(() => heat()).exit_code == 0 { expect has_finished_the_hard_update() }
+    expect heat().exit_code == 0
+
+    wait(1m)  // Any write that was held up arrives in this time.
+    expect has_finished_the_hard_update()
+  })
+}
+
+test "two runs at once break no rule" {
+  with_hall(() => {
+    set_up_a_hard_update()
+    set_peer("controller", :flaky(each(0, 30)))
+    _ = simulate(only: [], () => tasks.map_index(2, _ => heat()))
+
+    set_peer("controller", :ok)
+    expect heat().exit_code == 0
+    wait(1m)
+    expect has_finished_the_hard_update()
+  })
+}
+
+test "an override that's set during an update stays, in whichever slot and at whichever write" {
+  with_hall(() => {
+    set_up_a_hard_update()
+    manual = "override_on 18:00-20:00"
+    Peers.intervene(Intervention {
+      before_write: each(0..3),
+      index: each(0, 2, 3),
+      slot: slot(manual),
+    })
+
+    expect heat().exit_code == 0
+    expect Peers.slots()
+      == ["frost 00:00-05:00", "booked 10:00-18:00", manual, "booked 20:00-22:00"]
+  })
+}
+
+test "a write that arrives after a later run's does nothing" {
+  with_hall(() => {
+    slots_path = "/rooms/Main/days/2027-03-01/slots"
+    Peers.set_bookings([booking("Yoga", "11:00-12:00")])
+    set_peer_behavior("controller", Behavior { path: slots_path, response: :late(2m) })
+    expect heat().exit_code == 3
+
+    Peers.set_bookings([booking("Choir", "20:00-22:00")])
+    set_peer_behavior("controller", Behavior { path: slots_path })
+    expect heat().exit_code == 0
+    wait(5m)
+    expect Peers.writes == 7 and Peers.slots() == ["booked 19:00-22:00"]
+  })
+}
+
+test "a calendar that fails takes no heat away" {
+  with_hall(() => {
+    Peers.set_slots(["booked 10:00-12:00"])
+    set_peer("calendar", each(:down, :stall, :status(404), :status(503)))
+    failed = heat()
+    expect failed.exit_code == 3 and failed.stderr.contains("nothing was changed")
+    expect Peers.writes == 0
+  })
+}
+
+test "one room's failure doesn't leave another cold" {
+  with_hall(() => {
+    Peers.set_bookings([booking("Chess", "19:00-21:00", room: "Annex")])
+    set_peer_behavior("controller", Behavior {
+      path: "/rooms/Main",
+      response: :status(each(404, 500, 503)),
+    })
+
+    failed = heat()
+    expect failed.exit_code == 3 and failed.stdout.contains("Main   FAILED")
+    expect Peers.slots("Annex 2027-03-01") == ["booked 18:30-21:00"]
+  })
+}
+
+test "a controller that doesn't answer isn't asked about every day" {
+  with_hall(() => {
+    set_peer("controller", each(:down, :stall))
+    failed = run_command("hall.json --outdoor 12")
+    expect failed.exit_code == 3 and failed.stdout.count("not tried") == 13
+  })
+}
+
+test "a wrong token isn't tried again" {
+  with_hall(() => {
+    since = checkpoint()
+    expect run_command("CONTROLLER_TOKEN=wrong hall.json --outdoor 12 --days 1").exit_code == 3
+    expect since.outgoing_calls("GET /rooms/Main").size == 1
+  })
+}
+
 // ## Setting up
 
 test "a wrong option, file or setting is refused before any call" {

@@ -18,7 +18,7 @@ pub fn program_days(controller: Controller, days: [RoomDay]) -> List<DayResult> 
       :failed("not tried, since the controller had stopped answering")
     } else {
       Outcome.programmed(program_with_retries(controller, day)) catch e {
-        is_answering = e.cause is not :down | :timed_out
+        is_answering = not got_no_answer(e)
         :failed(e.operator_message())
       }
     }
@@ -38,6 +38,11 @@ fn program_with_retries(controller: Controller, day: RoomDay) -> Timetable {
     max_attempts: 6,
     first_delay: 500ms,
   )
+}
+
+// A 5xx has these causes too, but it comes with its status, and may concern only one room.
+fn got_no_answer(failure: error.Error) -> Bool {
+  failure.cause is :down | :timed_out and failure.code.to_int() is none
 }
 
 // A wrong token or an unknown room won't mend itself.
