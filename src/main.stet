@@ -9,6 +9,7 @@ import time { Date }
 import web
 import ./calendar { Calendar }
 import ./controller { Controller }
+import ./coverage
 import ./hall { Celsius, Hall }
 import ./report
 import ./room_day
@@ -29,10 +30,11 @@ Options is cli.Cli { hall as "HALL", outdoor as "--outdoor CELSIUS" }
 
 type DayCount = Int where 1 <= it <= 366
 
-table Exit    | code: u8 {
-  all_covered | 0
-  bad_setup   | 2
-  incomplete  | 3
+table Exit       | code: u8 {
+  all_covered    | 0
+  some_uncovered | 1
+  bad_setup      | 2
+  incomplete     | 3
 }
 
 type Failure { exit: Exit, message: LogLine }
@@ -62,11 +64,14 @@ fn run(options: Options) -> Exit {
 
   days = room_day.from_bookings(hall, bookings, options.outdoor, dates, now)
   results = update.program_days(heating, days)
-  io.write_stdout(report.periods(results)) catch e {
+  uncovered = coverage.uncovered(hall, bookings, results)
+  sections = [report.periods(results), report.uncovered(uncovered, hall.zone())]
+  io.write_stdout(sections.join("\n")) catch e {
     fail Failure { exit: :incomplete, message: "the report was lost: {e}" }
   }
 
-  if results.any(each => each.outcome is :failed(_)) { :incomplete } else { :all_covered }
+  if results.any(each => each.outcome is :failed(_)) { return :incomplete }
+  if uncovered.is_empty() { :all_covered } else { :some_uncovered }
 }
 
 fn days_after(today: Date, count: Int) -> Date {

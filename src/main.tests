@@ -103,6 +103,79 @@ test "the frost period and an override stay, with bookings or without" {
   })
 }
 
+// ## Uncovered bookings
+
+fn uncovered_lines(run: CommandResult) -> List<Text> {
+  (_, some(section)) = run.stdout.cut_text("Uncovered bookings\n") else panic("there's a report")
+  section.lines()[1..].map(line => line.words().list().join(" "))
+}
+
+test "a booking is reported with each stretch of heat that it lacks, and why" {
+  with_hall(() => {
+    Peers.set_slots(["override_off 17:30-17:45", "frost 21:30-24:00", "empty"])
+    Peers.set_bookings(busy_day())
+    run = heat()
+    expect run.exit_code == 1
+    expect uncovered_lines(run) == [
+      "Mon 1 Mar 17:00 Main Scouts (scouts) no heat 17:30-17:45 on Mon 1 Mar: the caretaker's override",
+      "Mon 1 Mar 17:00 Main Scouts (scouts) no heat 17:45-18:00 on Mon 1 Mar: no slot is left",
+      "Mon 1 Mar 20:00 Main Choir (choir) no heat 19:00-21:30 on Mon 1 Mar: no slot is left",
+      "Mon 1 Mar 20:00 Main Choir (choir) no heat 21:30-22:00 on Mon 1 Mar: a frost period",
+    ]
+  })
+}
+
+test "a short warm-up is reported at every run until the booking begins" {
+  with_hall(() => {
+    Peers.set_bookings([booking("Yoga", "09:30-11:00")])
+    for _ in 0..2 {
+      expect uncovered_lines(heat()) == [
+        "Mon 1 Mar 09:30 Main Yoga (yoga) no heat 08:30-09:00 on Mon 1 Mar: too late to warm up",
+      ]
+      wait(20m)
+    }
+
+    expect heat().exit_code == 0
+    expect Peers.slots() == ["booked 09:00-11:00"] and Peers.writes == 1
+  })
+}
+
+test "a warm-up that an override took over isn't called short" {
+  with_hall(() => {
+    Peers.set_slots(["override_on 09:20-09:30", "empty", "empty"])
+    Peers.set_bookings([booking("Yoga", "10:00-11:00")])
+    for _ in 0..8 {
+      expect heat().exit_code == 0
+      wait(10m)
+    }
+  })
+}
+
+test "a mistake in one booking is reported, and the others are heated" {
+  with_hall(() => {
+    quiz = booking("Quiz", "15:00-16:00")
+    backward = Booking { ..quiz, start: quiz.end, end: quiz.start }
+    Peers.set_bookings(busy_day() + [backward, booking("Darts", "12:00-13:00", room: "Attic")])
+    run = heat()
+    expect run.exit_code == 1 and Peers.slots() == busy_slots
+    expect uncovered_lines(run) == [
+      "Mon 1 Mar 12:00 Attic Darts (darts) no heat: the hall has no such room",
+      "Mon 1 Mar 16:00 Main Quiz (quiz) no heat: it doesn't end after it starts",
+    ]
+  })
+}
+
+test "a booking on a day that couldn't be programmed is reported" {
+  with_hall(() => {
+    Peers.set_bookings([booking("Yoga", "11:00-12:00")])
+    set_peer("controller", :down)
+    run = heat()
+    expect run.exit_code == 3
+    expect uncovered_lines(run)
+      == ["Mon 1 Mar 11:00 Main Yoga (yoga) heat not confirmed on Mon 1 Mar"]
+  })
+}
+
 // ## Failures and races
 
 // Leaves the controller three writes from `busy_slots`, with both a split and a join to make.

@@ -1,7 +1,8 @@
 // The report that the committee reads.
 import time { Date }
 import unicode
-import zone
+import zone { Zone }
+import ./coverage { Problem, Uncovered }
 import ./timetable { Slot, Timetable }
 import ./update { DayResult }
 
@@ -33,6 +34,25 @@ fn describe_slot(slot: Slot) -> Text? {
     :frost(period) => "{period} (frost)"
     :override_on(period) => "{period} (override on)"
     :override_off(period) => "{period} (override off)"
+  }
+}
+
+pub fn uncovered(found: [Uncovered], hall_zone: Zone) -> Text {
+  var rows = List<List<Text>>()
+  for Uncovered { booking, problem } in found {
+    start = hall_zone.format("%a %-d %b %H:%M", booking.start)
+    rows.push([start, booking.room, "{booking.hirer} ({booking.id})", describe_problem(problem)])
+  }
+
+  section("Uncovered bookings", rows)
+}
+
+fn describe_problem(problem: Problem) -> Text {
+  match problem {
+    :unknown_room => "no heat: the hall has no such room"
+    :no_duration => "no heat: it doesn't end after it starts"
+    :unconfirmed(date) => "heat not confirmed on {format_date(date)}"
+    :cold(date, cold) => "no heat {cold.period} on {format_date(date)}: {cold.cause.text}"
   }
 }
 
