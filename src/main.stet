@@ -11,6 +11,7 @@ import ./calendar { Calendar }
 import ./controller { Controller }
 import ./coverage
 import ./hall { Celsius, Hall }
+import ./hours
 import ./report
 import ./room_day
 import ./update
@@ -65,7 +66,11 @@ fn run(options: Options) -> Exit {
   days = room_day.from_bookings(hall, bookings, options.outdoor, dates, now)
   results = update.program_days(heating, days)
   uncovered = coverage.uncovered(hall, bookings, results)
-  sections = [report.periods(results), report.uncovered(uncovered, hall.zone())]
+  sections = [
+    report.periods(results),
+    report.heating_hours(hours.add_up(results)),
+    report.uncovered(uncovered, hall.zone()),
+  ]
   io.write_stdout(sections.join("\n")) catch e {
     fail Failure { exit: :incomplete, message: "the report was lost: {e}" }
   }

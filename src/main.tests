@@ -103,7 +103,44 @@ test "the frost period and an override stay, with bookings or without" {
   })
 }
 
-// ## Uncovered bookings
+// ## The report
+
+test "the report has the periods, each hirer's hours and what's uncovered" {
+  with_hall(() => {
+    Peers.set_slots(["empty", "frost 00:00-05:00", "empty", "empty"])
+    Peers.set_bookings(busy_day() + [booking("Yoga", "07:00-08:00", room: "Annex", days_ahead: 1)])
+    expected = """
+      Heating periods
+      ---------------
+      Mon 1 Mar  Main   00:00-05:00 (frost), 10:00-14:00, 16:00-18:00, 19:00-22:00
+      Tue 2 Mar  Annex  06:30-08:00
+
+      Heating hours
+      -------------
+      Choir         3h 00m
+      Lunch club    1h 45m
+      Scouts        2h 00m
+      Yoga          3h 30m
+      Joined gaps   0h 15m
+      Total        10h 30m
+
+      Uncovered bookings
+      ------------------
+      None.
+
+      """
+    expect run_command("hall.json --outdoor 12") == CommandResult { stdout: expected }
+  })
+}
+
+test "a hirer's name can't add lines or escape codes to the report" {
+  with_hall(() => {
+    Peers.set_bookings([booking("A\nForged\u{1b}[2J", "09:30-10:00")])
+    run = heat()
+    expect run.stdout.contains("Forged")
+    expect not run.stdout.contains("\nForged") and not run.stdout.contains("\u{1b}")
+  })
+}
 
 fn uncovered_lines(run: CommandResult) -> List<Text> {
   (_, some(section)) = run.stdout.cut_text("Uncovered bookings\n") else panic("there's a report")

@@ -3,6 +3,7 @@ import time { Date }
 import unicode
 import zone { Zone }
 import ./coverage { Problem, Uncovered }
+import ./hours { Hours }
 import ./timetable { Slot, Timetable }
 import ./update { DayResult }
 
@@ -36,6 +37,16 @@ fn describe_slot(slot: Slot) -> Text? {
     :override_off(period) => "{period} (override off)"
   }
 }
+
+pub fn heating_hours(totals: Hours) -> Text {
+  var rows = List<List<Text>>()
+  for share in totals.shares { rows.push([share.hirer, format_hours(share.minutes)]) }
+  rows.push(["Joined gaps", format_hours(totals.gap_minutes)])
+  rows.push(["Total", format_hours(totals.total_minutes())])
+  section("Heating hours", rows, [:left, :right])
+}
+
+fn format_hours(minutes: Int) -> Text { "{minutes / 60}h {(minutes % 60).zero_pad(2)}m" }
 
 pub fn uncovered(found: [Uncovered], hall_zone: Zone) -> Text {
   var rows = List<List<Text>>()
