@@ -1,4 +1,4 @@
-// hall-heating HALL --outdoor CELSIUS [--days N]
+// hall-heating HALL --outdoor CELSIUS [--days N] [--dry-run]
 //
 // CALENDAR_URL and CONTROLLER_URL say where the two services are. README.md has their APIs.
 import cli
@@ -25,6 +25,7 @@ data Options {
   hall: cli.File,      // a JSON file with the hall's time zone and rooms
   outdoor: Celsius,    // the outdoor temperature to plan for
   days: DayCount = 7,  // how many days to program, starting today
+  dry_run: Bool,       // print the report, but change nothing
 }
 
 Options is cli.Cli { hall as "HALL", outdoor as "--outdoor CELSIUS" }
@@ -41,6 +42,8 @@ table Exit       | code: u8 {
 type Failure { exit: Exit, message: LogLine }
 
 fn run(options: Options) -> Exit {
+  claim if options.dry_run { Controller.write never called }
+
   (hall, diary, heating) = (
     settings.json_file<Hall>(options.hall.path()),
     calendar.from_settings(),
@@ -64,14 +67,15 @@ fn run(options: Options) -> Exit {
   }
 
   days = room_day.from_bookings(hall, bookings, options.outdoor, dates, now)
-  results = update.program_days(heating, days)
+  results = update.program_days(heating, days, is_dry_run: options.dry_run)
   uncovered = coverage.uncovered(hall, bookings, results)
   sections = [
     report.periods(results),
     report.heating_hours(hours.add_up(results)),
     report.uncovered(uncovered, hall.zone()),
   ]
-  io.write_stdout(sections.join("\n")) catch e {
+  notice = if options.dry_run { "This is a dry run. Nothing was changed.\n\n" } else { "" }
+  io.write_stdout(notice + sections.join("\n")) catch e {
     fail Failure { exit: :incomplete, message: "the report was lost: {e}" }
   }
 

@@ -133,6 +133,15 @@ test "the report has the periods, each hirer's hours and what's uncovered" {
   })
 }
 
+test "a dry run writes nothing, and reports what a real run then does" {
+  with_hall(() => {
+    set_up_a_hard_update()
+    preview = run_command("hall.json --outdoor 12 --days 1 --dry-run")
+    expect preview.exit_code == 0 and Peers.writes == 0
+    expect preview.stdout == "This is a dry run. Nothing was changed.\n\n{heat().stdout}"
+  })
+}
+
 test "a hirer's name can't add lines or escape codes to the report" {
   with_hall(() => {
     Peers.set_bookings([booking("A\nForged\u{1b}[2J", "09:30-10:00")])

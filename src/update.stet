@@ -11,13 +11,13 @@ pub type Outcome = programmed(Timetable) | failed(reason: Text)
 pub data DayResult { day: RoomDay, outcome: Outcome }
 
 // A day that fails doesn't hold up the others, unless the controller has stopped answering.
-pub fn program_days(controller: Controller, days: [RoomDay]) -> List<DayResult> {
+pub fn program_days(controller: Controller, days: [RoomDay], is_dry_run: Bool) -> List<DayResult> {
   var results = List<DayResult>(), is_answering = true
   for day in days {
     outcome: Outcome = if not is_answering {
       :failed("not tried, since the controller had stopped answering")
     } else {
-      Outcome.programmed(program_with_retries(controller, day)) catch e {
+      Outcome.programmed(program_with_retries(controller, day, is_dry_run)) catch e {
         is_answering = not got_no_answer(e)
         :failed(e.operator_message())
       }
@@ -31,9 +31,9 @@ pub fn program_days(controller: Controller, days: [RoomDay]) -> List<DayResult> 
 
 // Each attempt reads and plans afresh, since a write may have been made though its reply was lost,
 // or been refused because the caretaker had just changed the day.
-fn program_with_retries(controller: Controller, day: RoomDay) -> Timetable {
+fn program_with_retries(controller: Controller, day: RoomDay, is_dry_run: Bool) -> Timetable {
   backoff.retry(
-    () => program_day(controller, day),
+    () => if is_dry_run { preview_day(controller, day) } else { program_day(controller, day) },
     should_retry: may_pass,
     max_attempts: 6,
     first_delay: 500ms,
@@ -47,6 +47,11 @@ fn got_no_answer(failure: error.Error) -> Bool {
 
 // A wrong token or an unknown room won't mend itself.
 fn may_pass(failure: error.Error) -> Bool { failure.code is not "401" | "403" | "404" }
+
+fn preview_day(controller: Controller, day: RoomDay) -> Timetable {
+  seen = controller.read(day.room, day.date)
+  rewrite.outcome(seen.timetable, day.wanted(seen.timetable))
+}
 
 fn program_day(controller: Controller, day: RoomDay) -> Timetable {
   claim if succeeds {
