@@ -5,6 +5,7 @@ import cli
 import client
 import io
 import settings
+import sockets
 import time { Date }
 import web
 import ./calendar { Calendar }
@@ -17,7 +18,7 @@ import ./room_day
 import ./update
 import ./wall_clock
 
-// Nothing reaches the controller except by `Controller.write`, whose callers prove it safe.
+// The only call that changes anything is `Controller.write`, whose callers have to prove it safe.
 claim never uses network except [Calendar.bookings, Controller.read, Controller.write]
 
 // Programs a village hall's heating from its bookings.
@@ -67,7 +68,15 @@ fn run(options: Options) -> Exit {
   }
 
   days = room_day.from_bookings(hall, bookings, options.outdoor, dates, now)
-  results = update.program_days(heating, days, is_dry_run: options.dry_run)
+  results = sockets.receive_signals([:int, :term, :hup], signals => {
+    update.program_days(
+      heating,
+      days,
+      is_dry_run: options.dry_run,
+      should_stop: () => signals.next(wait: 0s) is not none,
+    )
+  })
+
   uncovered = coverage.uncovered(hall, bookings, results)
   sections = [
     report.periods(results),

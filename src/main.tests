@@ -4,7 +4,7 @@ import json
 import tasks
 import server/scenarios {
   Behavior, CommandResult, Peers, checkpoint, peer_address, run_command, set_peer,
-  set_peer_behavior, wait, write_file,
+  set_peer_behavior, start_command, wait,
 }
 import ./calendar { Booking }
 import ./helpers { booking, sample_hall }
@@ -284,6 +284,18 @@ test "a write that arrives after a later run's does nothing" {
     expect heat().exit_code == 0
     wait(5m)
     expect Peers.writes == 7 and Peers.slots() == ["booked 19:00-22:00"]
+  })
+}
+
+test "an interrupted run finishes the day that it has begun" {
+  with_hall(() => {
+    set_up_a_hard_update()
+    set_peer("controller", :slow(1s))
+    process = start_command("hall.json --outdoor 12")
+    wait(500ms + 1s * each(0..4))
+    process.signal(each(:int, :term))
+    expect process.wait_for_exit(5s) == 3
+    expect has_finished_the_hard_update()
   })
 }
 

@@ -11,14 +11,21 @@ pub type Outcome = programmed(Timetable) | failed(reason: Text)
 pub data DayResult { day: RoomDay, outcome: Outcome }
 
 // A day that fails doesn't hold up the others, unless the controller has stopped answering.
-pub fn program_days(controller: Controller, days: [RoomDay], is_dry_run: Bool) -> List<DayResult> {
-  var results = List<DayResult>(), is_answering = true
+// `should_stop` is only asked between days, since a half-written day may be missing some heat.
+pub fn program_days(
+  controller: Controller,
+  days: [RoomDay],
+  is_dry_run: Bool,
+  should_stop: fn() -> Bool,
+) -> List<DayResult> {
+  var results = List<DayResult>(), why_stopped: Str? = none
   for day in days {
-    outcome: Outcome = if not is_answering {
-      :failed("not tried, since the controller had stopped answering")
+    if should_stop() { why_stopped = "the run was interrupted" }
+    outcome: Outcome = if why_stopped is some(reason) {
+      :failed("not tried, since {reason}")
     } else {
       Outcome.programmed(program_with_retries(controller, day, is_dry_run)) catch e {
-        is_answering = not got_no_answer(e)
+        if got_no_answer(e) { why_stopped = "the controller had stopped answering" }
         :failed(e.operator_message())
       }
     }
