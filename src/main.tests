@@ -7,7 +7,7 @@ import server/scenarios {
   set_peer_behavior, start_command, wait,
 }
 import ./calendar { Booking }
-import ./helpers { booking, sample_hall }
+import ./helpers { Hours, booking, sample_hall }
 import ./services { Intervention, Services, slot }
 
 with scenarios
@@ -65,6 +65,39 @@ test "canceling one of two joined bookings leaves the other its heat" {
     Peers.set_bookings(busy_day().map(each => Booking { ..each, canceled: each.hirer == "Yoga" }))
     expect heat().exit_code == 0
     expect Peers.slots() == ["booked 12:15-14:00", "booked 16:00-18:00", "booked 19:00-22:00"]
+  })
+}
+
+fn is_heated_at(hour: Int) -> Bool {
+  clock = "{hour.zero_pad(2)}:00"
+  Peers.slots().map(text => slot(text)).any(held => {
+    held.kind == "booked"
+      and (held.start, held.end) is (some(start), some(end))
+      and start <= clock < end
+  })
+}
+
+test "canceling any booking takes no heat from the rest" (
+  canceled: Hours,
+  kept: [Hours; 4],
+  frost: Hours?,
+  off: Hours?,
+) {
+  with_hall(() => {
+    Peers.set_slots([
+      frost.map(held => "frost {held.period()}") else "empty",
+      off.map(held => "override_off {held.period()}") else "empty",
+      "empty",
+    ])
+    rest = kept.map(times => booking("Kept", "{times.period()}"))
+    Peers.set_bookings(rest + [booking("Canceled", "{canceled.period()}")])
+    expect heat().stderr == ""
+    asked = kept.flat_map(times => List.filled_by(times.count + 1, hour => times.first - 1 + hour))
+    heated = asked.filter(hour => is_heated_at(hour))
+
+    Peers.set_bookings(rest)
+    expect not heat().stdout.contains("FAILED")
+    expect heated.all(hour => is_heated_at(hour))
   })
 }
 
