@@ -1,0 +1,57 @@
+#!/usr/bin/env python3
+# Runs the built program, $PROGRAM, over real sockets, against the demo's stand-in services.
+import json
+import os
+import pathlib
+import sys
+
+sys.path.insert(0, str(pathlib.Path(__file__).resolve().parent.parent / "demo"))
+from services import booking, sample_bookings, serving
+
+
+def heat(services, rooms, days):
+    """Programs rooms that take 90 minutes to warm up, and returns the report's total."""
+    described = [{"name": name, "target_celsius": 18, "degrees_per_hour": 10} for name in rooms]
+    pathlib.Path("hall.json").write_text(json.dumps({"time_zone": "UTC", "rooms": described}))
+    command = [os.environ["PROGRAM"], "hall.json", "--outdoor", "3", "--days", str(days)]
+    run = services.run(command, capture_output=True, text=True)
+    assert (run.returncode, run.stderr) == (0, ""), run
+    [total] = [line for line in run.stdout.splitlines() if line.startswith("Total")]
+    return total.removeprefix("Total").strip()
+
+
+def booked_periods(services, room):
+    days = [day for (name, _), day in services.days.items() if name == room]
+    slots = [slot for day in days for slot in day["slots"] if slot["kind"] == "booked"]
+    return sorted(f"{slot['start']}-{slot['end']}" for slot in slots)
+
+
+def test_a_cancellation_frees_a_slot():
+    rooms = ["Main Hall", "Annex"]
+    with serving(sample_bookings()) as services:
+        assert heat(services, rooms, 7) == "14h 00m"
+        assert booked_periods(services, "Main Hall") == ["06:30-12:00", "13:30-16:00", "17:30-21:00"]
+
+        services.bookings[3]["canceled"] = True
+        assert heat(services, rooms, 7) == "10h 00m"
+        assert booked_periods(services, "Main Hall") == ["06:30-09:00", "09:30-12:00", "13:30-16:00"]
+
+
+def test_a_full_year():
+    rooms = [f"Room {number}" for number in range(3)]
+    times = [(room, day, hour) for room in rooms for day in range(2, 366) for hour in range(7, 23, 2)]
+    bookings = [
+        booking(number, f"Hirer {number % 50}", room, day, hour, hour + 0.25)
+        for number, (room, day, hour) in enumerate(times)
+    ]
+
+    # Each day has eight bookings that need 105 minutes each, and five joined gaps of 15 minutes.
+    expected = f"{len(rooms) * 364 * (8 * 105 + 5 * 15) // 60}h 00m"
+    with serving(bookings) as services:
+        for _ in range(2):
+            assert heat(services, rooms, 366) == expected
+            assert services.writes == len(rooms) * 364 * 3
+
+
+test_a_cancellation_frees_a_slot()
+test_a_full_year()
