@@ -5,6 +5,9 @@ import ./period { Minute, Period }
 pub type Slot = empty | booked(Period) | frost(Period) | override_on(Period) | override_off(Period)
 
 pub fn Slot.period(self) -> Period? {
+  // No kind of slot can hide from the test for overlaps.
+  claim (result is none) == (self is :empty)
+
   match self {
     :empty => none
     :booked(period) | :frost(period) | :override_on(period) | :override_off(period) => period
