@@ -8,7 +8,23 @@
 ## Rules that must always hold
 1. A day never uses more slots than the controller has.
 2. Slots never overlap, even partway through an update.
-3. Canceling one booking never removes another's heat.
+3. Canceling one booking never removes another's heat, once the update has finished (see the second question).
 4. The frost setting and the caretaker's overrides are always left in place.
 5. Every booking is heated from the start of its warm-up to its end, or the report says that it isn't.
 6. An empty room is heated only to warm it up or to save a slot, and then across the shortest gaps.
+
+## Other rules
+- A room is taken to start each warm-up at the outdoor temperature, and one temperature serves for all the days. There's no warm-up if it's at or above the target, but the booking itself is still heated.
+- Of two equal gaps, the earlier is joined.
+- An override that's on counts as heat for a booking. A frost period or an override that's off doesn't, and the booking is heated around it and reported.
+- Every `booked` slot on the days being programmed belongs to this program, and is emptied if no booking asks for it.
+- A booking that has ended gives up its slot and isn't reported, so the hours are for bookings under way or to come, and aren't a record of past heat.
+- No new heat is asked for in the past. A warm-up that started late is reported until its booking begins.
+- A hirer's hours are the heated minutes of their bookings and warm-ups, counted for each room. A minute that several bookings ask for goes to the one that starts first, and then to the lower id. Joined gaps are listed apart, and go to no hirer.
+- Warm-ups are measured in real time, but hours are counted on the controller's clock, so heat that runs through a clock change can be counted up to an hour out.
+- Rooms and hirers are matched without regard to case or outer spaces.
+- A booking for an unknown room, or one that doesn't end after it starts, is reported, and the others are still heated.
+- If any of the calendar's reply can't be read, nothing is changed. If one of a day's slots can't be read, that day is left alone.
+- A day is tried six times, or once after a 401, 403 or 404. One that fails doesn't stop the others, unless the controller isn't answering at all.
+- Ctrl-C, SIGTERM and SIGHUP wait for the day that's being written to be finished.
+- If two runs overlap with different bookings or temperatures, the one that writes last decides, until the next run.
