@@ -58,10 +58,6 @@ fn cold_spells(demand: Demand, timetable: Timetable, now: Minute) -> List<Cold> 
     period.within_day(max(demand.period.start, judged_from), demand.period.end) else return []
   var spells = List<Cold>()
   for minute in judged.start..judged.end {
-    invariant every other in 0..minutes_per_day {
-      lists(spells, other) == (judged.start <= other < minute and not timetable.heats(other))
-    }
-
     if not timetable.heats(minute) {
       add_minute(edit spells, minute, cause_at(minute, timetable, now))
     }

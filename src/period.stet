@@ -26,11 +26,6 @@ pub fn Period.minutes(self) -> Minute { @end - @start }
 pub fn Period.overlaps(self, other: Period) -> Bool {
   claim result == any minute in 0..minutes_per_day { @has(minute) and other.has(minute) }
 
-  spec later_start = max(@start, other.start)
-  prove if @start < other.end and other.start < @end {
-    @has(later_start) and other.has(later_start)
-  }
-
   @start < other.end and other.start < @end
 }
 

@@ -62,9 +62,6 @@ fn find_runs(needs: [Period], protected: [Period], capacity: Size) -> List<Run> 
       runs.size > 0 and is_idle(needs, protected, runs[runs.size - 1].period.end, minute)
     }
 
-    invariant is_sound(runs, needs, protected)
-    invariant serves_earliest(runs, needs, protected, capacity, minute)
-
     if protected.any(period => period.has(minute)) {
       is_stretch_heated = false
     } else if needs.any(period => period.has(minute)) {

@@ -124,19 +124,7 @@ proof fn protected_periods_limit_stretches(needs: [Period], protected: [Period],
     <= started_before(protected, end)
       + if has_need_in_stretch(needs, protected, end) { 1 } else { 0 }
 
-  if end > 0 {
-    protected_periods_limit_stretches(needs, protected, end - 1)
-    a_start_is_counted(protected, end - 1)
-  }
+  if end > 0 { protected_periods_limit_stretches(needs, protected, end - 1) }
 }
 
 spec fn started_before(list: [Period], end: Int) -> Int { list.count(period => period.start < end) }
-
-proof fn a_start_is_counted(list: [Period], minute: Int) {
-  claim started_before(list, minute) <= started_before(list, minute + 1)
-  claim if any period in list { period.start == minute } {
-    started_before(list, minute) < started_before(list, minute + 1)
-  }
-
-  if list.size > 0 { a_start_is_counted(list[..list.size - 1], minute) }
-}

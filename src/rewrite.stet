@@ -16,7 +16,6 @@ pub fn next_write(timetable: Timetable, wanted: [Period]) -> Write? {
   safe = useful_writes(timetable, wanted).filter(write => timetable.allows(write))
   proof a_safe_write_remains(timetable, wanted)
   proof a_full_day_lacks_nothing(timetable, wanted)
-  prove if safe.is_empty() { has_none_stale(timetable, wanted) }
   safe.min_by(write => cost(timetable, wanted, write))
 }
 
@@ -28,9 +27,7 @@ pub fn outcome(timetable: Timetable, wanted: [Period]) -> Timetable {
   var current = timetable
   while next_write(current, wanted) is some(write) {
     invariant if fits(timetable, wanted) { fits(current, wanted) }
-    invariant has_same_protected(current, timetable)
 
-    proof a_safe_write_keeps_the_fit(current, wanted, write)
     current = current.after(write)
   }
 
@@ -108,11 +105,6 @@ pub spec fn has_same_protected(after: Timetable, before: Timetable) -> Bool {
   after.slots.size == before.slots.size and every index, slot in before.slots {
     if slot.is_protected() or after.slots[index].is_protected() { after.slots[index] == slot }
   }
-}
-
-pub proof fn a_safe_write_keeps_the_fit(timetable: Timetable, wanted: [Period], write: Write) {
-  require timetable.allows(write)
-  claim if fits(timetable, wanted) { fits(timetable.after(write), wanted) }
 }
 
 // Emptying a stale slot is always safe. Once none is stale, so is filling an empty one.

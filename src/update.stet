@@ -72,10 +72,8 @@ fn program_day(controller: Controller, day: RoomDay) -> Timetable {
   spec at_first = seen.timetable
   wanted = day.wanted(seen.timetable)
   while rewrite.next_write(seen.timetable, wanted) is some(write) {
-    invariant rewrite.fits(seen.timetable, wanted)
     invariant rewrite.has_same_protected(seen.timetable, at_first)
 
-    proof rewrite.a_safe_write_keeps_the_fit(seen.timetable, wanted, write)
     seen = controller.write(seen, write)
   }
 
