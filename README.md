@@ -50,6 +50,7 @@ Proved, for all inputs:
 - When a day's update succeeds, its booked slots hold just the planned periods.
 - Canceling bookings takes no heat from the rest: a finished update heats each minute of theirs that it would have heated otherwise. Partway through an update, a split or a join does take heat out (see [NOTES.md](NOTES.md)).
 - If a day has more slots for bookings than the caretaker is using, a finished update heats all that's still to come of its bookings and warm-ups, outside the caretaker's periods.
+- A plan heats an empty room, other than to warm it up, only in a gap between bookings and only when every slot is in use. No joined gap is longer than one that could have been joined and wasn't.
 - A warm-up is the fewest minutes that reach the target at the room's rate.
 - The check for cold finds exactly those minutes still to come that a booking asks for and the slots don't heat.
 - A dry run writes nothing.

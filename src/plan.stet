@@ -12,8 +12,10 @@ data Run { period: Period, can_join: Bool }
 // Returns the periods to heat, in order. `needs` may overlap, and may be in any order.
 pub fn periods(needs: [Period], protected: [Period], capacity: Size) -> List<Period> {
   claim result.size <= capacity
+
+  // Periods that touched would be wasting a slot.
   claim every j in 0..result.size {
-    every i in 0..j { result[i].end <= result[j].start }
+    every i in 0..j { result[i].end < result[j].start }
   }
 
   claim every period in result {
@@ -32,13 +34,44 @@ pub fn periods(needs: [Period], protected: [Period], capacity: Size) -> List<Per
     }
   }
 
+  // **An empty room is heated only to save a slot,** so never while one is free.
+  claim every minute in 0..minutes_per_day {
+    if covers(result, minute) and not covers(needs, minute) { result.size == capacity }
+  }
+
+  // **And then across the shortest gaps.** No joined gap is longer than one that was left open,
+  // unless a protected period kept that one open.
+  claim every at in 1..result.size {
+    if is_clear(protected, result[at - 1].end, result[at].start) {
+      every minute in 0..minutes_per_day {
+        if covers(result, minute) {
+          minutes_since_need(needs, minute) <= result[at].start - result[at - 1].end
+        }
+      }
+    }
+  }
+
   var runs = find_runs(needs, protected, capacity)
+  spec var longest_joined = 0
   while runs.size > capacity {
     invariant is_sound(runs, needs, protected)
     invariant runs.count(run => not run.can_join) <= capacity
     invariant serves_earliest(runs, needs, protected, capacity, minutes_per_day)
+    invariant runs.size >= capacity or heats_only_needs(runs, needs)
+    invariant every run in runs {
+      every minute in run.period.start..run.period.end {
+        minutes_since_need(needs, minute) <= longest_joined
+      }
+    }
+
+    invariant every open in 1..runs.size {
+      if runs[open].can_join {
+        longest_joined <= runs[open].period.start - runs[open - 1].period.end
+      }
+    }
 
     at = cheapest_gap(runs) else panic("find_runs leaves a slot for each stretch")
+    spec longest_joined = runs[at].period.start - runs[at - 1].period.end
     join(edit runs, at)
   }
 
@@ -51,6 +84,7 @@ fn find_runs(needs: [Period], protected: [Period], capacity: Size) -> List<Run> 
   claim is_sound(result, needs, protected)
   claim result.count(run => not run.can_join) <= capacity
   claim serves_earliest(result, needs, protected, capacity, minutes_per_day)
+  claim heats_only_needs(result, needs)
 
   var runs = List<Run>(), stretches = 0, is_stretch_heated = false
   for minute in 0..minutes_per_day {
@@ -60,6 +94,10 @@ fn find_runs(needs: [Period], protected: [Period], capacity: Size) -> List<Run> 
     invariant every run in runs { run.period.end <= minute }
     invariant if is_stretch_heated and stretches <= capacity {
       runs.size > 0 and is_idle(needs, protected, runs[runs.size - 1].period.end, minute)
+    }
+
+    invariant if runs.size > 0 and not is_stretch_heated {
+      not is_clear(protected, runs[runs.size - 1].period.end, minute)
     }
 
     if protected.any(period => period.has(minute)) {

@@ -55,6 +55,25 @@ spec fn stretches_before(needs: [Period], protected: [Period], end: Int) -> Int 
   stretches_before(needs, protected, end - 1) + if is_first_need { 1 } else { 0 }
 }
 
+// How far `minute` is into a gap. At a gap's last minute, that's the gap's length.
+spec fn minutes_since_need(needs: [Period], minute: Int) -> Int {
+  claim every earlier in 0..=minute {
+    if covers(needs, earlier) { result <= minute - earlier }
+  }
+
+  if minute < 0 or covers(needs, minute) { 0 } else { minutes_since_need(needs, minute - 1) + 1 }
+}
+
+spec fn is_clear(list: [Period], start: Int, end: Int) -> Bool {
+  every minute in start..end { not covers(list, minute) }
+}
+
+spec fn heats_only_needs(runs: [Run], needs: [Period]) -> Bool {
+  every run in runs {
+    every minute in run.period.start..run.period.end { covers(needs, minute) }
+  }
+}
+
 spec fn heats(runs: [Run], minute: Int) -> Bool {
   any run in runs { run.period.start <= minute < run.period.end }
 }
@@ -63,11 +82,11 @@ spec fn is_idle(needs: [Period], protected: [Period], start: Int, end: Int) -> B
   every minute in start..end { not covers(needs, minute) and not covers(protected, minute) }
 }
 
-// The runs are in order, start and end with a need and keep clear of the protected periods, and
-// there's nothing in any gap that may be joined.
+// The runs are in order, start and end with a need and keep clear of the protected periods.
+// There's nothing in any gap that may be joined, and a protected period in each of the others.
 spec fn is_sound(runs: [Run], needs: [Period], protected: [Period]) -> Bool {
   (every j in 0..runs.size {
-    every i in 0..j { runs[i].period.end <= runs[j].period.start }
+    every i in 0..j { runs[i].period.end < runs[j].period.start }
   })
     and (every run in runs {
       covers(needs, run.period.start) and covers(needs, run.period.end - 1)
@@ -78,6 +97,8 @@ spec fn is_sound(runs: [Run], needs: [Period], protected: [Period]) -> Bool {
     and (every at, run in runs {
       if run.can_join {
         at > 0 and is_idle(needs, protected, runs[at - 1].period.end, run.period.start)
+      } else {
+        at == 0 or not is_clear(protected, runs[at - 1].period.end, run.period.start)
       }
     })
 }
