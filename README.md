@@ -61,6 +61,6 @@ Only tested:
 - That an update comes to an end, and its order of writes.
 - The services' JSON, the slot numbers and `If-Match`.
 - Recovery from errors, lost replies, late writes, kills and signals, two runs at once, and a caretaker who acts during an update. A fake controller checks the slot rules at every write.
-- Which kinds of slot count as heat, the hirers' hours, the report's text and the exit codes.
+- The hirers' hours, the report's text and the exit codes.
 
 Checked at run time: after each write, the controller's reply has to show exactly that change.

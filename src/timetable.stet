@@ -1,5 +1,5 @@
 // One room's slots for one day, and the rule for which changes to them are safe.
-import ./period { Minute, Period }
+import ./period { Minute, Period, minutes_per_day }
 
 // This program writes only `empty` and `booked` slots. The others are the caretaker's.
 pub type Slot = empty | booked(Period) | frost(Period) | override_on(Period) | override_off(Period)
@@ -17,7 +17,15 @@ pub fn Slot.period(self) -> Period? {
 pub fn Slot.is_protected(self) -> Bool { self is not :empty | :booked(_) }
 
 pub fn Slot.overlaps(self, other: Slot) -> Bool {
+  claim result
+    == any minute in 0..minutes_per_day { occupies(self, minute) and occupies(other, minute) }
+
   @period() is some(own) and other.period() is some(theirs) and own.overlaps(theirs)
+}
+
+spec fn occupies(slot: Slot, minute: Int) -> Bool {
+  slot is :booked(held) | :frost(held) | :override_on(held) | :override_off(held)
+    and held.start <= minute < held.end
 }
 
 pub data Timetable { slots: List<Slot> }
@@ -26,19 +34,47 @@ pub data Timetable { slots: List<Slot> }
 pub data Write { index: Size, slot: Slot }
 
 pub fn Timetable.booked_periods(self) -> List<Period> {
+  claim every period: Period { result.has(period) == @slots.has(:booked(period)) }
+
   @slots.filter_map(slot => if slot is :booked(period) { period } else { none })
 }
 
 pub fn Timetable.protected_periods(self) -> List<Period> {
+  claim result.size == @slots.count(slot => slot is :frost(_) | :override_on(_) | :override_off(_))
+  claim every period: Period {
+    result.has(period)
+      == (@slots.has(:frost(period))
+        or @slots.has(:override_on(period))
+        or @slots.has(:override_off(period)))
+  }
+
   @slots.filter_map(slot => if slot.is_protected() { slot.period() } else { none })
 }
 
 // How many slots are left for bookings.
-pub fn Timetable.capacity(self) -> Size { @slots.count(slot => not slot.is_protected()) }
+pub fn Timetable.capacity(self) -> Size {
+  claim result == @slots.count(slot => slot is :empty | :booked(_))
+
+  @slots.count(slot => not slot.is_protected())
+}
 
 // A frost period keeps the pipes from freezing, but doesn't make the room fit to use.
 pub fn Timetable.heats(self, minute: Int) -> Bool {
+  claim result == (@is_booked_at(minute) or @is_switched_on_at(minute))
+
   @slots.any(slot => slot is :booked(period) | :override_on(period) and period.has(minute))
+}
+
+pub spec fn Timetable.is_booked_at(self, minute: Int) -> Bool {
+  any slot in @slots {
+    slot is :booked(period) and period.start <= minute < period.end
+  }
+}
+
+pub spec fn Timetable.is_switched_on_at(self, minute: Int) -> Bool {
+  any slot in @slots {
+    slot is :override_on(period) and period.start <= minute < period.end
+  }
 }
 
 // Returns when the latest protected period up to `now` began, or midnight if none has.
