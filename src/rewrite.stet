@@ -5,6 +5,8 @@
 import ./period { Period }
 import ./timetable { Slot, Timetable, Write }
 
+part rewrite_rules
+
 // Returns the next write, or none once the booked slots are just the `wanted` periods.
 //
 // Splitting or joining periods has to take some wanted heat out before it can put it back, or
@@ -12,11 +14,37 @@ import ./timetable { Slot, Timetable, Write }
 pub fn next_write(timetable: Timetable, wanted: [Period]) -> Write? {
   claim if result is some(write) { timetable.allows(write) }
   claim if result is none and fits(timetable, wanted) { holds_exactly(timetable, wanted) }
+  claim if result is some(write) { is_progress(timetable, wanted, write) }
+  claim if result is some(write) and fits(timetable, wanted) {
+    keeps_heat(timetable.after(write), timetable, wanted)
+  }
 
   safe = useful_writes(timetable, wanted).filter(write => timetable.allows(write))
   proof a_safe_write_remains(timetable, wanted)
   proof a_full_day_lacks_nothing(timetable, wanted)
-  safe.min_by(write => cost(timetable, wanted, write))
+  cheapest = safe.min_by(write => cost(timetable, wanted, write))
+
+  // Resizing a one-to-one slot is safe and loses nothing, so no other write to that slot can win.
+  prove every write in safe {
+    every period in wanted {
+      if cheapest == write
+          and fits(timetable, wanted)
+          and is_one_to_one(timetable, wanted, write.index, period) {
+        write.slot == :booked(period)
+      }
+    }
+  } by {
+    spec resize = Write { index: write.index, slot: :booked(period) }
+    prove is_stale(timetable, wanted, write.index)
+    prove not timetable.slots.has(:booked(period))
+    prove timetable.allows(resize)
+    prove useful_writes(timetable, wanted).has(resize)
+    prove safe.has(resize)
+    prove cost(timetable, wanted, resize).0 == 0
+    prove cost(timetable, wanted, write).0 == 0
+  }
+
+  cheapest
 }
 
 // Returns the timetable as it will be after all the writes.
@@ -36,13 +64,15 @@ pub fn outcome(timetable: Timetable, wanted: [Period]) -> Timetable {
 
 // The writes that empty a stale slot, or put a missing period in a stale or empty one.
 fn useful_writes(timetable: Timetable, wanted: [Period]) -> List<Write> {
+  claim every write in result { is_progress(timetable, wanted, write) }
   claim every index in 0..timetable.slots.size {
     if is_stale(timetable, wanted, index) { result.has(Write { index, slot: :empty }) }
   }
 
   claim every index, slot in timetable.slots {
     every period in wanted {
-      if slot is :empty and not timetable.slots.has(:booked(period)) {
+      if (slot is :empty or is_stale(timetable, wanted, index))
+          and not timetable.slots.has(:booked(period)) {
         result.has(Write { index, slot: :booked(period) })
       }
     }
@@ -70,12 +100,18 @@ fn is_stale(timetable: Timetable, wanted: [Period], index: Size) -> Bool {
 // The minutes of wanted heat that a write loses. To break a tie, overwriting a stale slot comes
 // before filling an empty one or emptying one, since it does both jobs at once.
 fn cost(timetable: Timetable, wanted: [Period], write: Write) -> (Int, Bool, Bool) {
+  claim result.0 >= 0
+  claim (result.0 == 0)
+    == every period in wanted { keeps_part(period, timetable.slots[write.index], write.slot) }
+
   replaced = timetable.slots[write.index]
   lost = wanted.sum(period => minutes_lost(period, replaced, write.slot))
   (lost, write.slot is :empty, replaced is :empty)
 }
 
 fn minutes_lost(period: Period, before: Slot, after: Slot) -> Int {
+  claim result >= 0 and (result == 0) == keeps_part(period, before, after)
+
   heated = before.period()?.intersection(period) else return 0
   kept = after.period()?.intersection(heated) else return heated.minutes()
   heated.minutes() - kept.minutes()

@@ -72,3 +72,35 @@ test "from any timetable, the update ends, and writes no slot more than twice" (
 
   expect current.booked_periods().sorted_by(period => period.start) == wanted
 }
+
+fn hours_lost(before: Timetable, wanted: [Period], write: Write) -> Int {
+  List.filled_by(24, hour => hour * 60).count(minute => {
+    wanted.any(period => period.has(minute))
+      and before.heats(minute)
+      and not before.after(write).heats(minute)
+  })
+}
+
+test "between any two plans, no write loses more heat than another safe step would" (
+  earlier: [Hours; 6],
+  later: [Hours; 6],
+) {
+  held = plan.periods(earlier.map(hours => hours.period()), [], 4)
+  wanted = plan.periods(later.map(hours => hours.period()), [], 4)
+  var current = Timetable { slots: held.map(period => Slot.booked(period)) }
+  current.slots.grow_to(4, :empty)
+  while next_write(current, wanted) is some(write) {
+    missing = wanted.map(period => Slot.booked(period)).filter(slot => not current.slots.has(slot))
+    for index, replaced in current.slots {
+      if replaced is :booked(period) and wanted.has(period) { continue }
+      for slot in missing + [:empty] {
+        other = Write { index, slot }
+        if slot != replaced and current.allows(other) {
+          expect hours_lost(current, wanted, write) <= hours_lost(current, wanted, other)
+        }
+      }
+    }
+
+    current = current.after(write)
+  }
+}

@@ -68,11 +68,22 @@ fn program_day(controller: Controller, day: RoomDay) -> Timetable {
     }
   }
 
+  // Wherever the update stops, only a split or a join has taken wanted heat out.
+  claim before Controller.write(_, latest, next) {
+    last Controller.read(_, _, _) returned found
+      and rewrite.keeps_heat(
+        latest.timetable.after(next),
+        found.timetable,
+        day.wanted(found.timetable),
+      )
+  }
+
   var seen = controller.read(day.room, day.date)
   spec at_first = seen.timetable
   wanted = day.wanted(seen.timetable)
   while rewrite.next_write(seen.timetable, wanted) is some(write) {
     invariant rewrite.has_same_protected(seen.timetable, at_first)
+    invariant rewrite.keeps_heat(seen.timetable, at_first, wanted)
 
     seen = controller.write(seen, write)
   }
