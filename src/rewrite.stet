@@ -14,7 +14,10 @@ part rewrite_rules
 pub fn next_write(timetable: Timetable, wanted: [Period]) -> Write? {
   claim if result is some(write) { timetable.allows(write) }
   claim if result is none and fits(timetable, wanted) { holds_exactly(timetable, wanted) }
-  claim if result is some(write) { is_progress(timetable, wanted, write) }
+  claim if result is some(write) {
+    writes_left(timetable.after(write), wanted) < writes_left(timetable, wanted)
+  }
+
   claim if result is some(write) and fits(timetable, wanted) {
     keeps_heat(timetable.after(write), timetable, wanted)
   }
@@ -44,6 +47,12 @@ pub fn next_write(timetable: Timetable, wanted: [Period]) -> Write? {
     prove cost(timetable, wanted, write).0 == 0
   }
 
+  prove every write in safe {
+    writes_left(timetable.after(write), wanted) < writes_left(timetable, wanted)
+  } by {
+    progress_leaves_fewer_writes(timetable, wanted, write)
+  }
+
   cheapest
 }
 
@@ -51,10 +60,12 @@ pub fn next_write(timetable: Timetable, wanted: [Period]) -> Write? {
 pub fn outcome(timetable: Timetable, wanted: [Period]) -> Timetable {
   claim if fits(timetable, wanted) { holds_exactly(result, wanted) }
   claim has_same_protected(result, timetable)
+  claim terminates
 
   var current = timetable
   while next_write(current, wanted) is some(write) {
     invariant if fits(timetable, wanted) { fits(current, wanted) }
+    decreases writes_left(current, wanted)
 
     current = current.after(write)
   }

@@ -72,3 +72,32 @@ spec fn keeps_part(period: Period, before: Slot, after: Slot) -> Bool {
     true
   }
 }
+
+// The most writes that are still to come.
+pub spec fn writes_left(timetable: Timetable, wanted: [Period]) -> Int {
+  claim 0 <= result <= 2 * timetable.slots.size
+
+  range_list(0, timetable.slots.size).sum(index => writes_left_at(timetable, wanted, index))
+}
+
+// At worst, a stale slot is emptied and then filled.
+spec fn writes_left_at(timetable: Timetable, wanted: [Period], index: Int) -> Int {
+  match timetable.slots.get(index) {
+    some(:empty) => 1
+    some(:booked(_)) if not is_right(timetable, wanted, index) => 2
+    else => 0
+  }
+}
+
+proof fn progress_leaves_fewer_writes(timetable: Timetable, wanted: [Period], write: Write) {
+  require is_progress(timetable, wanted, write), timetable.allows(write)
+  claim writes_left(timetable.after(write), wanted) < writes_left(timetable, wanted)
+
+  written = timetable.after(write)
+  prove every index in 0..timetable.slots.size {
+    writes_left_at(written, wanted, index) <= writes_left_at(timetable, wanted, index)
+  }
+
+  prove writes_left_at(written, wanted, write.index)
+    < writes_left_at(timetable, wanted, write.index)
+}

@@ -78,12 +78,19 @@ fn program_day(controller: Controller, day: RoomDay) -> Timetable {
       )
   }
 
+  // It makes at most two writes for each of the day's slots.
+  claim before Controller.write(_, latest, _) {
+    Controller.write.calls.size < 2 * latest.timetable.slots.size
+  }
+
   var seen = controller.read(day.room, day.date)
   spec at_first = seen.timetable
   wanted = day.wanted(seen.timetable)
   while rewrite.next_write(seen.timetable, wanted) is some(write) {
     invariant rewrite.has_same_protected(seen.timetable, at_first)
     invariant rewrite.keeps_heat(seen.timetable, at_first, wanted)
+    invariant Controller.write.calls.size + rewrite.writes_left(seen.timetable, wanted)
+      <= 2 * seen.timetable.slots.size
 
     seen = controller.write(seen, write)
   }
