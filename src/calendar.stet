@@ -33,7 +33,21 @@ pub fn from_settings() -> Calendar {
 // Returns the bookings that stand and aren't over by `from`, earliest first. One unreadable entry
 // fails the whole call, since skipping it would take its heat away as if it had been canceled.
 pub fn Calendar.bookings(self, from: Moment, to: Moment) -> List<Booking> {
-  @api.get_json<Listing>("/bookings?from={from}&to={to}").bookings
+  @api.get_json<Listing>("/bookings?from={from}&to={to}").standing(from, to)
+}
+
+fn Listing.standing(self, from: Moment, to: Moment) -> List<Booking> {
+  // A booking that stands is never dropped, whichever others are canceled.
+  claim every booking in @bookings {
+    if not booking.canceled and booking.end > from and booking.start < to { result.has(booking) }
+  }
+
+  claim every booking in result { @bookings.has(booking) and not booking.canceled }
+  claim every j in 0..result.size {
+    every i in 0..j { result[i].start <= result[j].start }
+  }
+
+  @bookings
     .filter(booking => not booking.canceled and booking.is_within(from, to))
     .sorted_by(booking => (booking.start, booking.id[..]))
 }

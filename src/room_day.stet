@@ -1,12 +1,13 @@
 // What the bookings ask of one room on one date, and the periods that give it to them.
 import time { Date }
+import zone { Zone }
 import ./calendar { Booking }
 import ./hall { Celsius, Hall, Room }
 import ./period { Minute, Period, minutes_per_day }
 import ./plan { covers }
 import ./rewrite
 import ./timetable { Timetable }
-import ./wall_clock
+import ./wall_clock { Span }
 
 // `period` is the part of the booking and its warm-up that falls on the day.
 pub data Demand { booking: Booking, period: Period, has_begun: Bool }
@@ -23,32 +24,111 @@ pub fn from_bookings(
   dates: [Date],
   now: Moment,
 ) -> List<RoomDay> {
+  // **Every room has a day for every date.**
+  claim result.size == hall.rooms.size * dates.size
+  claim every room in hall.rooms {
+    every date in dates {
+      any day in result { day.room == room.name and day.date == date }
+    }
+  }
+
+  // **No booking is left out of a day, or changes what another asks of it.**
+  claim every day in result {
+    any room in hall.rooms {
+      day.room == room.name
+        and day.demands == bookings.filter_map(
+          booking => demand_on(day.date, booking, room, hall.zone(), outdoor, now)
+        )
+    }
+  }
+
+  // Only today has minutes that are over.
+  claim every day in result {
+    wall_clock.earliest_to_come(hall.zone(), now) is (today, minute)
+      and day.now == if day.date == today { minute } else { 0 }
+  }
+
   zone = hall.zone()
-  (today, minute) = wall_clock.earliest_to_come(zone, now)
   var days = List<RoomDay>()
   for room in hall.rooms {
-    var room_days = dates.map(date => RoomDay {
-      room: room.name,
-      date,
-      now: if date == today { minute } else { 0 },
-      demands: [],
-    })
-
-    warm_up = 1m * room.warm_up_minutes(outdoor)
-    for booking in bookings {
-      if not room.is_named(booking.room) or booking.end <= booking.start { continue }
-      span = wall_clock.span(zone, booking.start - warm_up, booking.end)
-      for edit day in room_days {
-        part = span.on(day.date) else continue
-        day.demands.push(Demand { booking, period: part, has_begun: booking.start <= now })
-      }
-    }
-
-    days.append(room_days)
+    days.append(for_room(room, zone, bookings, outdoor, dates, now))
   }
 
   days.sort_by(day => day.date)
   days
+}
+
+fn for_room(
+  room: Room,
+  hall_zone: Zone,
+  bookings: [Booking],
+  outdoor: Celsius,
+  dates: [Date],
+  now: Moment,
+) -> List<RoomDay> {
+  claim result.size == dates.size
+  claim every index, day in result {
+    day.room == room.name
+      and day.date == dates[index]
+      and day.demands == bookings.filter_map(
+        booking => demand_on(day.date, booking, room, hall_zone, outdoor, now)
+      )
+  }
+
+  claim every day in result {
+    wall_clock.earliest_to_come(hall_zone, now) is (today, minute)
+      and day.now == if day.date == today { minute } else { 0 }
+  }
+
+  (today, minute) = wall_clock.earliest_to_come(hall_zone, now)
+  var days = dates.map(date => RoomDay {
+    room: room.name,
+    date,
+    now: if date == today { minute } else { 0 },
+    demands: [],
+  })
+
+  for at, booking in bookings {
+    invariant days.size == dates.size
+    invariant every day in days {
+      day.now == if day.date == today { minute } else { 0 }
+    }
+
+    invariant every index, day in days {
+      day.room == room.name
+        and day.date == dates[index]
+        and day.demands == bookings[..at].filter_map(
+          each => demand_on(day.date, each, room, hall_zone, outdoor, now)
+        )
+    }
+
+    span = heated_span(booking, room, hall_zone, outdoor) else continue
+    for edit day in days {
+      part = span.on(day.date) else continue
+      day.demands.push(Demand { booking, period: part, has_begun: booking.start <= now })
+    }
+  }
+
+  days
+}
+
+// From the start of the booking's warm-up to its end, or none if it asks nothing of this room.
+fn heated_span(booking: Booking, room: Room, hall_zone: Zone, outdoor: Celsius) -> Span? {
+  if not room.is_named(booking.room) or booking.end <= booking.start { return none }
+  wall_clock.span(hall_zone, booking.start - 1m * room.warm_up_minutes(outdoor), booking.end)
+}
+
+// What one booking asks of a room on a date. No other booking comes into it.
+pub spec fn demand_on(
+  date: Date,
+  booking: Booking,
+  room: Room,
+  hall_zone: Zone,
+  outdoor: Celsius,
+  now: Moment,
+) -> Demand? {
+  span = try heated_span(booking, room, hall_zone, outdoor)
+  Demand { booking, period: try span.on(date), has_begun: booking.start <= now }
 }
 
 // Returns the periods that the day's booked slots should hold.
