@@ -114,6 +114,16 @@ fn for_room(
 
 // From the start of the booking's warm-up to its end, or none if it asks nothing of this room.
 fn heated_span(booking: Booking, room: Room, hall_zone: Zone, outdoor: Celsius) -> Span? {
+  claim (result is not none) == (room.is_named(booking.room) and booking.start < booking.end)
+  claim if result is some(span) {
+    every moment: Moment {
+      if wall_clock.is_ordinary(moment)
+          and booking.start - 1m * room.warm_up_minutes(outdoor) <= moment < booking.end {
+        span.has(wall_clock.reading_at(hall_zone, moment))
+      }
+    }
+  }
+
   if not room.is_named(booking.room) or booking.end <= booking.start { return none }
   wall_clock.span(hall_zone, booking.start - 1m * room.warm_up_minutes(outdoor), booking.end)
 }

@@ -1,3 +1,4 @@
+import tzdata
 import ./helpers { at, date, london, utc }
 
 fn shown(start: Str, end: Str, day: Str) -> Period? {
@@ -36,4 +37,27 @@ test "a span has every reading of the hour that's repeated in autumn" {
 
 test "the longest span that a calendar can send covers today" {
   expect shown("0000-01-01 00:00", "9999-12-31 23:59", "2027-01-10") == at("00:00-24:00")
+}
+
+type NearbyMinutes = Int where -150 <= it <= 150
+type Length = Int where 1 <= it <= 150
+
+// The clocks change at midnight in Santiago and Havana, and by half an hour on Lord Howe Island.
+test "around any clock change, a span is no longer than it has to be, and time doesn't go back" (
+  after_change: NearbyMinutes,
+  length: Length,
+) {
+  name = each("Europe/London", "America/Santiago", "America/Havana", "Australia/Lord_Howe")
+  hall_zone = tzdata.load(name) else panic("that's a zone")
+  change = hall_zone.next_change(utc(each("2027-01-01 00:00", "2027-07-01 00:00")))
+    else panic("the clocks change twice a year")
+  start = change + 1m * after_change
+  readings = List.filled_by(length, passed => {
+    moment = start + 1m * passed
+    (moment.seconds() + hall_zone.offset_at(moment).seconds) / 60
+  })
+
+  whole = span(hall_zone, start, start + 1m * length)
+  expect readings.min() == whole.start and readings.max() == whole.end - 1
+  expect earliest_to_come(hall_zone, start) <= earliest_to_come(hall_zone, start + 1m * length)
 }
