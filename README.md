@@ -50,7 +50,7 @@ Proved, for all inputs:
 - When a day's update succeeds, its booked slots hold just the planned periods. No attempt makes more writes than twice the day's slots.
 - Every room has a day for each date asked for. The day has each of that room's bookings whose times fall on it, and what one booking asks doesn't depend on any other. A booking is dropped from the calendar's list only if it's canceled, over or too far ahead.
 - A booking asks for every minute that the hall's clock shows from the start of its warm-up to its end, across midnights and clock changes.
-- Canceling bookings takes no heat from the rest: a finished update heats each minute of theirs that it would have heated otherwise.
+- Canceling bookings takes no heat from the rest. If one run heated a minute of theirs that's still to come, so does any later run that finishes the day, even after failed attempts in between. That's for the same hall, outdoor temperature and caretaker's periods, with no booking added to that room's day.
 - Partway through an update, only a split or a join takes planned heat out (see [NOTES.md](NOTES.md)). A period that's already right is never touched, one that only changes its times goes straight from the old ones to the new, and no heat is added that isn't planned.
 - If a day has more slots for bookings than the caretaker is using, a finished update heats all that's still to come of its bookings and warm-ups, outside the caretaker's periods.
 - A plan heats an empty room, other than to warm it up, only in a gap between bookings and only when every slot is in use. No joined gap is longer than one that could have been joined and wasn't.
@@ -59,7 +59,7 @@ Proved, for all inputs:
 - A dry run writes nothing.
 
 Only tested:
-- That a booking asks for no more minutes than it has to.
+- That a booking asks for no more minutes than it has to, and that a later run never takes the hall's clock to be earlier, which the cancellation proof supposes.
 - That no other plan would cover the bookings with less heat, by comparing with an exhaustive search.
 - That each write of a split or a join is the one that loses least heat.
 - The services' JSON, the slot numbers and `If-Match`.

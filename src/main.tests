@@ -7,7 +7,7 @@ import server/scenarios {
   set_peer_behavior, start_command, wait,
 }
 import ./calendar { Booking }
-import ./helpers { Hours, booking, sample_hall }
+import ./helpers { Hours, booking, sample_hall, utc }
 import ./services { Intervention, Services, slot }
 
 with scenarios
@@ -95,6 +95,35 @@ test "canceling any booking takes no heat from the rest" (
     asked = kept.flat_map(times => List.filled_by(times.count + 1, hour => times.first - 1 + hour))
     heated = asked.filter(hour => is_heated_at(hour))
 
+    Peers.set_bookings(rest)
+    expect not heat().stdout.contains("FAILED")
+    expect heated.all(hour => is_heated_at(hour))
+  })
+}
+
+test "a cancellation at any hour takes no heat from what's left of the others" {
+  with_hall(() => {
+    // The overrides leave too few slots for the evening, until the morning's is free again.
+    Peers.set_slots([
+      each("empty", "override_off 11:00-11:30"),
+      each("empty", "override_off 17:30-17:45"),
+      "empty",
+      "empty",
+    ])
+    Peers.set_bookings(busy_day())
+    had_slots_for_all = not heat().stdout.contains("no slot is left")
+
+    var rest = busy_day()
+    _ = rest.remove(each(0..4))
+    now = each(10, 12, 13, 17)
+    asked = List.filled_by(24 - now, ahead => now + ahead).filter(hour => {
+      rest.any(kept => kept.start - 1h <= utc("2027-03-01 00:00") + 1h * hour < kept.end)
+    })
+
+    heated = asked.filter(hour => is_heated_at(hour))
+    if had_slots_for_all or now < 17 { expect not heated.is_empty() }
+
+    wait(1h * (now - 9))
     Peers.set_bookings(rest)
     expect not heat().stdout.contains("FAILED")
     expect heated.all(hour => is_heated_at(hour))

@@ -141,6 +141,11 @@ pub spec fn fits(timetable: Timetable, wanted: [Period]) -> Bool {
     })
 }
 
+// An update that began at `found` has done all of its work, and nothing else.
+pub spec fn is_finished(timetable: Timetable, found: Timetable, wanted: [Period]) -> Bool {
+  holds_exactly(timetable, wanted) and has_same_protected(timetable, found)
+}
+
 pub spec fn holds_exactly(timetable: Timetable, wanted: [Period]) -> Bool {
   (every period in wanted { timetable.slots.has(:booked(period)) })
     and (every slot in timetable.slots {

@@ -9,6 +9,8 @@ import ./rewrite
 import ./timetable { Timetable }
 import ./wall_clock { Span }
 
+part cancellation
+
 // `period` is the part of the booking and its warm-up that falls on the day.
 pub data Demand { booking: Booking, period: Period, has_begun: Bool }
 

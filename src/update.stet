@@ -63,8 +63,7 @@ fn preview_day(controller: Controller, day: RoomDay) -> Timetable {
 fn program_day(controller: Controller, day: RoomDay) -> Timetable {
   claim if succeeds {
     any Controller.read(_, _, _) returned found {
-      rewrite.holds_exactly(result, day.wanted(found.timetable))
-        and rewrite.has_same_protected(result, found.timetable)
+      rewrite.is_finished(result, found.timetable, day.wanted(found.timetable))
     }
   }
 

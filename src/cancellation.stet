@@ -1,0 +1,97 @@
+// A cancellation as it really happens: between two runs, of which the second is later, and starts
+// from the slots that the first one left.
+part of room_day
+
+// What a run gives `from_bookings`, besides the hall and the temperature.
+pub data Run { bookings: List<Booking>, dates: List<Date>, now: Moment }
+
+// **Canceling a booking leaves the others' demands as they were.** `day` and `later` are the same
+// room and date in two runs, and `later` has gained no booking.
+pub proof fn canceling_leaves_other_demands(
+  hall: Hall,
+  outdoor: Celsius,
+  first: Run,
+  second: Run,
+  day: RoomDay,
+  later: RoomDay,
+) {
+  require from_bookings(hall, first.bookings, outdoor, first.dates, first.now).has(day)
+  require from_bookings(hall, second.bookings, outdoor, second.dates, second.now).has(later)
+  require later.room == day.room, later.date == day.date
+  require every demand in later.demands { first.bookings.has(demand.booking) }
+  claim every demand in day.demands {
+    if second.bookings.has(demand.booking) { has_same_demand(later, demand) }
+  }
+
+  claim every demand in later.demands { has_same_demand(day, demand) }
+}
+
+// **Canceling one booking never removes another's heat.** One run took the slots from `found` to
+// `left`. A later one, after cancellations, takes them from `resumed` to `finished`. Each minute to
+// come that was heated, and that a booking still asks for, is heated still.
+//
+// `resumed` may be `left`, or whatever other runs and failed attempts have made of that since, as
+// the next two lemmas show.
+pub proof fn a_later_run_keeps_other_heat(
+  day: RoomDay,
+  found: Timetable,
+  left: Timetable,
+  later: RoomDay,
+  resumed: Timetable,
+  finished: Timetable,
+  minute: Int,
+) {
+  require rewrite.is_finished(left, found, day.wanted(found))
+  require follows_run(resumed, found, day.now)
+  require rewrite.is_finished(finished, resumed, later.wanted(resumed))
+  require every demand in later.demands { has_same_demand(day, demand) }
+  require day.now <= later.now <= minute, asks_for(later, minute)
+  claim if left.heats(minute) { finished.heats(minute) }
+
+  same_protected_periods(resumed, found)
+  plan.canceling_keeps_other_heat(
+    day.needs(found),
+    later.needs(resumed),
+    found.protected_periods(),
+    found.capacity(),
+    minute,
+  )
+}
+
+pub proof fn what_a_run_leaves_follows_it(day: RoomDay, found: Timetable, left: Timetable) {
+  require rewrite.is_finished(left, found, day.wanted(found))
+  claim follows_run(left, found, day.now)
+}
+
+pub proof fn so_does_any_part_of_a_later_run(
+  found: Timetable,
+  now: Minute,
+  later: RoomDay,
+  resumed: Timetable,
+  partway: Timetable,
+) {
+  require follows_run(resumed, found, now), now <= later.now
+  require rewrite.has_same_protected(partway, resumed)
+  require rewrite.keeps_heat(partway, resumed, later.wanted(resumed))
+  claim follows_run(partway, found, now)
+}
+
+// Since a run found these slots, the caretaker has changed nothing, and nobody has booked heat
+// further back in the past than that run did.
+spec fn follows_run(timetable: Timetable, found: Timetable, now: Minute) -> Bool {
+  rewrite.has_same_protected(timetable, found) and every slot in timetable.slots {
+    if slot is :booked(period) { period.start >= found.running_since(now) }
+  }
+}
+
+spec fn has_same_demand(day: RoomDay, demand: Demand) -> Bool {
+  any own in day.demands {
+    own.booking == demand.booking and own.period == demand.period
+  }
+}
+
+proof fn same_protected_periods(after: Timetable, before: Timetable) {
+  require rewrite.has_same_protected(after, before)
+  claim after.protected_periods() == before.protected_periods()
+  claim after.capacity() == before.capacity()
+}
