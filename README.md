@@ -55,7 +55,7 @@ Proved, for all inputs:
 - If a day has more slots for bookings than the caretaker is using, a finished update heats all that's still to come of its bookings and warm-ups, outside the caretaker's periods.
 - A plan heats an empty room, other than to warm it up, only in a gap between bookings and only when every slot is in use. No joined gap is longer than one that could have been joined and wasn't.
 - A warm-up is the fewest minutes that reach the target at the room's rate.
-- The check for cold finds exactly those minutes still to come that a booking asks for and the slots don't heat.
+- The list of uncovered bookings has every minute still to come that a booking asks for and the slots don't heat, every booking on a day that failed, and every booking with an unknown room or no duration. It has no false alarms.
 - A dry run writes nothing.
 
 Only tested:
@@ -64,6 +64,7 @@ Only tested:
 - That each write of a split or a join is the one that loses least heat.
 - The services' JSON, the slot numbers and `If-Match`.
 - Recovery from errors, lost replies, late writes, kills and signals, two runs at once, and a caretaker who acts during an update. A fake controller checks the slot rules at every write.
+- Reporting a warm-up that started late, and the cause that's given for each cold spell.
 - The hirers' hours, the report's text and the exit codes.
 
 Checked at run time: after each write, the controller's reply has to show exactly that change.

@@ -22,22 +22,50 @@ pub data Uncovered { booking: Booking, problem: Problem }
 
 // Returns every problem, in the order in which the bookings start.
 pub fn uncovered(hall: Hall, bookings: [Booking], results: [DayResult]) -> List<Uncovered> {
+  // **Every booking is heated, or it's listed.**
+  claim every each in results {
+    every demand in each.day.demands { accounts_for(result, each, demand) }
+  }
+
+  claim every booking in bookings {
+    if booking.end <= booking.start
+        or every room in hall.rooms { not room.is_named(booking.room) } {
+      any entry in result { entry.booking == booking }
+    }
+  }
+
+  // There are no false alarms.
+  claim every entry in result { is_justified(entry, hall, results) }
+
   var found =
     bookings.filter_map(booking => Uncovered { booking, problem: try mistake(hall, booking) })
-  for DayResult { day, outcome } in results {
-    for demand in day.demands {
-      problems: List<Problem> = match outcome {
-        :programmed(timetable) =>
-          cold_spells(demand, timetable, day.now).map(cold => Problem.cold(day.date, cold))
-        :failed(_) => [:unconfirmed(day.date)]
-      }
-
-      found.append(problems.map(problem => Uncovered { booking: demand.booking, problem }))
+  for at, next in results {
+    invariant every entry in found { is_justified(entry, hall, results) }
+    invariant every each in results[..at] {
+      every demand in each.day.demands { accounts_for(found, each, demand) }
     }
+
+    found.append(uncovered_on(next))
   }
 
   found.sort_by(each => (each.booking.start, each.booking.id[..]))
   found
+}
+
+fn uncovered_on(each: DayResult) -> List<Uncovered> {
+  claim every demand in each.day.demands { accounts_for(result, each, demand) }
+  claim every entry in result { shows(each, entry) }
+
+  DayResult { day, outcome } = each
+  day.demands.flat_map(demand => {
+    problems: List<Problem> = match outcome {
+      :programmed(timetable) =>
+        cold_spells(demand, timetable, day.now).map(cold => Problem.cold(day.date, cold))
+      :failed(_) => [:unconfirmed(day.date)]
+    }
+
+    problems.map(problem => Uncovered { booking: demand.booking, problem })
+  })
 }
 
 fn mistake(hall: Hall, booking: Booking) -> Problem? {
@@ -49,6 +77,13 @@ fn cold_spells(demand: Demand, timetable: Timetable, now: Minute) -> List<Cold> 
   // Of the minutes still to come, just those that are asked for and not heated are listed.
   claim every minute in now..minutes_per_day {
     lists(result, minute) == (demand.period.has(minute) and not timetable.heats(minute))
+  }
+
+  // A minute that's over isn't listed without cause either.
+  claim every cold in result {
+    every minute in cold.period.start..cold.period.end {
+      demand.period.has(minute) and not timetable.heats(minute)
+    }
   }
 
   // A late warm-up matters until the booking begins. Slots that are over get reused, so nothing is
@@ -90,4 +125,44 @@ fn cause_at(minute: Int, timetable: Timetable, now: Minute) -> Cause {
 
 spec fn lists(spells: [Cold], minute: Int) -> Bool {
   any cold in spells { cold.period.start <= minute < cold.period.end }
+}
+
+// If the day failed, the booking is listed as unconfirmed. Otherwise each of its minutes that's
+// still to come is heated, or is listed as cold.
+spec fn accounts_for(found: [Uncovered], each: DayResult, demand: Demand) -> Bool {
+  match each.outcome {
+    :failed(_) =>
+      found.has(Uncovered { booking: demand.booking, problem: :unconfirmed(each.day.date) })
+    :programmed(timetable) => every minute in each.day.now..minutes_per_day {
+      if demand.period.has(minute) and not timetable.heats(minute) {
+        any entry in found {
+          entry.booking == demand.booking
+            and entry.problem is :cold(date, cold)
+            and date == each.day.date
+            and cold.period.has(minute)
+        }
+      }
+    }
+  }
+}
+
+spec fn is_justified(entry: Uncovered, hall: Hall, results: [DayResult]) -> Bool {
+  match entry.problem {
+    :unknown_room => every room in hall.rooms { not room.is_named(entry.booking.room) }
+    :no_duration => entry.booking.end <= entry.booking.start
+    :unconfirmed(_) | :cold(_, _) => any each in results { shows(each, entry) }
+  }
+}
+
+spec fn shows(each: DayResult, entry: Uncovered) -> Bool {
+  any demand in each.day.demands {
+    demand.booking == entry.booking and match each.outcome {
+      :failed(_) => entry.problem == :unconfirmed(each.day.date)
+      :programmed(timetable) => entry.problem is :cold(date, cold)
+        and date == each.day.date
+        and every minute in cold.period.start..cold.period.end {
+          demand.period.has(minute) and not timetable.heats(minute)
+        }
+    }
+  }
 }
