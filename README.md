@@ -55,6 +55,7 @@ Proved, for all inputs:
 - If a day has more slots for bookings than the caretaker is using, a finished update heats all that's still to come of its bookings and warm-ups, outside the caretaker's periods.
 - A plan heats an empty room, other than to warm it up, only in a gap between bookings and only when every slot is in use. No joined gap is longer than one that could have been joined and wasn't.
 - A warm-up is the fewest minutes that reach the target at the room's rate.
+- Every day has a result, whatever fails. In a real run, a day counts as programmed only if its update finished, and is judged by the slots that the controller last showed.
 - The list of uncovered bookings has every minute still to come that a booking asks for and the slots don't heat, every booking on a day that failed, and every booking with an unknown room or no duration. It has no false alarms.
 - A dry run writes nothing.
 

@@ -26,6 +26,8 @@ pub fn from_settings() -> Controller {
 }
 
 pub fn Controller.read(self, room: Str, date: Date) -> Snapshot {
+  claim if succeeds { result.room == room and result.date == date }
+
   @api.get_json<DayJson>("/rooms/{room}/days/{date}").snapshot(room, date)
 }
 
@@ -34,6 +36,7 @@ pub fn Controller.read(self, room: Str, date: Date) -> Snapshot {
 pub fn Controller.write(self, seen: Snapshot, write: Write) -> Snapshot {
   proved require seen.timetable.allows(write)
   claim if succeeds { result.timetable == seen.timetable.after(write) }
+  claim if succeeds { result.room == seen.room and result.date == seen.date }
 
   version = "\"{seen.version}\""
   body = json.encode(slot_json(write.slot))

@@ -18,6 +18,16 @@ pub fn program_days(
   is_dry_run: Bool,
   should_stop: fn() -> Bool,
 ) -> List<DayResult> {
+  // **Every day has a result,** whatever fails.
+  claim result.map(each => each.day) == days
+
+  // In a real run, a day counts as programmed only with the slots that its own update ended with.
+  claim every each in result {
+    if each.outcome is :programmed(timetable) and not is_dry_run {
+      was_programmed(each.day, timetable)
+    }
+  }
+
   var results = List<DayResult>(), why_stopped: Str? = none
   for day in days {
     if should_stop() { why_stopped = "the run was interrupted" }
@@ -36,9 +46,15 @@ pub fn program_days(
   results
 }
 
+spec fn was_programmed(day: RoomDay, timetable: Timetable) -> Bool {
+  any program_day(_, given) returned left { given == day and left == timetable }
+}
+
 // Each attempt reads and plans afresh, since a write may have been made though its reply was lost,
 // or been refused because the caretaker had just changed the day.
 fn program_with_retries(controller: Controller, day: RoomDay, is_dry_run: Bool) -> Timetable {
+  claim if succeeds and not is_dry_run { was_programmed(day, result) }
+
   backoff.retry(
     () => if is_dry_run { preview_day(controller, day) } else { program_day(controller, day) },
     should_retry: may_pass,
@@ -64,6 +80,16 @@ fn program_day(controller: Controller, day: RoomDay) -> Timetable {
   claim if succeeds {
     any Controller.read(_, _, _) returned found {
       rewrite.is_finished(result, found.timetable, day.wanted(found.timetable))
+    }
+  }
+
+  // The result is what the controller last showed of this very room and date.
+  claim before Controller.read(_, room, date) { room == day.room and date == day.date }
+  claim if succeeds {
+    if Controller.write called {
+      last Controller.write(_, _, _) returned written and written.timetable == result
+    } else {
+      last Controller.read(_, _, _) returned found and found.timetable == result
     }
   }
 
