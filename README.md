@@ -57,15 +57,17 @@ Proved, for all inputs:
 - A warm-up is the fewest minutes that reach the target at the room's rate.
 - Every day has a result, whatever fails. In a real run, a day counts as programmed only if its update finished, and is judged by the slots that the controller last showed.
 - The list of uncovered bookings has every minute still to come that a booking asks for and the slots don't heat, every booking on a day that failed, and every booking with an unknown room or no duration. It has no false alarms.
+- A run exits with 0 just when no day failed and that list is empty, so that every booking is heated, and with 1 just when no day failed and it isn't. If it exits with 2, it has written nothing.
 - A dry run writes nothing.
 
 Only tested:
 - That a booking asks for no more minutes than it has to, and that a later run never takes the hall's clock to be earlier, which the cancellation proof supposes.
 - That no other plan would cover the bookings with less heat, by comparing with an exhaustive search.
 - That each write of a split or a join is the one that loses least heat.
+- That the calendar is asked for bookings far enough ahead, and the matching of room names.
 - The services' JSON, the slot numbers and `If-Match`.
 - Recovery from errors, lost replies, late writes, kills and signals, two runs at once, and a caretaker who acts during an update. A fake controller checks the slot rules at every write.
 - Reporting a warm-up that started late, and the cause that's given for each cold spell.
-- The hirers' hours, the report's text and the exit codes.
+- The hirers' hours, and the report's text.
 
 Checked at run time: after each write, the controller's reply has to show exactly that change.

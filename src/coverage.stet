@@ -166,3 +166,12 @@ spec fn shows(each: DayResult, entry: Uncovered) -> Bool {
     }
   }
 }
+
+// The day was programmed, and its slots heat every minute still to come that a booking asks for.
+pub spec fn is_fully_heated(each: DayResult) -> Bool {
+  each.outcome is :programmed(timetable) and every demand in each.day.demands {
+    every minute in max(demand.period.start, each.day.now)..demand.period.end {
+      timetable.is_booked_at(minute) or timetable.is_switched_on_at(minute)
+    }
+  }
+}

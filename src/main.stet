@@ -15,7 +15,7 @@ import ./hall { Celsius, Hall }
 import ./hours
 import ./report
 import ./room_day
-import ./update
+import ./update { DayResult }
 import ./wall_clock
 
 // The only call that changes anything is `Controller.write`, whose callers have to prove it safe.
@@ -44,6 +44,58 @@ type Failure { exit: Exit, message: LogLine }
 
 fn run(options: Options) -> Exit {
   claim if options.dry_run { Controller.write never called }
+
+  // **Exit code 0 means that every booking is heated,** on every day that was planned.
+  claim if succeeds and result is :all_covered {
+    last update.program_days(_, _, _, _) returned results
+      and every each in results { coverage.is_fully_heated(each) }
+  }
+
+  // Each code means just what README.md says, and only a finished run can give 0 or 1.
+  claim if succeeds {
+    last update.program_days(_, _, _, _) returned results
+      and last coverage.uncovered(_, _, _) returned found
+      and match result {
+        :all_covered => found.size == 0 and not has_failure(results)
+        :some_uncovered => found.size > 0 and not has_failure(results)
+        :incomplete => has_failure(results)
+        :bad_setup => false
+      }
+  }
+
+  claim succeeds
+    or fails Failure { exit: :incomplete, .. }
+    or (fails Failure { exit: :bad_setup, .. } and Controller.write never called)
+
+  // Nothing is dropped between the calendar and the report: each step gets all that the last made.
+  claim before room_day.from_bookings(described, planned, outdoor, asked, at) {
+    last Calendar.bookings(_, from, _) returned listed
+      and planned == listed
+      and at == from
+      and outdoor == options.outdoor
+      and asked.size == options.days
+      and wall_clock.earliest_to_come(described.zone(), at) is (first, _)
+      and every ahead, date in asked { first.plus_days(ahead) == date }
+  }
+
+  claim before update.program_days(_, given, is_dry_run, _) {
+    last room_day.from_bookings(_, _, _, _, _) returned made
+      and given == made
+      and is_dry_run == options.dry_run
+  }
+
+  claim before coverage.uncovered(_, checked, judged) {
+    last Calendar.bookings(_, _, _) returned listed
+      and checked == listed
+      and last update.program_days(_, _, _, _) returned made
+      and judged == made
+  }
+
+  claim before report.uncovered(shown, _) {
+    last coverage.uncovered(_, _, _) returned found and shown == found
+  }
+
+  claim if succeeds { report.uncovered called and io.write_stdout returned _ }
 
   (hall, diary, heating) = (
     settings.json_file<Hall>(options.hall.path()),
@@ -92,11 +144,23 @@ fn run(options: Options) -> Exit {
   if uncovered.is_empty() { :all_covered } else { :some_uncovered }
 }
 
+spec fn has_failure(results: [DayResult]) -> Bool {
+  any each in results { each.outcome is not :programmed(_) }
+}
+
 fn days_after(today: Date, count: Int) -> Date {
   today.plus_days(count) else panic("the clock is more than a year short of 10000")
 }
 
 fn main() -> u8 {
+  claim if run called {
+    (result == 0) == (run returned :all_covered) and (result == 1) == (run returned :some_uncovered)
+  }
+
+  claim if result == 2 {
+    not run called or run failed Failure { exit: :bad_setup, .. }
+  }
+
   options = cli.read<Options>("hall-heating") catch e { return cli.report(e) }
 
   // The report names each call that failed for good, so the client needn't log every attempt.
