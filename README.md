@@ -58,6 +58,7 @@ Proved, for all inputs:
 - Every day has a result, whatever fails. In a real run, a day counts as programmed only if its update finished, and is judged by the slots that the controller last showed.
 - The list of uncovered bookings has every minute still to come that a booking asks for and the slots don't heat, every booking on a day that failed, and every booking with an unknown room or no duration. It has no false alarms.
 - A run exits with 0 just when no day failed and that list is empty, so that every booking is heated, and with 1 just when no day failed and it isn't. If it exits with 2, it has written nothing.
+- Each minute of booked heat on a programmed day is counted exactly once: for the day's first booking that asks for it, or else as a joined gap. An override that's on is counted only where a booking asks for it.
 - A dry run writes nothing.
 
 Only tested:
@@ -68,6 +69,6 @@ Only tested:
 - The services' JSON, the slot numbers and `If-Match`.
 - Recovery from errors, lost replies, late writes, kills and signals, two runs at once, and a caretaker who acts during an update. A fake controller checks the slot rules at every write.
 - Reporting a warm-up that started late, and the cause that's given for each cold spell.
-- The hirers' hours, and the report's text.
+- That each booking's hours go under the right hirer's name, and the report's text.
 
 Checked at run time: after each write, the controller's reply has to show exactly that change.

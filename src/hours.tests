@@ -46,3 +46,42 @@ test "an override counts only where it heats a booking" {
   ]
   expect hours([booking("Yoga", "09:00-11:00")], slots).summary() == "Yoga 120, gaps 0"
 }
+
+// Each spelling, and which of two hirers it means.
+table Spelling | text: Str | hirer: Size {
+  art          | "Art"     | 0
+  loud_art     | " ART"    | 0
+  yoga         | "yoga"    | 1
+}
+
+test "each hirer has the hours of their own bookings, over all the days that were programmed" (
+  days: [([(Spelling, helpers.Hours); 3], helpers.FirstHour, Bool); 3],
+) {
+  var results = List<DayResult>(), expected = [0, 0]
+  for (booked, heated_from, has_failed) in days {
+    demands = booked.map(((spelling, times)) => room_day.Demand {
+      booking: booking(spelling.text, "{times.period()}"),
+      period: times.period(),
+      has_begun: false,
+    })
+
+    on = period.Period { start: heated_from * 60, end: 24 * 60 }
+    timetable = Timetable { slots: [:booked(on)] }
+    results.push(DayResult {
+      day: RoomDay { room: "Main", date: date("2027-03-01"), now: 0, demands },
+      outcome: if has_failed { :failed("down") } else { :programmed(timetable) },
+    })
+
+    for hour in heated_from..24 {
+      (spelling, _) =
+        booked.first_where(((_, times)) => times.period().has(hour * 60)) else continue
+      if not has_failed { expected[spelling.hirer] += 60 }
+    }
+  }
+
+  shares = add_up(results).shares
+  for hirer, name in ["art", "yoga"] {
+    own = shares.filter(share => share.hirer.lower_ascii() == name)
+    expect own.size <= 1 and own.sum(share => share.minutes) == expected[hirer]
+  }
+}

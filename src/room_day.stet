@@ -163,7 +163,7 @@ fn RoomDay.needs(self, timetable: Timetable) -> List<Period> {
   )
 }
 
-spec fn asks_for(day: RoomDay, minute: Int) -> Bool {
+pub spec fn asks_for(day: RoomDay, minute: Int) -> Bool {
   any demand in day.demands { demand.period.start <= minute < demand.period.end }
 }
 
