@@ -7,7 +7,7 @@ import server/scenarios {
   set_peer_behavior, start_command, wait,
 }
 import ./calendar { Booking }
-import ./helpers { Hours, booking, sample_hall, utc }
+import ./helpers { Hours, at, booking, sample_hall, utc }
 import ./services { Intervention, Services, slot }
 
 with scenarios
@@ -144,6 +144,14 @@ test "the last day has the warm-up of a booking that's just after it" {
     expect heat().exit_code == 0
     expect Peers.slots() == ["booked 23:45-24:00"]
     expect Peers.writes == 1
+  })
+}
+
+test "the calendar is read far enough ahead for whichever room is slowest that day" {
+  with_hall(() => {
+    Peers.set_bookings([booking("Vigil", "00:07-02:00", room: "Annex", days_ahead: 1)])
+    expect run_command("hall.json --outdoor 18 --days 1").exit_code == 0
+    expect Peers.slots("Annex 2027-03-01") == ["booked 23:59-24:00"]
   })
 }
 
@@ -284,6 +292,63 @@ test "a booking on a day that couldn't be programmed is reported" {
   })
 }
 
+// The proofs stop short of the calendar's query and the report's text, so this test judges a run
+// just by the bookings, the controller's slots and what was printed.
+type Event = book(Hours, is_annex: Bool, is_tomorrow: Bool) | cancel_oldest | two_hours_pass
+
+test "as bookings come and go, the report lists just the minutes that are cold" (
+  events: [Event; 7],
+  off: Hours,
+) {
+  with_hall(() => {
+    Peers.set_slots(["override_off {off.period()}", "empty"])
+    var bookings: List<Booking> = [booking("Fair", "08:00-20:00")], now = 9 * 60
+    for number, event in events {
+      match event {
+        :book(times, is_annex, is_tomorrow) => bookings.push(
+          booking(
+            "Hirer{number}",
+            "{times.period()}",
+            room: if is_annex { "Annex" } else { "Main" },
+            days_ahead: if is_tomorrow { 1 } else { 0 },
+          )
+        )
+        :cancel_oldest => if not bookings.is_empty() { _ = bookings.remove(0) }
+        :two_hours_pass => {
+          wait(2h)
+          now += 120
+        }
+      }
+
+      Peers.set_bookings(bookings)
+      run = run_command("hall.json --outdoor 12 --days 2")
+      lines = uncovered_lines(run)
+      expect run.exit_code == if lines == ["None."] { 0 } else { 1 }
+      for held in bookings { expect_heated_or_listed(held, now, lines) }
+    }
+  })
+}
+
+// Minutes count from the start of the first day. Everything here happens on a half hour.
+fn expect_heated_or_listed(held: Booking, now: Int, lines: [Text]) {
+  warm_up = if held.room == "Main" { 60m } else { 30m }
+  for minute in now..48 * 60 by 30 {
+    if not (held.start - warm_up <= utc("2027-03-01 00:00") + 1m * minute < held.end) { continue }
+    (day, clock) = (1 + minute / 1440, minute % 1440)
+    is_heated = Peers.slots("{held.room} 2027-03-0{day}").any(text => {
+      text.strip_prefix("booked ") is some(times) and at(times).has(clock)
+    })
+
+    is_listed = lines.any(line => {
+      line.cut_text("({held.id}) no heat ") is (_, some(rest))
+        and rest.contains(" {day} Mar:")
+        and at(rest.cut(' ').0).has(clock)
+    })
+
+    expect is_heated != is_listed
+  }
+}
+
 // ## Failures and races
 
 // Leaves the controller three writes from `busy_slots`, with both a split and a join to make.
@@ -302,6 +367,23 @@ test "whatever fails, success is true, and the next run finishes the job" {
 
     wait(1m)  // Any write that was held up arrives in this time.
     expect has_finished_the_hard_update()
+  })
+}
+
+test "an outage in the middle of a split is reported, and costs only the part being split off" {
+  with_hall(() => {
+    spare_slot = "/rooms/Main/days/2027-03-01/slots/3"
+    Peers.set_slots(["booked 10:00-14:00", "booked 19:00-22:00", "empty"])
+    Peers.set_bookings(busy_day().filter(each => each.hirer != "Scouts"))
+    set_peer_behavior("controller", Behavior { path: spare_slot, response: :status(503) })
+    failed = heat()
+    expect failed.exit_code == 3
+    expect uncovered_lines(failed).any(line => line.contains("(lunch club) heat not confirmed"))
+    expect Peers.slots() == ["booked 10:00-12:00", "booked 19:00-22:00"]
+
+    set_peer_behavior("controller", Behavior { path: spare_slot })
+    expect heat().exit_code == 0
+    expect Peers.slots() == ["booked 10:00-12:00", "booked 12:15-14:00", "booked 19:00-22:00"]
   })
 }
 
