@@ -39,7 +39,11 @@ pub fn Calendar.bookings(self, from: Moment, to: Moment) -> List<Booking> {
 fn Listing.standing(self, from: Moment, to: Moment) -> List<Booking> {
   // A booking that stands is never dropped, whichever others are canceled.
   claim every booking in @bookings {
-    if not booking.canceled and booking.end > from and booking.start < to { result.has(booking) }
+    if not booking.canceled
+        and (booking.end > from or booking.start > from)
+        and booking.start < to {
+      result.has(booking)
+    }
   }
 
   claim every booking in result { @bookings.has(booking) and not booking.canceled }

@@ -68,6 +68,10 @@ fn run(options: Options) -> Exit {
     or (fails Failure { exit: :bad_setup, .. } and Controller.write never called)
 
   // Nothing is dropped between the calendar and the report: each step gets all that the last made.
+  claim before Calendar.bookings(_, from, _) {
+    any Clock.now() returned moment { from == moment }
+  }
+
   claim before room_day.from_bookings(described, planned, outdoor, asked, at) {
     last Calendar.bookings(_, from, _) returned listed
       and planned == listed

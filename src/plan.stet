@@ -39,17 +39,8 @@ pub fn periods(needs: [Period], protected: [Period], capacity: Size) -> List<Per
     if covers(result, minute) and not covers(needs, minute) { result.size == capacity }
   }
 
-  // **And then across the shortest gaps.** No joined gap is longer than one that was left open,
-  // unless a protected period kept that one open.
-  claim every at in 1..result.size {
-    if is_clear(protected, result[at - 1].end, result[at].start) {
-      every minute in 0..minutes_per_day {
-        if covers(result, minute) {
-          minutes_since_need(needs, minute) <= result[at].start - result[at - 1].end
-        }
-      }
-    }
-  }
+  // **And then across the shortest gaps.**
+  claim joins_shortest_gaps(result, needs, protected)
 
   var runs = find_runs(needs, protected, capacity)
   spec var longest_joined = 0

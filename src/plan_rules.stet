@@ -55,6 +55,19 @@ spec fn stretches_before(needs: [Period], protected: [Period], end: Int) -> Int 
   stretches_before(needs, protected, end - 1) + if is_first_need { 1 } else { 0 }
 }
 
+// No joined gap is longer than one that was left open, unless a protected period kept that open.
+pub spec fn joins_shortest_gaps(planned: [Period], needs: [Period], protected: [Period]) -> Bool {
+  every at in 1..planned.size {
+    if is_clear(protected, planned[at - 1].end, planned[at].start) {
+      every minute in 0..minutes_per_day {
+        if covers(planned, minute) {
+          minutes_since_need(needs, minute) <= planned[at].start - planned[at - 1].end
+        }
+      }
+    }
+  }
+}
+
 // How far `minute` is into a gap. At a gap's last minute, that's the gap's length.
 spec fn minutes_since_need(needs: [Period], minute: Int) -> Int {
   claim every earlier in 0..=minute {

@@ -143,9 +143,42 @@ pub spec fn demand_on(
   Demand { booking, period: try span.on(date), has_begun: booking.start <= now }
 }
 
+// **A booking asks for all of its time,** from the start of its warm-up, on whichever day it falls.
+pub proof fn a_booking_asks_for_every_moment(
+  hall: Hall,
+  outdoor: Celsius,
+  run: Run,
+  room: Room,
+  booking: Booking,
+  moment: Moment,
+  day: RoomDay,
+  minute: Int,
+) {
+  require hall.rooms.has(room), run.bookings.has(booking), room.is_named(booking.room)
+  require wall_clock.is_ordinary(moment), booking.start < booking.end
+  require booking.start - 1m * room.warm_up_minutes(outdoor) <= moment < booking.end
+  require from_bookings(hall, run.bookings, outdoor, run.dates, run.now).has(day)
+  require day.room == room.name, 0 <= minute < minutes_per_day
+  require wall_clock.reading_of(day.date, minute) == wall_clock.reading_at(hall.zone(), moment)
+  claim any demand in day.demands { demand.booking == booking and demand.period.has(minute) }
+
+  prove day.demands == run.bookings.filter_map(
+    each => demand_on(day.date, each, room, hall.zone(), outdoor, run.now)
+  )
+  prove heated_span(booking, room, hall.zone(), outdoor) is not none
+  prove demand_on(day.date, booking, room, hall.zone(), outdoor, run.now) is some(demand)
+    and demand.period.has(minute)
+}
+
 // Returns the periods that the day's booked slots should hold.
 pub fn RoomDay.wanted(self, timetable: Timetable) -> List<Period> {
   claim rewrite.fits(timetable, result)
+
+  // The planner gets all the needs and all the slots, so its promises hold for the real day.
+  claim plan.joins_shortest_gaps(result, @needs(timetable), timetable.protected_periods())
+  claim every minute in 0..minutes_per_day {
+    if covers(result, minute) and not asks_for(self, minute) { result.size == timetable.capacity() }
+  }
 
   plan.periods(@needs(timetable), timetable.protected_periods(), timetable.capacity())
 }

@@ -29,8 +29,13 @@ pub fn span(hall_zone: Zone, start: Moment, end: Moment) -> Span {
     if is_ordinary(moment) and start <= moment < end { result.has(reading_at(hall_zone, moment)) }
   }
 
+  // So `Span.on` can't overflow.
+  claim is_small(result)
+
   var whole = Span { start: Int.max_value(), end: Int.min_value() }, from = start
   while from < end {
+    invariant is_small(whole)
+      or (from == start and whole.start == Int.max_value() and whole.end == Int.min_value())
     invariant every moment: Moment {
       if is_ordinary(moment) and start <= moment < from { whole.has(reading_at(hall_zone, moment)) }
     }
@@ -43,6 +48,10 @@ pub fn span(hall_zone: Zone, start: Moment, end: Moment) -> Span {
   }
 
   whole
+}
+
+spec fn is_small(whole: Span) -> Bool {
+  -(1 << 40) < whole.start < 1 << 40 and -(1 << 40) < whole.end < 1 << 40
 }
 
 // Returns the part of the span that falls on this date.
