@@ -45,30 +45,44 @@ Only slots that need to change are written, so it can be run as often as you lik
 
 ## What's proved, and what's tested
 
-Proved, for all inputs:
+The proofs cover all inputs, but don't rule out a panic.
+
+### The slots
+Proved:
 - Judged against the day as the controller last showed it, every write is to a slot that exists, overlaps no other slot, and replaces no frost period or override.
 - When a day's update succeeds, its booked slots hold just the planned periods. No attempt makes more writes than twice the day's slots.
-- Every room has a day for each date asked for. The day has each of that room's bookings whose times fall on it, and what one booking asks doesn't depend on any other. A booking is dropped from the calendar's list only if it's canceled, over or too far ahead.
-- A booking asks for every minute that the hall's clock shows from the start of its warm-up to its end, across midnights and clock changes.
-- Canceling bookings takes no heat from the rest. If one run heated a minute of theirs that's still to come, so does any later run that finishes the day, even after failed attempts in between. That's for the same hall, outdoor temperature and caretaker's periods, with no booking added to that room's day.
-- Partway through an update, only a split or a join takes planned heat out (see [NOTES.md](NOTES.md)). A period that's already right is never touched, one that only changes its times goes straight from the old ones to the new, and no heat is added that isn't planned.
-- If a day has more slots for bookings than the caretaker is using, a finished update heats all that's still to come of its bookings and warm-ups, outside the caretaker's periods.
-- A plan heats an empty room, other than to warm it up, only in a gap between bookings and only when every slot is in use. No joined gap is longer than one that could have been joined and wasn't.
-- A warm-up is the fewest minutes that reach the target at the room's rate.
-- Every day has a result, whatever fails. In a real run, a day counts as programmed only if its update finished, and is judged by the slots that the controller last showed.
-- The list of uncovered bookings has every minute still to come that a booking asks for and the slots don't heat, every booking on a day that failed, and every booking with an unknown room or no duration. It has no false alarms.
-- A run exits with 0 just when no day failed and that list is empty, so that every booking is heated, and with 1 just when no day failed and it isn't. If it exits with 2, it has written nothing.
-- Each minute of booked heat on a programmed day is counted exactly once: for the day's first booking that asks for it, or else as a joined gap. An override that's on is counted only where a booking asks for it.
+- Partway through an attempt, only a split or a join takes planned heat out (see [NOTES.md](NOTES.md)). A period that's already right is never touched, one that only changes its times goes straight from the old ones to the new, and no heat is added that isn't planned.
 - A dry run writes nothing.
 
 Only tested:
-- That a booking asks for no more minutes than it has to, and that a later run never takes the hall's clock to be earlier, which the cancellation proof supposes.
-- That no other plan would cover the bookings with less heat, by comparing with an exhaustive search.
 - That each write of a split or a join is the one that loses least heat.
-- That the calendar is asked for bookings far enough ahead, and the matching of room names.
-- The services' JSON, the slot numbers and `If-Match`.
+- The services' JSON, the addresses, the slot numbers and `If-Match`.
 - Recovery from errors, lost replies, late writes, kills and signals, two runs at once, and a caretaker who acts during an update. A fake controller checks the slot rules at every write.
-- Reporting a warm-up that started late, and the cause that's given for each cold spell.
-- That each booking's hours go under the right hirer's name, and the report's text.
 
 Checked at run time: after each write, the controller's reply has to show exactly that change.
+
+### Who gets heat
+Proved:
+- A warm-up is the fewest minutes that reach the target at the room's rate.
+- Every room is planned for every day that was asked for. On those days, a booking asks for each minute that the hall's clock shows from the start of its warm-up to its end, across midnights and clock changes, and whatever the other bookings are.
+- If a day has more slots for bookings than the caretaker is using, a finished update heats all that's still to come of its bookings and warm-ups, outside the caretaker's periods.
+- Canceling bookings takes no heat from the rest. If one run heated a minute of theirs that's still to come, so does any later run that finishes the day, even after failed attempts in between. That's for the same hall, outdoor temperature and caretaker's periods, with no booking added to that room's day.
+- A plan heats a minute that no booking asks for only in a gap between bookings, and only when every slot is in use. No joined gap is longer than one that could have been joined and wasn't.
+
+Only tested:
+- That the calendar is read far enough ahead, and the matching of room names.
+- That a booking asks for no more minutes than it has to, and gives up its slot once it's over.
+- That a later run never takes the hall's clock to be earlier, which the cancellation proof supposes.
+- That no other plan would cover the bookings with less heat, by comparing with an exhaustive search.
+
+### The report
+Proved:
+- Every day has a result, whatever the controller does. In a real run, a day counts as programmed only if its update finished, and it's judged by the slots that the controller last showed.
+- The list of uncovered bookings has every minute still to come that a booking asks for and the slots don't heat, every booking on a day that failed, and every booking with an unknown room or no duration. It has no false alarms.
+- A run exits with 0 only if no day failed and that list is empty, so that all that's still to come of every booking on those days is heated, or in a dry run would be. It exits with 1 only if no day failed and the list isn't empty, and with 2 only if it has written nothing.
+- Each minute of booked heat on a programmed day is counted exactly once: for the first booking that asks for it, or else as a joined gap. An override that's on is counted only where a booking asks for it.
+
+Only tested:
+- Reporting a warm-up that started late, and the cause that's given for each cold spell.
+- That each booking's hours go under the right hirer's name.
+- Printing the periods, the hours and the list as text.
