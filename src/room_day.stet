@@ -92,10 +92,8 @@ fn for_room(
 
   for at, booking in bookings {
     invariant days.size == dates.size
-    invariant every day in days {
-      day.now == if day.date == today { minute } else { 0 }
-    }
 
+    // Each day has the demands of the bookings so far.
     invariant every index, day in days {
       day.room == room.name
         and day.date == dates[index]

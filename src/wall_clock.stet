@@ -36,6 +36,8 @@ pub fn span(hall_zone: Zone, start: Moment, end: Moment) -> Span {
   while from < end {
     invariant is_small(whole)
       or (from == start and whole.start == Int.max_value() and whole.end == Int.min_value())
+
+    // The offset is steady from `from` to `until`, so those two bound every reading in between.
     invariant every moment: Moment {
       if is_ordinary(moment) and start <= moment < from { whole.has(reading_at(hall_zone, moment)) }
     }
