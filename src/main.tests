@@ -467,6 +467,15 @@ test "one room's failure doesn't leave another cold" {
   })
 }
 
+test "a room that never answers doesn't leave another cold" {
+  with_hall(() => {
+    Peers.set_bookings([booking("Chess", "19:00-21:00", room: "Annex")])
+    set_peer_behavior("controller", Behavior { path: "/rooms/Main", response: :stall })
+    expect heat().exit_code == 3
+    expect Peers.slots("Annex 2027-03-01") == ["booked 18:30-21:00"]
+  })
+}
+
 test "a controller that doesn't answer isn't asked about every day" {
   with_hall(() => {
     set_peer("controller", each(:down, :stall))
