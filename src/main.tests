@@ -476,6 +476,42 @@ test "a room that never answers doesn't leave another cold" {
   })
 }
 
+type Health = works | errs | stalls | hangs_up
+
+test "a day that works is programmed, unless its own room has been silent for two days running" (
+  main_days: [Health; 4],
+  annex_days: [Health; 4],
+) {
+  with_hall(() => {
+    rooms = [("Main", main_days), ("Annex", annex_days)]
+    var bookings = List<Booking>()
+    for (room, days) in rooms {
+      for ahead, health in days {
+        bookings.push(booking("Chess", "19:00-21:00", room, ahead))
+        set_peer_behavior("controller", Behavior {
+          path: "/rooms/{room}/days/2027-03-0{ahead + 1}",
+          response: match health {
+            :works => :ok
+            :errs => :status(503)
+            :stalls => :stall
+            :hangs_up => :drop
+          },
+        })
+      }
+    }
+
+    Peers.set_bookings(bookings)
+    _ = run_command("hall.json --outdoor 12 --days 4")
+    for (room, days) in rooms {
+      history = days.map(health => if health is :stalls | :hangs_up { "s" } else { "-" }).join("")
+      for ahead, health in days {
+        is_heated = not Peers.slots("{room} 2027-03-0{ahead + 1}").is_empty()
+        expect is_heated == (health is :works and not history[..ahead].contains("ss"))
+      }
+    }
+  })
+}
+
 test "a controller that doesn't answer isn't asked about every day" {
   with_hall(() => {
     set_peer("controller", each(:down, :stall))

@@ -10,6 +10,8 @@ import ./timetable { Timetable }
 pub type Outcome = programmed(Timetable) | failed(reason: Text)
 pub data DayResult { day: RoomDay, outcome: Outcome }
 
+const interrupted: Outcome = :failed("not tried, since the run was interrupted")
+
 // A day that fails doesn't hold up the others, unless the controller has stopped answering.
 // `should_stop` is only asked between days, since a half-written day may be missing some heat.
 pub fn program_days(
@@ -28,6 +30,11 @@ pub fn program_days(
     }
   }
 
+  // **No room goes cold for another's failure.**
+  claim every each in result {
+    was_tried(each.day) or each.outcome == interrupted or has_been_silent(each.day.room)
+  }
+
   var results = List<DayResult>(), why_stopped: Str? = none
   for day in days {
     if should_stop() { why_stopped = "the run was interrupted" }
@@ -44,6 +51,12 @@ pub fn program_days(
   }
 
   results
+}
+
+spec fn was_tried(day: RoomDay) -> Bool { program_with_retries(_, day, _) called }
+
+spec fn has_been_silent(room: Str) -> Bool {
+  any program_with_retries(_, day, _) failed failure { day.room == room and got_no_answer(failure) }
 }
 
 spec fn was_programmed(day: RoomDay, timetable: Timetable) -> Bool {
