@@ -514,9 +514,9 @@ test "a day that works is programmed, unless its own room has been silent for tw
 
 test "a controller that doesn't answer isn't asked about every day" {
   with_hall(() => {
-    set_peer("controller", each(:down, :stall))
+    set_peer("controller", each(:down, :stall, :drop))
     failed = run_command("hall.json --outdoor 12")
-    expect failed.exit_code == 3 and failed.stdout.count("not tried") == 13
+    expect failed.exit_code == 3 and failed.stdout.count("not tried") == 10
   })
 }
 

@@ -12,7 +12,10 @@ pub data DayResult { day: RoomDay, outcome: Outcome }
 
 const interrupted: Outcome = :failed("not tried, since the run was interrupted")
 
-// A day that fails doesn't hold up the others, unless the controller has stopped answering.
+// A day that gets no answer can take over a minute, so this many running end the tries for a room.
+const max_silent_days = 2
+
+// A day that fails doesn't hold up the others, unless their own room has stopped answering.
 // `should_stop` is only asked between days, since a half-written day may be missing some heat.
 pub fn program_days(
   controller: Controller,
@@ -35,14 +38,20 @@ pub fn program_days(
     was_tried(each.day) or each.outcome == interrupted or has_been_silent(each.day.room)
   }
 
-  var results = List<DayResult>(), why_stopped: Str? = none
+  var results = List<DayResult>(), is_interrupted = false, silent_days_by_room = Map<Text, Int>()
   for day in days {
-    if should_stop() { why_stopped = "the run was interrupted" }
-    outcome: Outcome = if why_stopped is some(reason) {
-      :failed("not tried, since {reason}")
+    invariant every room, count in silent_days_by_room { count == 0 or has_been_silent(room) }
+
+    if should_stop() { is_interrupted = true }
+    silent_days = silent_days_by_room.get(day.room) else 0
+    outcome: Outcome = if is_interrupted {
+      interrupted
+    } else if silent_days >= max_silent_days {
+      :failed("not tried, since the controller had stopped answering for this room")
     } else {
+      silent_days_by_room[day.room] = 0
       Outcome.programmed(program_with_retries(controller, day, is_dry_run)) catch e {
-        if got_no_answer(e) { why_stopped = "the controller had stopped answering" }
+        if got_no_answer(e) { silent_days_by_room[day.room] = silent_days + 1 }
         :failed(e.operator_message())
       }
     }
@@ -78,7 +87,7 @@ fn program_with_retries(controller: Controller, day: RoomDay, is_dry_run: Bool) 
 
 // A 5xx has these causes too, but it comes with its status, and may concern only one room.
 fn got_no_answer(failure: error.Error) -> Bool {
-  failure.cause is :down | :timed_out and failure.code.to_int() is none
+  failure.cause is :down | :timed_out | :gone and failure.code.to_int() is none
 }
 
 // A wrong token or an unknown room won't mend itself.
