@@ -443,6 +443,25 @@ test "an interrupted run finishes the day that it has begun" {
   })
 }
 
+// Gives this reply to each call whose path begins with `path`.
+fn ask_to_wait(peer: Str, path: Str, seconds: Int, status: Int = 429) {
+  set_peer_behavior(peer, Behavior {
+    path,
+    response: :status(status),
+    headers: [("retry-after", "{seconds}")],
+  })
+}
+
+test "a controller that asks for an hour's wait doesn't hold up the other rooms" {
+  with_hall(() => {
+    Peers.set_bookings([booking("Chess", "10:00-11:00", room: "Annex")])
+    ask_to_wait("controller", "/rooms/Main", 3600)
+    process = start_command("hall.json --outdoor 12 --days 1")
+    expect process.wait_for_exit(3m) == 3
+    expect Peers.slots("Annex 2027-03-01") == ["booked 09:30-11:00"]
+  })
+}
+
 test "a calendar that fails takes no heat away" {
   with_hall(() => {
     Peers.set_slots(["booked 10:00-12:00"])
