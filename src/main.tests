@@ -462,6 +462,24 @@ test "a controller that asks for an hour's wait doesn't hold up the other rooms"
   })
 }
 
+type Doublings = Int where 0 <= it <= 20
+
+test "whatever wait a service asks for, a run of one day ends within three minutes" (
+  doublings: Doublings,
+) {
+  with_hall(() => {
+    set_up_a_hard_update()
+    (peer, path) = each(
+      ("calendar", "/bookings"),
+      ("controller", "/rooms/Main"),
+      ("controller", "/rooms/Main/days/2027-03-01/slots"),
+    )
+    ask_to_wait(peer, path, 1 << doublings, status: each(429, 503))
+    process = start_command("hall.json --outdoor 12 --days 1")
+    expect process.wait_for_exit(3m) == 3
+  })
+}
+
 test "a calendar that fails takes no heat away" {
   with_hall(() => {
     Peers.set_slots(["booked 10:00-12:00"])
