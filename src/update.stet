@@ -77,9 +77,10 @@ spec fn was_programmed(day: RoomDay, timetable: Timetable) -> Bool {
 fn program_with_retries(controller: Controller, day: RoomDay, is_dry_run: Bool) -> Timetable {
   claim if succeeds and not is_dry_run { was_programmed(day, result) }
 
+  give_up_at = Clock.monotonic() + 2m
   backoff.retry(
     () => if is_dry_run { preview_day(controller, day) } else { program_day(controller, day) },
-    should_retry: may_pass,
+    should_retry: e => may_pass(e) and Clock.monotonic() + e.wait() <= give_up_at,
     max_attempts: 6,
     first_delay: 500ms,
   )
