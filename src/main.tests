@@ -387,6 +387,25 @@ test "an outage in the middle of a split is reported, and costs only the part be
   })
 }
 
+test "a controller that takes one write a second loses no heat to a cancellation" {
+  with_hall(() => {
+    Peers.set_slots(["empty"; 6])
+    times = [
+      "10:00-10:30", "11:45-12:00", "13:30-14:00", "15:30-16:00", "17:30-18:00", "19:30-20:00",
+    ]
+    kept = times.map(held => booking("Kept", held))
+    Peers.set_bookings(kept + [booking("Canceled", "22:00-23:00")])
+    expect heat().exit_code == 0
+
+    // It's milder now, so every period changes, and the sixth write is the first half of a split.
+    Peers.set_bookings(kept)
+    Peers.refuse_writes([0, 1, 1, 1, 1, 1, 1], retry_after_seconds: 1)
+    run = run_command("hall.json --outdoor 13 --days 1")
+    expect Peers.slots().has("booked 10:55-12:00")
+    expect run.exit_code == 0
+  })
+}
+
 test "two runs at once break no rule" {
   with_hall(() => {
     set_up_a_hard_update()

@@ -31,6 +31,8 @@ pub shared type Services {
   bookings: List<Booking> = [],
   days: Map<Text, FakeDay> = Map(),
   intervention: Intervention? = none,
+  refusals: List<Int> = [],
+  retry_after_seconds: Int = 0,
   pub readonly writes: Int = 0,
 }
 
@@ -42,6 +44,19 @@ fn empty_day() -> FakeDay { FakeDay { slots: List.filled(3, slot("empty")) } }
 
 pub fn Services.set_bookings(edit self, take bookings: List<Booking>) { @bookings = bookings }
 pub fn Services.intervene(edit self, take planned: Intervention) { @intervention = planned }
+
+// The controller says that it's busy this many times before it takes each of the next writes.
+pub fn Services.refuse_writes(edit self, take counts: List<Int>, retry_after_seconds: Int) {
+  @refusals = counts
+  @retry_after_seconds = retry_after_seconds
+}
+
+fn Services.refuses_write(edit self) -> Bool {
+  if @refusals.is_empty() { return false }
+  count = @refusals.remove(0)
+  if count > 0 { @refusals.insert(0, count - 1) }
+  count > 0
+}
 
 pub fn Services.set_slots(edit self, slots: [Str]) {
   @days[main_today] = FakeDay { slots: slots.map(text => slot(text)) }
@@ -68,6 +83,10 @@ pub Services is Peers {
         FakeResponse { body: json.encode(@days.get_or_insert("{room} {date}", empty_day())) }
       }
       ["PUT", "rooms", room, "days", date, "slots", number] => {
+        if @refuses_write() {
+          return FakeResponse { status: 429, headers: [("retry-after", "{@retry_after_seconds}")] }
+        }
+
         edit day = @days.get_or_insert("{room} {date}", empty_day())
         if @intervention is some(planned) and planned.before_write == @writes {
           day.slots[planned.index] = planned.slot
