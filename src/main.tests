@@ -406,6 +406,29 @@ test "a controller that takes one write a second loses no heat to a cancellation
   })
 }
 
+type Refusals = Int where 0 <= it <= 5
+type BusySeconds = Int where 0 <= it <= 20
+
+test "a day is always finished, as long as each write gets through within six tries" (
+  earlier: [Hours; 6],
+  later: [Hours; 6],
+  refusals: [Refusals; 8],
+  seconds: BusySeconds,
+) {
+  with_hall(() => {
+    command = "hall.json --outdoor 18 --days 1"
+    Peers.set_bookings(earlier.map(times => booking("Earlier", "{times.period()}")))
+    _ = run_command(command)
+
+    Peers.set_bookings(later.map(times => booking("Later", "{times.period()}")))
+    Peers.refuse_writes(refusals.map(count => Int(count)), seconds)
+    expect run_command(command).exit_code == 0
+    for hour in 9..24 {
+      if later.any(times => times.period().has(hour * 60)) { expect is_heated_at(hour) }
+    }
+  })
+}
+
 test "two runs at once break no rule" {
   with_hall(() => {
     set_up_a_hard_update()
