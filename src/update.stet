@@ -1,7 +1,7 @@
 // Brings the controller into line with the bookings, one room's day at a time.
-import backoff
 import error
 import ./controller { Controller }
+import ./retries { Retries }
 import ./rewrite
 import ./room_day { RoomDay }
 import ./timetable { Timetable }
@@ -69,7 +69,7 @@ spec fn has_been_silent(room: Str) -> Bool {
 }
 
 spec fn was_programmed(day: RoomDay, timetable: Timetable) -> Bool {
-  any program_day(_, given) returned left { given == day and left == timetable }
+  any program_day(_, given, _) returned left { given == day and left == timetable }
 }
 
 // Each attempt reads and plans afresh, since a write may have been made though its reply was lost,
@@ -77,13 +77,15 @@ spec fn was_programmed(day: RoomDay, timetable: Timetable) -> Bool {
 fn program_with_retries(controller: Controller, day: RoomDay, is_dry_run: Bool) -> Timetable {
   claim if succeeds and not is_dry_run { was_programmed(day, result) }
 
-  give_up_at = Clock.monotonic() + 2m
-  backoff.retry(
-    () => if is_dry_run { preview_day(controller, day) } else { program_day(controller, day) },
-    should_retry: e => may_pass(e) and Clock.monotonic() + e.wait() <= give_up_at,
-    max_attempts: 6,
-    first_delay: 500ms,
-  )
+  var retries = Retries.new()
+  loop {
+    {
+      if is_dry_run { return preview_day(controller, day) }
+      return program_day(controller, day, edit retries)
+    } catch e {
+      if not retries.wait_after(e) { fail e }
+    }
+  }
 }
 
 // A 5xx has these causes too, but it comes with its status, and may concern only one room.
@@ -91,15 +93,12 @@ fn got_no_answer(failure: error.Error) -> Bool {
   failure.cause is :down | :timed_out | :gone and failure.code.to_int() is none
 }
 
-// A wrong token or an unknown room won't mend itself.
-fn may_pass(failure: error.Error) -> Bool { failure.code is not "401" | "403" | "404" }
-
 fn preview_day(controller: Controller, day: RoomDay) -> Timetable {
   seen = controller.read(day.room, day.date)
   rewrite.outcome(seen.timetable, day.wanted(seen.timetable))
 }
 
-fn program_day(controller: Controller, day: RoomDay) -> Timetable {
+fn program_day(controller: Controller, day: RoomDay, edit retries: Retries) -> Timetable {
   claim if succeeds {
     any Controller.read(_, _, _) returned found {
       rewrite.is_finished(result, found.timetable, day.wanted(found.timetable))
@@ -141,6 +140,7 @@ fn program_day(controller: Controller, day: RoomDay) -> Timetable {
       <= 2 * seen.timetable.slots.size
 
     seen = controller.write(seen, write)
+    retries.note_write(seen.timetable.slots.size)
   }
 
   seen.timetable
