@@ -442,6 +442,20 @@ test "two runs at once break no rule" {
   })
 }
 
+test "a run that was held up doesn't undo a later one's work" {
+  with_hall(() => {
+    Peers.set_bookings([booking("Yoga", "11:00-12:00")])
+    Peers.refuse_writes([1], retry_after_seconds: 30)
+    held_up = start_command("hall.json --outdoor 12 --days 1")
+    wait(10s)
+
+    Peers.set_bookings([booking("Choir", "20:00-22:00")])
+    expect heat().exit_code == 0
+    expect held_up.wait_for_exit(1m) == 0
+    expect Peers.slots() == ["booked 19:00-22:00"]
+  })
+}
+
 test "an override that's set during an update stays, in whichever slot and at whichever write" {
   with_hall(() => {
     set_up_a_hard_update()
