@@ -456,6 +456,26 @@ test "a run that was held up doesn't undo a later one's work" {
   })
 }
 
+test "however runs overlap, the slots end up following the latest calendar" (
+  changes: [(Hours, BusySeconds); 3],
+  held_up_writes: [Bool; 3],
+  seconds: BusySeconds,
+) {
+  with_hall(() => {
+    Peers.refuse_writes(held_up_writes.map(is_held => if is_held { 1 } else { 0 }), seconds)
+    runs = changes.map(((times, pause)) => {
+      Peers.set_bookings([booking("Yoga", "{times.period()}", days_ahead: 1)])
+      started = start_command("hall.json --outdoor 18 --days 2")
+      wait(1s * pause)
+      started
+    })
+
+    codes = runs.map(started => started.wait_for_exit(10m))
+    expect Peers.slots("Main 2027-03-02") == ["booked {changes[2].0.period()}"]
+    expect codes.all(code => code == 0)
+  })
+}
+
 test "an override that's set during an update stays, in whichever slot and at whichever write" {
   with_hall(() => {
     set_up_a_hard_update()
