@@ -31,4 +31,5 @@
 - A day is tried six times, or once after a 401, 403 or 404. A `Retry-After` is obeyed, but one that would take the day past two minutes fails it. Both limits start again after each confirmed write, up to two writes for each slot.
 - A day that fails doesn't stop the others, except that a room's remaining days are left untried once two of them in a row have had no answer.
 - Ctrl-C, SIGTERM and SIGHUP wait for the day that's being written to be finished.
-- If two runs overlap with different bookings or temperatures, the one that writes last decides, until the next run.
+- If two runs overlap with different temperatures, the one that writes last decides, until the next run.
+- A run in which a day failed doesn't read the calendar again. One that can't read it again, or finds it changed for the third time, prints no report. All of these exit with 3.

@@ -17,14 +17,14 @@ For a real hall, describe its time zone and rooms as [demo/hall.json](demo/hall.
 | `--days N` | How many days to program, starting today. The default is 7, and the most is 366. |
 | `--dry-run` | Print the report, but change nothing. |
 
-Only slots that need to change are written, so it can be run as often as you like.
+Only slots that need to change are written, so it can be run as often as you like. After writing, it reads the calendar again, and starts over if the bookings have changed.
 
 | Exit code | Meaning |
 |-|-|
 | 0 | Every booking is covered. |
 | 1 | The controller is up to date, but some booking is uncovered. |
 | 2 | An option, a setting or the hall's file is wrong. Nothing was changed. |
-| 3 | A service failed, the run was interrupted, or the report was lost. **Run it again,** since a half-written day may be missing some heat. |
+| 3 | A service failed, the calendar kept changing, the run was interrupted, or the report was lost. **Run it again,** since a half-written day may be missing some heat. |
 
 ## The services
 

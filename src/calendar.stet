@@ -53,7 +53,7 @@ fn Listing.standing(self, from: Moment, to: Moment) -> List<Booking> {
 
   @bookings
     .filter(booking => not booking.canceled and booking.is_within(from, to))
-    .sorted_by(booking => (booking.start, booking.id[..]))
+    .sorted_by(booking => (booking.start, booking.id[..], booking.room[..]))
 }
 
 // A booking whose times are the wrong way round is kept, so that it can be reported.

@@ -1,5 +1,5 @@
 import error
-import ./helpers { utc }
+import ./helpers { booking, utc }
 
 fn entry(id: Str, start: Str, end: Str, canceled: Bool = false) -> Text {
   json.encode(Booking {
@@ -34,6 +34,13 @@ test "bookings are put in order, without those that are canceled, over or too fa
     entry("ahead", "21:00", "22:00"),
   ])
   expect ids_in(body) == ["begun", "tie-a", "tie-b", "backward", "late"]
+}
+
+test "a calendar that only lists its bookings in another order hasn't changed" {
+  (from, to) = (utc("2027-03-01 09:00"), utc("2027-03-01 21:00"))
+  wedding = ["Main", "Annex"].map(room => booking("Wedding", "12:00-20:00", room))
+  expect Listing { bookings: wedding }.standing(from, to)
+    == Listing { bookings: wedding.reversed() }.standing(from, to)
 }
 
 test "a reply that can't be read in full is never taken for fewer bookings" {

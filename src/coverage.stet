@@ -34,6 +34,10 @@ pub fn uncovered(hall: Hall, bookings: [Booking], results: [DayResult]) -> List<
     }
   }
 
+  claim every each in results {
+    if result.size == 0 and each.outcome is :programmed(_) { is_fully_heated(each) }
+  }
+
   // There are no false alarms.
   claim every entry in result { is_justified(entry, hall, results) }
 

@@ -3,12 +3,13 @@
 // CALENDAR_URL and CONTROLLER_URL say where the two services are. README.md has their APIs.
 import cli
 import client
+import error
 import io
 import settings
 import sockets
 import time { Date }
 import web
-import ./calendar { Calendar }
+import ./calendar { Booking, Calendar }
 import ./controller { Controller }
 import ./coverage
 import ./hall { Celsius, Hall }
@@ -32,6 +33,8 @@ data Options {
 Options is cli.Cli { hall as "HALL", outdoor as "--outdoor CELSIUS" }
 
 type DayCount = Int where 1 <= it <= 366
+
+const max_passes = 3
 
 table Exit       | code: u8 {
   all_covered    | 0
@@ -66,6 +69,11 @@ fn run(options: Options) -> Exit {
   claim succeeds
     or fails Failure { exit: :incomplete, .. }
     or (fails Failure { exit: :bad_setup, .. } and Controller.write never called)
+
+  // **A real run succeeds only if the calendar was read after its last write.**
+  claim if succeeds and result is not :incomplete and not options.dry_run {
+    after update.program_days(_, _, _, _) returned _ { Calendar.bookings returned _ }
+  }
 
   // Nothing is dropped between the calendar and the report: each step gets all that the last made.
   claim before Calendar.bookings(_, from, _) {
@@ -109,30 +117,7 @@ fn run(options: Options) -> Exit {
     fail Failure { exit: :bad_setup, message: "{e}" }
   }
 
-  now = Clock.now()
-  (today, _) = wall_clock.earliest_to_come(hall.zone(), now)
-  dates = List.filled_by(options.days, ahead => days_after(today, ahead))
-
-  // A booking after the last day matters too, if its warm-up starts on that day.
-  horizon = hall.zone().start_of_day(days_after(today, options.days))
-    + hall.longest_warm_up(options.outdoor)
-  bookings = diary.bookings(now, horizon) catch e {
-    fail Failure {
-      exit: :incomplete,
-      message: "can't read the calendar, so nothing was changed: {e}",
-    }
-  }
-
-  days = room_day.from_bookings(hall, bookings, options.outdoor, dates, now)
-  results = sockets.receive_signals([:int, :term, :hup], signals => {
-    update.program_days(
-      heating,
-      days,
-      is_dry_run: options.dry_run,
-      should_stop: () => signals.next(wait: 0s) is not none,
-    )
-  })
-
+  (bookings, results) = follow_calendar(options, hall, diary, heating)
   uncovered = coverage.uncovered(hall, bookings, results)
   sections = [
     report.periods(results),
@@ -146,6 +131,74 @@ fn run(options: Options) -> Exit {
 
   if results.any(each => each.outcome is :failed(_)) { return :incomplete }
   if uncovered.is_empty() { :all_covered } else { :some_uncovered }
+}
+
+// A run that was held up may have undone a later one's work with its older bookings. So it reads
+// the calendar again after its last write, and starts over if that has changed.
+fn follow_calendar(
+  options: Options,
+  hall: Hall,
+  diary: Calendar,
+  heating: Controller,
+) -> (List<Booking>, List<DayResult>) {
+  // The results are the latest, and were planned from the calendar as it was last read.
+  claim if succeeds {
+    last update.program_days(_, _, _, _) returned made and made == result.1
+  }
+
+  claim if succeeds {
+    last Calendar.bookings(_, _, _) returned listed
+      and last room_day.from_bookings(_, planned, _, _, _) returned _
+      and planned == listed
+      and listed == result.0
+  }
+
+  for pass in 0..max_passes {
+    now = Clock.now()
+    (today, _) = wall_clock.earliest_to_come(hall.zone(), now)
+    dates = List.filled_by(options.days, ahead => days_after(today, ahead))
+
+    // A booking after the last day matters too, if its warm-up starts on that day.
+    horizon = hall.zone().start_of_day(days_after(today, options.days))
+      + hall.longest_warm_up(options.outdoor)
+    bookings = diary.bookings(now, horizon) catch e {
+      fail unread_calendar(e, is_first_read: pass == 0)
+    }
+
+    days = room_day.from_bookings(hall, bookings, options.outdoor, dates, now)
+    (results, was_signaled_late) = sockets.receive_signals([:int, :term, :hup], signals => {
+      made = update.program_days(
+        heating,
+        days,
+        is_dry_run: options.dry_run,
+        should_stop: () => signals.next(wait: 0s) is not none,
+      )
+      (made, signals.next(wait: 0s) is not none)
+    })
+
+    if options.dry_run or results.any(each => each.outcome is :failed(_)) {
+      return (bookings, results)
+    }
+
+    latest = diary.bookings(now, horizon) catch e { fail unread_calendar(e, is_first_read: false) }
+    if latest == bookings { return (bookings, results) }
+    if was_signaled_late { break }
+  }
+
+  fail Failure {
+    exit: :incomplete,
+    message: "the calendar changed during the run, so run it again",
+  }
+}
+
+fn unread_calendar(cause: error.Error, is_first_read: Bool) -> Failure {
+  message: LogLine = if is_first_read {
+    "can't read the calendar, so nothing was changed: {cause}"
+  } else {
+    "can't read the calendar again, so the heat may be out of date: {cause}"
+  }
+
+  Failure { exit: :incomplete, message }
 }
 
 spec fn has_failure(results: [DayResult]) -> Bool {

@@ -476,6 +476,29 @@ test "however runs overlap, the slots end up following the latest calendar" (
   })
 }
 
+test "a run doesn't succeed unless it has seen that its bookings are still the latest" {
+  with_hall(() => {
+    Peers.set_bookings([booking("Yoga", "11:00-12:00", room: "Annex")])
+    Peers.refuse_writes([1, 1, 1], retry_after_seconds: 30)
+    process = start_command("hall.json --outdoor 12 --days 1")
+    wait(10s)
+
+    Peers.set_bookings([booking("Yoga", "13:00-14:00", room: "Annex")])
+    trouble = each("outage", "signal", "more changes")
+    match trouble {
+      "outage" => set_peer("calendar", :down)
+      "signal" => process.signal(:term)
+      else => for times in ["15:00-16:00", "17:00-18:00"] {
+        wait(30s)
+        Peers.set_bookings([booking("Yoga", times, room: "Annex")])
+      }
+    }
+
+    expect process.wait_for_exit(5m) == 3
+    expect Peers.writes == if trouble == "more changes" { 3 } else { 1 }  // One for each pass.
+  })
+}
+
 test "an override that's set during an update stays, in whichever slot and at whichever write" {
   with_hall(() => {
     set_up_a_hard_update()
