@@ -203,6 +203,22 @@ test "the report has the periods, each hirer's hours and what's uncovered" {
   })
 }
 
+fn charged_minutes(run: CommandResult, hirer: Str) -> Int {
+  line = run.stdout.lines().first_where(each => each.starts_with("{hirer} ")) else return 0
+  [hours, minutes] = line.words().filter_map(word => word.trim_chars(ascii_set("hm")).to_int())
+    else panic("a hirer's line has hours and minutes")
+  hours * 60 + minutes
+}
+
+test "a hirer isn't charged for the heat of a booking that has just ended" {
+  with_hall(() => {
+    Peers.set_bookings([booking("Yoga", "10:00-12:00"), booking("Art", "12:00-13:00")])
+    expect charged_minutes(heat(), "Art") == 60
+    wait(3h)
+    expect charged_minutes(heat(), "Art") == 60
+  })
+}
+
 test "a dry run writes nothing, and reports what a real run then does" {
   with_hall(() => {
     set_up_a_hard_update()
