@@ -219,6 +219,34 @@ test "a hirer isn't charged for the heat of a booking that has just ended" {
   })
 }
 
+test "at any hour, a hirer has all their own heat that's to come, and nobody else's" (
+  drawn: [Hours; 3],
+) {
+  with_hall(() => {
+    times = drawn.sorted_by(held => held.first)
+    Peers.set_bookings(
+      List.filled_by(3, n => booking("H{n}", "{times[n].period()}", days_ahead: 1))
+    )
+
+    // An hour belongs to the first booking that needs it, with its hour of warm-up.
+    owners = List.filled_by(24, hour => {
+      times.find_where(held => held.first - 1 <= hour < held.first + held.count)
+    })
+
+    wait(15h)
+    for hour in 0..24 by 2 {
+      run = heat()
+      for n in 0..3 {
+        charged = charged_minutes(run, "H{n}")
+        expect charged >= 60 * owners[hour..].count(owner => owner == n)
+        expect charged <= 60 * owners.count(owner => owner == n)
+      }
+
+      wait(2h)
+    }
+  })
+}
+
 test "a dry run writes nothing, and reports what a real run then does" {
   with_hall(() => {
     set_up_a_hard_update()
