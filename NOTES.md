@@ -13,7 +13,7 @@
 5. Every booking is heated from the start of its warm-up to its end, or the report says that it isn't.
 6. An empty room is heated only to warm it up or to save a slot, and then across the shortest gaps.
 7. Partway through an update, only a period that's being split or joined loses planned heat.
-8. Each minute of booked heat is counted exactly once, for a hirer or as a joined gap.
+8. Each minute of booked heat that's still to come is counted exactly once, for a hirer or as a joined gap.
 
 ## Other rules
 - A room is taken to start each warm-up at the outdoor temperature, and one temperature serves for all the days. There's no warm-up if it's at or above the target, but the booking itself is still heated.
@@ -21,7 +21,7 @@
 - Of two equal gaps, the earlier is joined.
 - An override that's on counts as heat for a booking. A frost period or an override that's off doesn't, and the booking is heated around it and reported.
 - Every `booked` slot on the days being programmed belongs to this program, and is emptied if no booking asks for it.
-- A booking that has ended gives up its slot and isn't reported, so the hours are for bookings under way or to come, and aren't a record of past heat.
+- A booking that has ended gives up its slot and isn't reported. Hours are counted from now, so a booking that's under way has only what's left of its heat.
 - No new heat is asked for in the past. A warm-up that started late is reported until its booking begins, looking back no further than midnight or the start of the caretaker's latest period.
 - A hirer's hours are the heated minutes of their bookings and warm-ups, counted for each room. A minute that several bookings ask for goes to the one that starts first, and then to the lower id. Joined gaps are listed apart, and go to no hirer.
 - Warm-ups are measured in real time, but hours are counted on the controller's clock, so heat that runs through a clock change can be counted up to an hour out.

@@ -1,6 +1,6 @@
 # Village Hall Heating
 
-`hall-heating` programs a hall's heating from its bookings. It reads an HTTP calendar, starts each room's heat early enough to warm it up, and joins the periods with the shortest gaps until each day fits the controller's slots. It rewrites the slots one at a time, and reports each hirer's heating hours and any booking left uncovered.
+`hall-heating` programs a hall's heating from its bookings. It reads an HTTP calendar, starts each room's heat early enough to warm it up, and joins the periods with the shortest gaps until each day fits the controller's slots. It rewrites the slots one at a time, and reports each hirer's heating hours to come and any booking left uncovered.
 
 ## Running it
 
@@ -80,7 +80,7 @@ Proved:
 - Every day has a result, whatever the controller does. In a real run, a day counts as programmed only if its update finished, and it's judged by the slots that the controller last showed.
 - The list of uncovered bookings has every minute still to come that a booking asks for and the slots don't heat, every booking on a day that failed, and every booking with an unknown room or no duration. It has no false alarms.
 - A run exits with 0 only if no day failed and that list is empty, so that all that's still to come of every booking on those days is heated, or in a dry run would be. It exits with 1 only if no day failed and the list isn't empty, and with 2 only if it has written nothing.
-- Each minute of booked heat on a programmed day is counted exactly once: for the first booking that asks for it, or else as a joined gap. An override that's on is counted only where a booking asks for it.
+- Each minute of booked heat that's still to come on a programmed day is counted exactly once: for the first booking that asks for it, or else as a joined gap. An override that's on is counted only where a booking asks for it.
 
 Only tested:
 - Reporting a warm-up that started late, and the cause that's given for each cold spell.

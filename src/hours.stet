@@ -1,4 +1,5 @@
-// Shares out the heating time among the hirers.
+// Shares out the heat that's still to come among the hirers. Past heat is left out, since it may
+// have been for a booking that has ended, which a run can't see.
 import unicode
 import ./period { minutes_per_day }
 import ./room_day { RoomDay, asks_for }
@@ -14,7 +15,7 @@ pub fn Hours.total_minutes(self) -> Int { @shares.sum(share => share.minutes) + 
 
 // Days that couldn't be programmed are left out. Hirers are in order of their names.
 pub fn add_up(results: [DayResult]) -> Hours {
-  // **Each minute of heat is counted exactly once,** for a hirer or as a joined gap.
+  // **Each minute of heat to come is counted exactly once,** for a hirer or as a joined gap.
   claim result.shares.sum(share => share.minutes) == results.sum(each => hired_minutes(each))
   claim result.gap_minutes == results.sum(each => joined_minutes(each))
 
@@ -62,7 +63,7 @@ fn share_day(day: RoomDay, timetable: Timetable) -> (List<Int>, Int) {
       share == range_list(0, minute).count(past => goes_to(index, day, timetable, past))
     }
 
-    if not timetable.heats(minute) { continue }
+    if minute < day.now or not timetable.heats(minute) { continue }
     if day.demands.find_where(demand => demand.period.has(minute)) is some(first) {
       minutes[first] += 1
     } else if booked.any(period => period.has(minute)) {
@@ -73,7 +74,7 @@ fn share_day(day: RoomDay, timetable: Timetable) -> (List<Int>, Int) {
   (minutes, gaps)
 }
 
-// The total is all of the booked heat, and as much of the overrides as warms a booking.
+// The total is all of the booked heat to come, and as much of the overrides as warms a booking.
 pub proof fn the_total_is_the_heat_given(results: [DayResult]) {
   claim add_up(results).total_minutes() == results.sum(each => given_minutes(each))
 
@@ -85,17 +86,20 @@ pub proof fn the_total_is_the_heat_given(results: [DayResult]) {
 spec fn given_minutes(each: DayResult) -> Int {
   :programmed(timetable) = each.outcome else return 0
   range_list(0, minutes_per_day).count(minute => {
-    timetable.is_booked_at(minute)
-      or (timetable.is_switched_on_at(minute) and asks_for(each.day, minute))
+    minute >= each.day.now
+      and (timetable.is_booked_at(minute)
+        or (timetable.is_switched_on_at(minute) and asks_for(each.day, minute)))
   })
 }
 
 spec fn is_hired(day: RoomDay, timetable: Timetable, minute: Int) -> Bool {
-  asks_for(day, minute) and (timetable.is_booked_at(minute) or timetable.is_switched_on_at(minute))
+  minute >= day.now
+    and asks_for(day, minute)
+    and (timetable.is_booked_at(minute) or timetable.is_switched_on_at(minute))
 }
 
 spec fn is_joined(day: RoomDay, timetable: Timetable, minute: Int) -> Bool {
-  timetable.is_booked_at(minute) and not asks_for(day, minute)
+  minute >= day.now and timetable.is_booked_at(minute) and not asks_for(day, minute)
 }
 
 // The minute is heated, and this is the first demand that asks for it.

@@ -185,8 +185,8 @@ test "the report has the periods, each hirer's hours and what's uncovered" {
       Mon 1 Mar  Main   00:00-05:00 (frost), 10:00-14:00, 16:00-18:00, 19:00-22:00
       Tue 2 Mar  Annex  06:30-08:00
 
-      Heating hours
-      -------------
+      Heating hours to come
+      ---------------------
       Choir         3h 00m
       Lunch club    1h 45m
       Scouts        2h 00m

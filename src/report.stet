@@ -43,7 +43,7 @@ pub fn heating_hours(totals: Hours) -> Text {
   for share in totals.shares { rows.push([share.hirer, format_hours(share.minutes)]) }
   rows.push(["Joined gaps", format_hours(totals.gap_minutes)])
   rows.push(["Total", format_hours(totals.total_minutes())])
-  section("Heating hours", rows, [:left, :right])
+  section("Heating hours to come", rows, [:left, :right])
 }
 
 fn format_hours(minutes: Int) -> Text { "{minutes / 60}h {(minutes % 60).zero_pad(2)}m" }
