@@ -52,7 +52,7 @@ Proved:
 - Judged against the day as the controller last showed it, every write is to a slot that exists, overlaps no other slot, and replaces no frost period or override.
 - When a day's update succeeds, its booked slots hold just the planned periods. No attempt makes more writes than twice the day's slots.
 - Partway through an attempt, only a split or a join takes planned heat out (see [NOTES.md](NOTES.md)). A period that's already right is never touched, one that only changes its times goes straight from the old ones to the new, and no heat is added that isn't planned.
-- A dry run writes nothing.
+- A dry run writes nothing, and judges each day by the slots that an update would end with.
 
 Only tested:
 - That each write of a split or a join is the one that loses least heat.
@@ -64,13 +64,14 @@ Checked at run time: after each write, the controller's reply has to show exactl
 ### Who gets heat
 Proved:
 - A warm-up is the fewest minutes that reach the target at the room's rate.
+- The calendar is read past the last day by the longest warm-up, and no booking that stands in that time is dropped from its reply.
 - Every room is planned for every day that was asked for. On those days, a booking asks for each minute that the hall's clock shows from the start of its warm-up to its end, across midnights and clock changes, and whatever the other bookings are.
 - If a day has more slots for bookings than the caretaker is using, a finished update heats all that's still to come of its bookings and warm-ups, outside the caretaker's periods.
 - Canceling bookings takes no heat from the rest. If one run heated a minute of theirs that's still to come, so does any later run that finishes the day, even after failed attempts in between. That's for the same hall, outdoor temperature and caretaker's periods, with no booking added to that room's day.
 - A plan heats a minute that no booking asks for only in a gap between bookings, and only when every slot is in use. No joined gap is longer than one that could have been joined and wasn't.
 
 Only tested:
-- That the calendar is read far enough ahead, and the matching of room names.
+- The calendar's query, and the matching of room names.
 - That a booking asks for no more minutes than it has to, and gives up its slot once it's over.
 - That a later run never takes the hall's clock to be earlier, which the cancellation proof supposes.
 - That no other plan would cover the bookings with less heat, by comparing with an exhaustive search.

@@ -33,6 +33,10 @@ pub fn from_settings() -> Calendar {
 // Returns the bookings that stand and aren't over by `from`, earliest first. One unreadable entry
 // fails the whole call, since skipping it would take its heat away as if it had been canceled.
 pub fn Calendar.bookings(self, from: Moment, to: Moment) -> List<Booking> {
+  claim if succeeds {
+    last web.Client.get_json<Listing>(_, _) returned reply and result == reply.standing(from, to)
+  }
+
   @api.get_json<Listing>("/bookings?from={from}&to={to}").standing(from, to)
 }
 

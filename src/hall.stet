@@ -49,6 +49,8 @@ pub fn Room.warm_up_minutes(self, outdoor: Celsius) -> Size {
 }
 
 pub fn Hall.longest_warm_up(self, outdoor: Celsius) -> Duration {
+  claim every room in @rooms { result >= 1m * room.warm_up_minutes(outdoor) }
+
   minutes = @rooms.map(room => room.warm_up_minutes(outdoor)).max() else panic("a hall has a room")
   1m * minutes
 }

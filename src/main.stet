@@ -107,7 +107,13 @@ fn run(options: Options) -> Exit {
     last coverage.uncovered(_, _, _) returned found and shown == found
   }
 
-  claim if succeeds { report.uncovered called and io.write_stdout returned _ }
+  claim before report.heating_hours(totals) {
+    last update.program_days(_, _, _, _) returned made and totals == hours.add_up(made)
+  }
+
+  claim if succeeds {
+    report.uncovered called and report.heating_hours called and io.write_stdout returned _
+  }
 
   (hall, diary, heating) = (
     settings.json_file<Hall>(options.hall.path()),
@@ -151,6 +157,15 @@ fn follow_calendar(
       and last room_day.from_bookings(_, planned, _, _, _) returned _
       and planned == listed
       and listed == result.0
+  }
+
+  // The calendar is read past the last day, by as long as any room takes to warm up.
+  claim before Calendar.bookings(_, from, to) {
+    wall_clock.earliest_to_come(hall.zone(), from) is (first, _)
+      and first.plus_days(options.days) is some(beyond)
+      and every room in hall.rooms {
+        to >= hall.zone().start_of_day(beyond) + 1m * room.warm_up_minutes(options.outdoor)
+      }
   }
 
   for pass in 0..max_passes {

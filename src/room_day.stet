@@ -178,6 +178,10 @@ pub fn RoomDay.wanted(self, timetable: Timetable) -> List<Period> {
     if covers(result, minute) and not asks_for(self, minute) { result.size == timetable.capacity() }
   }
 
+  claim every period in result {
+    asks_for(self, period.start) and asks_for(self, period.end - 1)
+  }
+
   plan.periods(@needs(timetable), timetable.protected_periods(), timetable.capacity())
 }
 

@@ -33,6 +33,11 @@ pub fn program_days(
     }
   }
 
+  // In a dry run, it has the slots that an update would end with.
+  claim every each in result {
+    if each.outcome is :programmed(timetable) and is_dry_run { was_previewed(each.day, timetable) }
+  }
+
   // **No room goes cold for another's failure.**
   claim every each in result {
     was_tried(each.day) or each.outcome == interrupted or has_been_silent(each.day.room)
@@ -62,6 +67,10 @@ pub fn program_days(
   results
 }
 
+spec fn was_previewed(day: RoomDay, timetable: Timetable) -> Bool {
+  any preview_day(_, given) returned shown { given == day and shown == timetable }
+}
+
 spec fn was_tried(day: RoomDay) -> Bool { program_with_retries(_, day, _) called }
 
 spec fn has_been_silent(room: Str) -> Bool {
@@ -76,6 +85,7 @@ spec fn was_programmed(day: RoomDay, timetable: Timetable) -> Bool {
 // or been refused because the caretaker had just changed the day.
 fn program_with_retries(controller: Controller, day: RoomDay, is_dry_run: Bool) -> Timetable {
   claim if succeeds and not is_dry_run { was_programmed(day, result) }
+  claim if succeeds and is_dry_run { was_previewed(day, result) }
 
   var retries = Retries.new()
   loop {
@@ -94,6 +104,12 @@ fn got_no_answer(failure: error.Error) -> Bool {
 }
 
 fn preview_day(controller: Controller, day: RoomDay) -> Timetable {
+  claim before Controller.read(_, room, date) { room == day.room and date == day.date }
+  claim if succeeds {
+    last Controller.read(_, _, _) returned found
+      and rewrite.is_finished(result, found.timetable, day.wanted(found.timetable))
+  }
+
   seen = controller.read(day.room, day.date)
   rewrite.outcome(seen.timetable, day.wanted(seen.timetable))
 }
