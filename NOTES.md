@@ -1,14 +1,16 @@
 # Notes
 
 ## Open questions
+- **Must a cancellation spare the others' heat even if an update is cut off?** SPEC.md says "never", and this program keeps to that only once the day's update has finished. Slots are written one at a time and may never overlap, so a split or a join has to take some heat out first, and a cancellation can cause either. After an outage or a kill between those writes, another booking can have no heat until the next run. The other choice is only to trim or empty periods after a cancellation. But then canceling an all-day fair between a morning and an evening class would leave the empty room heated all day, and a join for a new booking would still have the risk.
 - **What do the real calendar and controller speak?** SPEC.md names neither, so README.md defines a small JSON API for each. The controller is taken to have a row of slots for each room and date, in which frost periods and the caretaker's overrides take up slots too.
-- **May a booking's heat be missing for a moment during an update?** One slot is written at a time and slots may never overlap, so a period can't be split or joined without first taking some heat out. The other choice is never to split, and to go on heating an empty room after a cancellation. This program splits. If it's cut off between those writes, that heat is missing until the next run.
-- **Who goes cold when the slots can't reach everyone?** A period can't be joined across a frost period or an override, so there can be too few slots even after joining. The earliest part of the day is served first. Serving the busiest part would let one cancellation take away another booking's heat. But on such a day, a new booking or a longer warm-up early in the day can take the slot of a later booking, which is then reported.
+- **Who goes cold when the slots can't reach everyone?** A period can't be joined across a frost period or an override, so there can be too few slots even after joining. The earliest part of the day is served first. Serving the busiest part would let one cancellation take away another booking's heat. But on such a day, a new booking or a longer warm-up early in the day can take the slot of a later booking, which is then reported. The last slot can even go to a few minutes of warm-up before an override, and leave the booking itself cold.
+- **Are the hours for billing?** They're a forecast of the heat still to come, so two reports can't be added up. Billing would need a record of past heat, since slots that are over get reused.
+- **Is a booking covered if nobody can tell whether its warm-up began on time?** The slots don't show what happened before midnight or before the caretaker's latest period, and this program takes that time as heated. So a last-minute booking during an override that's on can have a short warm-up, and exit code 0. The other choice is to report every such booking, though most were warm.
 
 ## Rules that must always hold
 1. A day never uses more slots than the controller has.
 2. Slots never overlap, even partway through an update.
-3. Canceling one booking never removes another's heat, once the update has finished (see the second question).
+3. Canceling one booking never removes another's heat, once the update has finished (see the first question).
 4. The frost setting and the caretaker's overrides are always left in place.
 5. Every booking is heated from the start of its warm-up to its end, or the report says that it isn't.
 6. An empty room is heated only to warm it up or to save a slot, and then across the shortest gaps.

@@ -53,11 +53,13 @@ Proved:
 - When a day's update succeeds, its booked slots hold just the planned periods. No attempt makes more writes than twice the day's slots.
 - Partway through an attempt, only a split or a join takes planned heat out (see [NOTES.md](NOTES.md)). A period that's already right is never touched, one that only changes its times goes straight from the old ones to the new, and no heat is added that isn't planned.
 - A dry run writes nothing, and judges each day by the slots that an update would end with.
+- A day is left untried only as interrupted, or after a call about its own room got no answer. That it takes a real signal, or two silent days running, is only tested.
+- A real run exits with 0 or 1 only if it read the calendar after its last write, and found the bookings that it had planned for.
 
 Only tested:
 - That each write of a split or a join is the one that loses least heat.
 - The services' JSON, the addresses, the slot numbers and `If-Match`.
-- Recovery from errors, lost replies, late writes, kills and signals, two runs at once, and a caretaker who acts during an update. A fake controller checks the slot rules at every write.
+- Recovery from errors, lost replies, late writes, kills and signals, a busy controller, two runs at once, and a caretaker who acts during an update. A fake controller checks the slot rules at every write.
 
 Checked at run time: after each write, the controller's reply has to show exactly that change.
 
@@ -67,7 +69,7 @@ Proved:
 - The calendar is read past the last day by the longest warm-up, and no booking that stands in that time is dropped from its reply.
 - Every room is planned for every day that was asked for. On those days, a booking asks for each minute that the hall's clock shows from the start of its warm-up to its end, across midnights and clock changes, and whatever the other bookings are.
 - If a day has more slots for bookings than the caretaker is using, a finished update heats all that's still to come of its bookings and warm-ups, outside the caretaker's periods.
-- Canceling bookings takes no heat from the rest. If one run heated a minute of theirs that's still to come, so does any later run that finishes the day, even after failed attempts in between. That's for the same hall, outdoor temperature and caretaker's periods, with no booking added to that room's day.
+- Canceling bookings takes no heat from the rest, **once the day's update has finished** (see [NOTES.md](NOTES.md)). If one run heated a minute of theirs that's still to come, so does any later run that finishes the day, even after failed attempts in between. That's for the same hall, outdoor temperature and caretaker's periods, with no booking added to that room's day.
 - A plan heats a minute that no booking asks for only in a gap between bookings, and only when every slot is in use. No joined gap is longer than one that could have been joined and wasn't.
 
 Only tested:
@@ -79,7 +81,7 @@ Only tested:
 ### The report
 Proved:
 - Every day has a result, whatever the controller does. In a real run, a day counts as programmed only if its update finished, and it's judged by the slots that the controller last showed.
-- The list of uncovered bookings has every minute still to come that a booking asks for and the slots don't heat, every booking on a day that failed, and every booking with an unknown room or no duration. It has no false alarms.
+- The list of uncovered bookings has every minute still to come that a booking asks for and the slots don't heat, every booking on a day that failed, and every booking with an unknown room or no duration. It lists a minute as cold only if the slots now show no heat then, which for a past minute may not be what happened.
 - A run exits with 0 only if no day failed and that list is empty, so that all that's still to come of every booking on those days is heated, or in a dry run would be. It exits with 1 only if no day failed and the list isn't empty, and with 2 only if it has written nothing.
 - Each minute of booked heat that's still to come on a programmed day is counted exactly once: for the first booking that asks for it, or else as a joined gap. An override that's on is counted only where a booking asks for it.
 
