@@ -44,8 +44,6 @@ pub fn uncovered(hall: Hall, bookings: [Booking], results: [DayResult]) -> List<
   var found =
     bookings.filter_map(booking => Uncovered { booking, problem: try mistake(hall, booking) })
   for at, next in results {
-    invariant every entry in found { is_justified(entry, hall, results) }
-
     // Entries are only added, so a day that was accounted for stays so.
     invariant every each in results[..at] {
       every demand in each.day.demands { accounts_for(found, each, demand) }

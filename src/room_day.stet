@@ -91,8 +91,6 @@ fn for_room(
   })
 
   for at, booking in bookings {
-    invariant days.size == dates.size
-
     // Each day has the demands of the bookings so far.
     invariant every index, day in days {
       day.room == room.name

@@ -98,7 +98,7 @@ fn program_with_retries(controller: Controller, day: RoomDay, is_dry_run: Bool) 
   }
 }
 
-// A 5xx has these causes too, but it comes with its status, and may concern only one room.
+// A 5xx has these causes too, but it comes with its status, and may concern only one day.
 fn got_no_answer(failure: error.Error) -> Bool {
   failure.cause is :down | :timed_out | :gone and failure.code.to_int() is none
 }
