@@ -1,29 +1,25 @@
 # Notes
 
 ## Open questions
-- **Must a cancellation spare the others' heat even if an update is cut off?** SPEC.md says "never", and this program keeps to that only once the day's update has finished. Slots are written one at a time and may never overlap, so a split or a join has to take some heat out first, and a cancellation can cause either. After an outage or a kill between those writes, another booking can have no heat until the next run. The other choice is only to trim or empty periods after a cancellation. But then canceling an all-day fair between a morning and an evening class would leave the empty room heated all day, and a join for a new booking would still have the risk.
-- **What do the real calendar and controller speak?** SPEC.md names neither, so README.md defines a small JSON API for each. The controller is taken to have a row of slots for each room and date, in which frost periods and the caretaker's overrides take up slots too.
 - **Who goes cold when the slots can't reach everyone?** A period can't be joined across a frost period or an override, so there can be too few slots even after joining. The earliest part of the day is served first. Serving the busiest part would let one cancellation take away another booking's heat. But on such a day, a new booking or a longer warm-up early in the day can take the slot of a later booking, which is then reported. The last slot can even go to a few minutes of warm-up before an override, and leave the booking itself cold.
-- **Are the hours for billing?** They're a forecast of the heat still to come, so two reports can't be added up. Billing would need a record of past heat, since slots that are over get reused.
-- **Is a booking covered if nobody can tell whether its warm-up began on time?** The slots don't show what happened before midnight or before the caretaker's latest period, and this program takes that time as heated. So a last-minute booking during an override that's on can have a short warm-up, and exit code 0. The other choice is to report every such booking, though most were warm.
 
 ## Rules that must always hold
 1. A day never uses more slots than the controller has.
 2. Slots never overlap, even partway through an update.
-3. Canceling one booking never removes another's heat, once the update has finished (see the first question).
+3. Canceling one booking never removes another's heat, once the update has finished.
 4. The frost setting and the caretaker's overrides are always left in place.
 5. Every booking is heated from the start of its warm-up to its end, or the report says that it isn't.
 6. An empty room is heated only to warm it up or to save a slot, and then across the shortest gaps.
-7. Partway through an update, only a period that's being split or joined loses planned heat.
+7. Partway through an update, only a period that's being split or joined loses planned heat. An update that's cut off there exits with 3, and lists that day's bookings.
 8. Each minute of booked heat that's still to come is counted exactly once, for a hirer or as a joined gap.
 
 ## Other rules
 - A room is taken to start each warm-up at the outdoor temperature, and one temperature serves for all the days. There's no warm-up if it's at or above the target, but the booking itself is still heated.
 - Temperatures are from -60 to 55 °C, and rates from 0.01 to 100 degrees an hour, with at most two decimal places.
-- Of two equal gaps, the earlier is joined.
+- Of two equal gaps, the earlier is joined. A joined period is split again when a slot comes free.
 - An override that's on counts as heat for a booking. A frost period or an override that's off doesn't, and the booking is heated around it and reported.
 - Every `booked` slot on the days being programmed belongs to this program, and is emptied if no booking asks for it.
-- A booking that has ended gives up its slot and isn't reported. Hours are counted from now, so a booking that's under way has only what's left of its heat.
+- A booking that has ended gives up its slot and isn't reported. Hours are a forecast from now on, and aren't a bill, so a booking that's under way has only what's left of its heat.
 - No new heat is asked for in the past. A warm-up that started late is reported until its booking begins, looking back no further than midnight or the start of the caretaker's latest period.
 - A hirer's hours are the heated minutes of their bookings and warm-ups, counted for each room. A minute that several bookings ask for goes to the one that starts first, and then to the lower id. Joined gaps are listed apart, and go to no hirer.
 - Warm-ups are measured in real time, but hours are counted on the controller's clock, so heat that runs through a clock change can be counted up to an hour out.

@@ -26,6 +26,8 @@ Only slots that need to change are written, so it can be run as often as you lik
 | 2 | An option, a setting or the hall's file is wrong. Nothing was changed. |
 | 3 | A service failed, the calendar kept changing, the run was interrupted, or the report was lost. **Run it again,** since a half-written day may be missing some heat. |
 
+**A last-minute booking during an override can get a short warm-up and exit code 0.** The slots don't show what happened before midnight, or before the caretaker's latest period began, so that time is taken as heated when a late warm-up is judged.
+
 ## The services
 
 **The calendar** answers `GET /bookings?from=TIME&to=TIME` with every booking that overlaps that time, in one reply of up to 16 MiB. Times are RFC 3339. A canceled booking is left out, or has `"canceled": true`.
