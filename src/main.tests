@@ -4,9 +4,10 @@ import json
 import tasks
 import server/scenarios {
   Behavior, CommandResult, Peers, checkpoint, peer_address, run_command, set_peer,
-  set_peer_behavior, start_command, wait,
+  set_peer_behavior, start_command, wait, write_file,
 }
 import ./calendar { Booking }
+import ./hall { Room }
 import ./helpers { Hours, at, booking, sample_hall, utc }
 import ./services { Intervention, Services, slot }
 
@@ -391,6 +392,65 @@ fn expect_heated_or_listed(held: Booking, now: Int, lines: [Text]) {
 
     expect is_heated != is_listed
   }
+}
+
+// ## Short days
+
+const main_tomorrow = "Main 2027-03-02"
+const three_slots: List<Text> = ["frost 00:00-05:00", "override_on 17:00-18:00", "empty"]
+const plan_two_days = "hall.json --outdoor 3 --days 2"
+
+fn tomorrow(hirer: Str, times: Str) -> Booking { booking(hirer, times, days_ahead: 1) }
+fn choir() -> Booking { tomorrow("Choir", "19:30-21:00") }
+
+// The hall has one room, which `plan_two_days` gives three hours to warm up.
+fn set_up_tomorrow(slots: [Str], bookings: [Booking]) {
+  room = Room { name: "Main", target_celsius: 18, degrees_per_hour: 5 }
+  write_file("hall.json", json.encode(Hall { time_zone: "UTC", rooms: [room] }))
+  Peers.set_slots(slots, main_tomorrow)
+  Peers.set_bookings(bookings)
+}
+
+fn booked_tomorrow() -> List<Text> {
+  Peers.slots(main_tomorrow).filter_map(text => "{try text.strip_prefix("booked ")}")
+}
+
+// What a run left in tomorrow's slots, and what it said.
+data Summary { booked: List<Text>, hours: List<Text>, cold: List<Text> = [], exit_code: Int }
+
+// Checks that no gap is joined, and leaves that line and the total out of the hours.
+fn summary(run: CommandResult) -> Summary {
+  lines = run.stdout.lines().map(line => line.words().list().join(" "))
+  heading = lines.find("Heating hours to come") else panic("there's a report")
+  gaps = lines.find("Joined gaps 0h 00m") else panic("no gap is joined")
+  Summary {
+    booked: booked_tomorrow(),
+    hours: lines[heading + 2..gaps],
+    cold: uncovered_lines(run).filter_map(line => {
+      "{try line.cut('(').1}".replace(") no heat", "").replace(" on Tue 2 Mar", "")
+    }),
+    exit_code: run.exit_code,
+  }
+}
+
+const choir_alone = Summary {
+  booked: ["18:00-21:00"],
+  hours: ["Choir 4h 00m"],
+  cold: ["choir 16:30-17:00: no slot is left"],
+  exit_code: 1,
+}
+
+test "the last slot goes to the class, and not to its warm-up before an override" {
+  with_hall(() => {
+    set_up_tomorrow(three_slots, [choir()])
+    preview = run_command("{plan_two_days} --dry-run")
+    expect preview.exit_code == 1 and Peers.writes == 0
+
+    run = run_command(plan_two_days)
+    expect summary(run) == choir_alone
+    expect preview.stdout == "This is a dry run. Nothing was changed.\n\n{run.stdout}"
+    expect run_command(plan_two_days) == run and Peers.writes == 1
+  })
 }
 
 // ## Failures and races

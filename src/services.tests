@@ -58,8 +58,8 @@ fn Services.refuses_write(edit self) -> Bool {
   count > 0
 }
 
-pub fn Services.set_slots(edit self, slots: [Str]) {
-  @days[main_today] = FakeDay { slots: slots.map(text => slot(text)) }
+pub fn Services.set_slots(edit self, slots: [Str], room_and_date: Str = main_today) {
+  @days[room_and_date] = FakeDay { slots: slots.map(text => slot(text)) }
 }
 
 // Lists the slots that are in use, earliest first.
