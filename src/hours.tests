@@ -62,6 +62,7 @@ test "each hirer has the hours of their own bookings, over all the days that wer
     demands = booked.map(((spelling, times)) => room_day.Demand {
       booking: booking(spelling.text, "{times.period()}"),
       period: times.period(),
+      own_time: times.period(),
       has_begun: false,
     })
 

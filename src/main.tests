@@ -453,6 +453,34 @@ test "the last slot goes to the class, and not to its warm-up before an override
   })
 }
 
+test "no slot goes on warm-up alone while a booking goes cold for want of one" (
+  drawn: [Hours; 2],
+  frost: Hours,
+  on: Hours,
+  has_vigil: Bool,
+) {
+  with_hall(() => {
+    var bookings: List<Booking> = drawn.map(times => tomorrow("Class", "{times.period()}"))
+    if has_vigil {
+      bookings.push(booking("Vigil", "01:00-02:00", days_ahead: 2))
+    }
+
+    var slots: List<Text> = ["frost {frost.period()}", "override_on {on.period()}"]
+    slots.grow_by(each(1, 2), "empty")
+    set_up_tomorrow(slots, bookings)
+    expect run_command(plan_two_days).stderr == ""
+
+    booked = booked_tomorrow().map(times => at(times))
+    taken = booked + [frost.period(), on.period()]
+    own_times = drawn.map(times => times.period())
+    for minute in 0..24 * 60 by 60 {
+      if own_times.any(own => own.has(minute)) and not taken.any(held => held.has(minute)) {
+        expect booked.all(held => own_times.any(own => own.overlaps(held)))
+      }
+    }
+  })
+}
+
 // ## Failures and races
 
 // Leaves the controller three writes from `busy_slots`, with both a split and a join to make.

@@ -9,10 +9,11 @@ import ./rewrite
 import ./timetable { Timetable }
 import ./wall_clock { Span }
 
-part cancellation
+part cancellation, short_day
 
-// `period` is the part of the booking and its warm-up that falls on the day.
-pub data Demand { booking: Booking, period: Period, has_begun: Bool }
+// `period` is the part of the booking and its warm-up that falls on the day. `own_time` leaves out
+// the warm-up, so it's none for a later day's booking.
+pub data Demand { booking: Booking, period: Period, own_time: Period?, has_begun: Bool }
 
 // `now` is the first minute that isn't over, so it's 0 on any day but today. The demands are in the
 // order in which their bookings start.
@@ -101,9 +102,11 @@ fn for_room(
     }
 
     span = heated_span(booking, room, hall_zone, outdoor) else continue
+    own_span = wall_clock.span(hall_zone, booking.start, booking.end)
     for edit day in days {
       part = span.on(day.date) else continue
-      day.demands.push(Demand { booking, period: part, has_begun: booking.start <= now })
+      own_time = own_span.on(day.date)
+      day.demands.push(Demand { booking, period: part, own_time, has_begun: booking.start <= now })
     }
   }
 
@@ -136,10 +139,12 @@ pub spec fn demand_on(
   now: Moment,
 ) -> Demand? {
   span = try heated_span(booking, room, hall_zone, outdoor)
-  Demand { booking, period: try span.on(date), has_begun: booking.start <= now }
+  own_time = wall_clock.span(hall_zone, booking.start, booking.end).on(date)
+  Demand { booking, period: try span.on(date), own_time, has_begun: booking.start <= now }
 }
 
 // **A booking asks for all of its time,** from the start of its warm-up, on whichever day it falls.
+// From the booking's start, that's its own time.
 pub proof fn a_booking_asks_for_every_moment(
   hall: Hall,
   outdoor: Celsius,
@@ -156,7 +161,11 @@ pub proof fn a_booking_asks_for_every_moment(
   require from_bookings(hall, run.bookings, outdoor, run.dates, run.now).has(day)
   require day.room == room.name, 0 <= minute < minutes_per_day
   require wall_clock.reading_of(day.date, minute) == wall_clock.reading_at(hall.zone(), moment)
-  claim any demand in day.demands { demand.booking == booking and demand.period.has(minute) }
+  claim any demand in day.demands {
+    demand.booking == booking
+      and demand.period.has(minute)
+      and (moment < booking.start or demand.is_own_time(minute))
+  }
 
   prove day.demands == run.bookings.filter_map(
     each => demand_on(day.date, each, room, hall.zone(), outdoor, run.now)
@@ -164,6 +173,7 @@ pub proof fn a_booking_asks_for_every_moment(
   prove heated_span(booking, room, hall.zone(), outdoor) is not none
   prove demand_on(day.date, booking, room, hall.zone(), outdoor, run.now) is some(demand)
     and demand.period.has(minute)
+    and (moment < booking.start or demand.is_own_time(minute))
 }
 
 // Returns the periods that the day's booked slots should hold.
