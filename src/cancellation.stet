@@ -28,7 +28,8 @@ pub proof fn canceling_leaves_other_demands(
 
 // **Canceling one booking never removes another's heat.** One run took the slots from `found` to
 // `left`. A later one, after cancellations, takes them from `resumed` to `finished`. Each minute to
-// come that was heated, and that a booking still asks for, is heated still.
+// come that was heated, and that a remaining booking hadn't given up, is heated still, whether or
+// not the day is still short.
 //
 // `resumed` may be `left`, or whatever other runs and failed attempts have made of that since, as
 // the next two lemmas show.
@@ -45,17 +46,12 @@ pub proof fn a_later_run_keeps_other_heat(
   require follows_run(resumed, found, day.now)
   require rewrite.is_finished(finished, resumed, later.wanted(resumed))
   require every demand in later.demands { has_same_demand(day, demand) }
-  require day.now <= later.now <= minute, asks_for(later, minute)
+  require day.now <= later.now <= minute
+  require any demand in later.demands { keeps(demand, day, found, minute) }
   claim if left.heats(minute) { finished.heats(minute) }
 
   same_protected_periods(resumed, found)
-  plan.canceling_keeps_other_heat(
-    day.needs(found),
-    later.needs(resumed),
-    found.protected_periods(),
-    found.capacity(),
-    minute,
-  )
+  a_later_plan_keeps_other_heat(day, found, later, resumed, minute)
 }
 
 pub proof fn what_a_run_leaves_follows_it(day: RoomDay, found: Timetable, left: Timetable) {
@@ -86,7 +82,42 @@ spec fn follows_run(timetable: Timetable, found: Timetable, now: Minute) -> Bool
 
 spec fn has_same_demand(day: RoomDay, demand: Demand) -> Bool {
   any own in day.demands {
-    own.booking == demand.booking and own.period == demand.period
+    own.booking == demand.booking
+      and own.period == demand.period
+      and own.own_time == demand.own_time
+  }
+}
+
+// If the later day is short, so was the first, and the same warm-up is given up. If it isn't, all
+// of its needs are heated.
+proof fn a_later_plan_keeps_other_heat(
+  day: RoomDay,
+  found: Timetable,
+  later: RoomDay,
+  resumed: Timetable,
+  minute: Int,
+) {
+  require resumed.protected_periods() == found.protected_periods()
+  require resumed.capacity() == found.capacity()
+  require found.running_since(day.now) <= resumed.running_since(later.now) <= minute
+  require every demand in later.demands { has_same_demand(day, demand) }
+  require any demand in later.demands { keeps(demand, day, found, minute) }
+  claim if covers(day.wanted(found), minute) { covers(later.wanted(resumed), minute) }
+
+  protected = found.protected_periods()
+  capacity = found.capacity()
+  plan.canceling_makes_no_day_short(day.needs(found), later.needs(resumed), protected, capacity)
+  if later.is_short(resumed) {
+    prove day.is_short(found)
+    plan.canceling_keeps_other_heat(
+      day.kept_needs(found),
+      later.kept_needs(resumed),
+      protected,
+      capacity,
+      minute,
+    )
+  } else if not covers(protected, minute) {
+    plan.only_a_short_day_leaves_a_need_cold(later.needs(resumed), protected, capacity, minute)
   }
 }
 

@@ -9,6 +9,7 @@ import server/scenarios {
 import ./calendar { Booking }
 import ./hall { Room }
 import ./helpers { Hours, at, booking, sample_hall, utc }
+import ./model { ModelDay }
 import ./services { Intervention, Services, slot }
 
 with scenarios
@@ -91,10 +92,20 @@ test "canceling any booking takes no heat from the rest" (
       "empty",
     ])
     rest = kept.map(times => booking("Kept", "{times.period()}"))
-    Peers.set_bookings(rest + [booking("Canceled", "{canceled.period()}")])
+    bookings = rest + [booking("Canceled", "{canceled.period()}")]
+    Peers.set_bookings(bookings)
     expect heat().stderr == ""
-    asked = kept.flat_map(times => List.filled_by(times.count + 1, hour => times.first - 1 + hour))
-    heated = asked.filter(hour => is_heated_at(hour))
+    protected = [frost, off].filter_map(held => held?.period())
+    day = ModelDay {
+      midnight: utc("2027-03-01 00:00"),
+      now: 9,
+      warm_up: 1h,
+      protected,
+      capacity: 3 - protected.size,
+      bookings,
+    }
+
+    heated = rest.flat_map(other => day.kept_hours(other)).filter(hour => is_heated_at(hour))
 
     Peers.set_bookings(rest)
     expect not heat().stdout.contains("FAILED")
@@ -411,6 +422,8 @@ fn set_up_tomorrow(slots: [Str], bookings: [Booking]) {
   Peers.set_bookings(bookings)
 }
 
+fn wait_until_tomorrow(clock: Str) { wait(utc("2027-03-02 {clock}") - Clock.now()) }
+
 fn booked_tomorrow() -> List<Text> {
   Peers.slots(main_tomorrow).filter_map(text => "{try text.strip_prefix("booked ")}")
 }
@@ -440,6 +453,12 @@ const choir_alone = Summary {
   exit_code: 1,
 }
 
+const choir_in_full = Summary {
+  booked: ["16:30-17:00", "18:00-21:00"],
+  hours: ["Choir 4h 30m"],
+  exit_code: 0,
+}
+
 test "the last slot goes to the class, and not to its warm-up before an override" {
   with_hall(() => {
     set_up_tomorrow(three_slots, [choir()])
@@ -450,6 +469,83 @@ test "the last slot goes to the class, and not to its warm-up before an override
     expect summary(run) == choir_alone
     expect preview.stdout == "This is a dry run. Nothing was changed.\n\n{run.stdout}"
     expect run_command(plan_two_days) == run and Peers.writes == 1
+  })
+}
+
+test "with one more slot, the day isn't short, and the whole warm-up is heated" {
+  with_hall(() => {
+    set_up_tomorrow(three_slots + ["empty"], [choir()])
+    expect summary(run_command(plan_two_days)) == choir_in_full
+  })
+}
+
+test "a warm-up that's under way gives its slot to the class" {
+  with_hall(() => {
+    set_up_tomorrow(three_slots[..2] + ["booked 16:30-17:00"], [choir()])
+    wait_until_tomorrow("16:45")
+    expect summary(run_command(plan_two_days)) == Summary {
+      ..choir_alone,
+      cold: ["choir 16:30-16:45: too late to warm up", "choir 16:45-17:00: no slot is left"],
+    }
+  })
+}
+
+test "an earlier class has the last slot until it's over, and heats nobody else's warm-up" {
+  with_hall(() => {
+    set_up_tomorrow(three_slots, [tomorrow("Yoga", "09:00-10:00"), choir()])
+    expect summary(run_command(plan_two_days)) == Summary {
+      booked: ["06:00-10:00"],
+      hours: ["Choir 1h 00m", "Yoga 4h 00m"],
+      cold: ["choir 16:30-17:00: no slot is left", "choir 18:00-21:00: no slot is left"],
+      exit_code: 1,
+    }
+
+    wait_until_tomorrow("10:30")
+    expect summary(run_command(plan_two_days)) == choir_alone
+  })
+}
+
+test "two classes each give up some warm-up, until a cancellation leaves enough slots" {
+  with_hall(() => {
+    slots: [Str] = ["override_off 12:00-13:00", "override_on 17:00-18:00", "empty", "empty"]
+    set_up_tomorrow(slots, [tomorrow("Tea dance", "14:00-15:00"), choir()])
+    expect summary(run_command(plan_two_days)) == Summary {
+      booked: ["13:00-15:00", "18:00-21:00"],
+      hours: ["Choir 4h 00m", "Tea dance 2h 00m"],
+      cold: [
+        "tea dance 11:00-12:00: no slot is left",
+        "tea dance 12:00-13:00: the caretaker's override",
+        "choir 16:30-17:00: no slot is left",
+      ],
+      exit_code: 1,
+    }
+
+    Peers.set_bookings([choir()])
+    expect summary(run_command(plan_two_days)) == choir_in_full
+  })
+}
+
+test "a booking with its own time in two stretches is heated in the earlier" {
+  with_hall(() => {
+    set_up_tomorrow(three_slots, [tomorrow("Fair", "15:00-20:00")])
+    expect summary(run_command(plan_two_days)) == Summary {
+      booked: ["12:00-17:00"],
+      hours: ["Fair 6h 00m"],
+      cold: ["fair 18:00-20:00: no slot is left"],
+      exit_code: 1,
+    }
+  })
+}
+
+test "the warm-up before a frost period is given up too" {
+  with_hall(() => {
+    set_up_tomorrow(["frost 03:00-05:00", "empty"], [tomorrow("Yoga", "05:30-06:30")])
+    expect summary(run_command(plan_two_days)) == Summary {
+      booked: ["05:00-06:30"],
+      hours: ["Yoga 1h 30m"],
+      cold: ["yoga 02:30-03:00: no slot is left", "yoga 03:00-05:00: a frost period"],
+      exit_code: 1,
+    }
   })
 }
 

@@ -33,6 +33,8 @@ pub fn Period.intersection(self, other: Period) -> Period? {
   within_day(max(@start, other.start), min(@end, other.end))
 }
 
+pub fn Period.since(self, minute: Minute) -> Period? { within_day(max(@start, minute), @end) }
+
 pub Period is Shown {
   fn text(self) -> Text { "{format_minute(@start)}-{format_minute(@end)}" }
 }

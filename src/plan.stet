@@ -69,11 +69,22 @@ pub fn periods(needs: [Period], protected: [Period], capacity: Size) -> List<Per
   runs.map(run => run.period)
 }
 
+// Whether more stretches need heat than there are slots, so that no joining can reach them all.
+pub fn is_short(needs: [Period], protected: [Period], capacity: Size) -> Bool {
+  claim result == (stretches_before(needs, protected, minutes_per_day) > capacity)
+
+  // Most days have a slot for every stretch, and needn't be searched.
+  proof protected_periods_limit_stretches(needs, protected, minutes_per_day)
+  if capacity > protected.size { return false }
+  find_runs(needs, protected, capacity + 1).count(run => not run.can_join) > capacity
+}
+
 // Returns the runs of the first `capacity` stretches that need heat. The choice mustn't depend on
 // how busy a stretch is, or canceling a booking could cost its neighbors their slot.
 fn find_runs(needs: [Period], protected: [Period], capacity: Size) -> List<Run> {
   claim is_sound(result, needs, protected)
-  claim result.count(run => not run.can_join) <= capacity
+  claim result.count(run => not run.can_join)
+    == min(stretches_before(needs, protected, minutes_per_day), capacity)
   claim serves_earliest(result, needs, protected, capacity, minutes_per_day)
   claim heats_only_needs(result, needs)
 

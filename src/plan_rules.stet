@@ -41,6 +41,52 @@ pub proof fn enough_slots_heat_every_need(
   protected_periods_limit_stretches(needs, protected, minute + 1)
 }
 
+// A day that isn't short has heat for every need.
+pub proof fn only_a_short_day_leaves_a_need_cold(
+  needs: [Period],
+  protected: [Period],
+  capacity: Size,
+  minute: Int,
+) {
+  require not is_short(needs, protected, capacity)
+  require covers(needs, minute) and not covers(protected, minute)
+  claim covers(periods(needs, protected, capacity), minute)
+
+  stretches_only_add_up(needs, protected, minute + 1, minutes_per_day)
+}
+
+// A period never starts or stops partway through a need, unless a protected period makes it.
+pub proof fn a_period_takes_whole_needs(
+  needs: [Period],
+  protected: [Period],
+  capacity: Size,
+  heated: Period,
+) {
+  require periods(needs, protected, capacity).has(heated)
+  claim not covers(needs, heated.start - 1) or covers(protected, heated.start - 1)
+  claim not covers(needs, heated.end) or covers(protected, heated.end)
+
+  spec planned = periods(needs, protected, capacity)
+  prove covers(planned, heated.start) and covers(planned, heated.end - 1)
+  prove not covers(protected, heated.start) and not covers(protected, heated.end - 1)
+  prove not covers(planned, heated.start - 1) and not covers(planned, heated.end)
+}
+
+pub proof fn canceling_makes_no_day_short(
+  needs: [Period],
+  fewer: [Period],
+  protected: [Period],
+  capacity: Size,
+) {
+  require every each in 0..minutes_per_day {
+    if covers(fewer, each) { covers(needs, each) }
+  }
+
+  claim if is_short(fewer, protected, capacity) { is_short(needs, protected, capacity) }
+
+  fewer_needs_fewer_stretches(needs, fewer, protected, minutes_per_day)
+}
+
 // Whether heat has been needed since the last protected minute before `end`.
 spec fn has_need_in_stretch(needs: [Period], protected: [Period], end: Int) -> Bool {
   if end <= 0 or covers(protected, end - 1) { return false }
@@ -48,7 +94,7 @@ spec fn has_need_in_stretch(needs: [Period], protected: [Period], end: Int) -> B
 }
 
 // How many stretches need heat before `end`.
-spec fn stretches_before(needs: [Period], protected: [Period], end: Int) -> Int {
+pub spec fn stretches_before(needs: [Period], protected: [Period], end: Int) -> Int {
   if end <= 0 { return 0 }
   is_first_need = has_need_in_stretch(needs, protected, end)
     and not has_need_in_stretch(needs, protected, end - 1)
@@ -77,7 +123,7 @@ spec fn minutes_since_need(needs: [Period], minute: Int) -> Int {
   if minute < 0 or covers(needs, minute) { 0 } else { minutes_since_need(needs, minute - 1) + 1 }
 }
 
-spec fn is_clear(list: [Period], start: Int, end: Int) -> Bool {
+pub spec fn is_clear(list: [Period], start: Int, end: Int) -> Bool {
   every minute in start..end { not covers(list, minute) }
 }
 
@@ -128,6 +174,11 @@ spec fn serves_earliest(
       heats(runs, minute) == (stretches_before(needs, protected, minute + 1) <= capacity)
     }
   }
+}
+
+proof fn stretches_only_add_up(needs: [Period], protected: [Period], early: Int, late: Int) {
+  require early <= late
+  claim stretches_before(needs, protected, early) <= stretches_before(needs, protected, late)
 }
 
 proof fn fewer_needs_fewer_stretches(

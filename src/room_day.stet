@@ -180,17 +180,28 @@ pub proof fn a_booking_asks_for_every_moment(
 pub fn RoomDay.wanted(self, timetable: Timetable) -> List<Period> {
   claim rewrite.fits(timetable, result)
 
-  // The planner gets all the needs and all the slots, so its promises hold for the real day.
-  claim plan.joins_shortest_gaps(result, @needs(timetable), timetable.protected_periods())
+  // The planner gets all that's kept and all the slots, so its promises hold for the real day.
+  claim plan.joins_shortest_gaps(result, @kept_needs(timetable), timetable.protected_periods())
   claim every minute in 0..minutes_per_day {
-    if covers(result, minute) and not asks_for(self, minute) { result.size == timetable.capacity() }
+    if covers(result, minute) and not is_kept(self, timetable, minute) {
+      result.size == timetable.capacity()
+    }
   }
 
   claim every period in result {
-    asks_for(self, period.start) and asks_for(self, period.end - 1)
+    is_kept(self, timetable, period.start) and is_kept(self, timetable, period.end - 1)
   }
 
-  plan.periods(@needs(timetable), timetable.protected_periods(), timetable.capacity())
+  // What's kept is heated unless earlier stretches have taken all the slots.
+  claim every minute in @now..minutes_per_day {
+    if is_kept(self, timetable, minute) and not covers(timetable.protected_periods(), minute) {
+      covers(result, minute)
+        == (plan.stretches_before(@kept_needs(timetable), timetable.protected_periods(), minute + 1)
+          <= timetable.capacity())
+    }
+  }
+
+  plan.periods(@kept_needs(timetable), timetable.protected_periods(), timetable.capacity())
 }
 
 // The past can't be heated, so a need starts no earlier than now. But a period that's already
@@ -201,9 +212,7 @@ fn RoomDay.needs(self, timetable: Timetable) -> List<Period> {
   }
 
   earliest = timetable.running_since(@now)
-  @demands.filter_map(
-    demand => period.within_day(max(demand.period.start, earliest), demand.period.end)
-  )
+  @demands.filter_map(demand => demand.period.since(earliest))
 }
 
 pub spec fn asks_for(day: RoomDay, minute: Int) -> Bool {
@@ -211,7 +220,7 @@ pub spec fn asks_for(day: RoomDay, minute: Int) -> Bool {
 }
 
 // **Canceling one booking never removes another's heat.** `fewer` is `day` after cancellations. If
-// an update would have heated a minute of a booking that's left, it still does.
+// an update would have heated a minute that a booking that's left didn't give up, it still does.
 pub proof fn canceling_keeps_other_heat(
   day: RoomDay,
   fewer: RoomDay,
@@ -219,19 +228,13 @@ pub proof fn canceling_keeps_other_heat(
   minute: Int,
 ) {
   require fewer.now == day.now, every demand in fewer.demands { day.demands.has(demand) }
-  require asks_for(fewer, minute)
+  require any demand in fewer.demands { keeps(demand, day, found, minute) }
   claim if rewrite.outcome(found, day.wanted(found)).heats(minute) {
     rewrite.outcome(found, fewer.wanted(found)).heats(minute)
   }
 
   if minute >= found.running_since(day.now) {
-    plan.canceling_keeps_other_heat(
-      day.needs(found),
-      fewer.needs(found),
-      found.protected_periods(),
-      found.capacity(),
-      minute,
-    )
+    a_later_plan_keeps_other_heat(day, found, fewer, found, minute)
   }
 }
 
@@ -240,6 +243,8 @@ pub proof fn an_update_heats_every_booking(day: RoomDay, found: Timetable, minut
   require found.capacity() > found.protected_periods().size
   require minute >= day.now, asks_for(day, minute), not covers(found.protected_periods(), minute)
   claim rewrite.outcome(found, day.wanted(found)).heats(minute)
+
+  prove not day.is_short(found)
 
   plan.enough_slots_heat_every_need(
     day.needs(found),
