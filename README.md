@@ -81,6 +81,7 @@ Proved:
 Only tested:
 - The calendar's query, and the matching of room names.
 - That a booking asks for no more minutes than it has to, and gives up its slot once it's over.
+- That a booking's own time is no longer than from its start to its end, lies within what it asks for, and isn't over. The proof that no slot goes on warm-up alone relies on these.
 - That a later run never takes the hall's clock to be earlier, which the cancellation proof supposes.
 - That no other plan would cover the bookings with less heat, by comparing with an exhaustive search.
 

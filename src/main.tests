@@ -10,7 +10,7 @@ import ./calendar { Booking }
 import ./hall { Room }
 import ./helpers { Hours, at, booking, sample_hall, utc }
 import ./model { ModelDay }
-import ./services { Intervention, Services, slot }
+import ./services { Intervention, Services, main_today, slot }
 
 with scenarios
 with Peers = Services.new()
@@ -70,9 +70,9 @@ test "canceling one of two joined bookings leaves the other its heat" {
   })
 }
 
-fn is_heated_at(hour: Int) -> Bool {
+fn is_heated_at(hour: Int, room_and_date: Str = main_today) -> Bool {
   clock = "{hour.zero_pad(2)}:00"
-  Peers.slots().map(text => slot(text)).any(held => {
+  Peers.slots(room_and_date).map(text => slot(text)).any(held => {
     held.kind == "booked"
       and (held.start, held.end) is (some(start), some(end))
       and start <= clock < end
@@ -574,6 +574,43 @@ test "no slot goes on warm-up alone while a booking goes cold for want of one" (
         expect booked.all(held => own_times.any(own => own.overlaps(held)))
       }
     }
+  })
+}
+
+type HoursPassed = Int where 0 <= it <= 20
+
+test "neither a cancellation nor the passing of time takes heat that a booking had kept" (
+  drawn: [Hours; 3],
+  frost: Hours,
+  off: Hours,
+  passed: HoursPassed,
+) {
+  with_hall(() => {
+    bookings: List<Booking> = drawn.map(times => tomorrow("Class", "{times.period()}"))
+    capacity = each(1, 2)
+    var slots: List<Text> = ["frost {frost.period()}", "override_off {off.period()}"]
+    slots.grow_by(capacity, "empty")
+    set_up_tomorrow(slots, bookings)
+    expect run_command(plan_two_days).exit_code <= 1
+
+    day = ModelDay {
+      midnight: utc("2027-03-02 00:00"),
+      now: 0,
+      warm_up: 3h,
+      protected: [frost.period(), off.period()],
+      capacity,
+      bookings,
+    }
+
+    rest = bookings[each(0, 1)..]
+    heated = rest
+      .flat_map(other => day.kept_hours(other))
+      .filter(hour => hour >= passed and is_heated_at(hour, main_tomorrow))
+
+    wait_until_tomorrow("{passed.zero_pad(2)}:00")
+    Peers.set_bookings(rest)
+    expect run_command(plan_two_days).exit_code <= 1
+    expect heated.all(hour => is_heated_at(hour, main_tomorrow))
   })
 }
 

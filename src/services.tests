@@ -38,7 +38,7 @@ pub shared type Services {
 
 pub fn Services.new() -> Services { Services {} }
 
-const main_today = "Main 2027-03-01"
+pub const main_today = "Main 2027-03-01"
 
 fn empty_day() -> FakeDay { FakeDay { slots: List.filled(3, slot("empty")) } }
 
