@@ -9,13 +9,13 @@ sys.path.insert(0, str(pathlib.Path(__file__).resolve().parent.parent / "demo"))
 from services import booking, sample_bookings, serving
 
 
-def heat(services, rooms, days):
+def heat(services, rooms, days, exit_code=0):
     """Programs rooms that take 90 minutes to warm up, and returns the report's total."""
     described = [{"name": name, "target_celsius": 18, "degrees_per_hour": 10} for name in rooms]
     pathlib.Path("hall.json").write_text(json.dumps({"time_zone": "UTC", "rooms": described}))
     command = [os.environ["PROGRAM"], "hall.json", "--outdoor", "3", "--days", str(days)]
     run = services.run(command, capture_output=True, text=True)
-    assert (run.returncode, run.stderr) == (0, ""), run
+    assert (run.returncode, run.stderr) == (exit_code, ""), run
     [total] = [line for line in run.stdout.splitlines() if line.startswith("Total")]
     return total.removeprefix("Total").strip()
 
@@ -53,5 +53,22 @@ def test_a_full_year():
             assert services.writes == len(rooms) * 364 * 3
 
 
+def test_a_full_year_of_short_days():
+    rooms = [f"Room {number}" for number in range(3)]
+    times = [(room, day) for room in rooms for day in range(2, 366)]
+    bookings = [booking(number, "Choir", room, day, 18, 21) for number, (room, day) in enumerate(times)]
+    override = {"kind": "override_on", "start": "17:00", "end": "18:00"}
+    with serving(bookings) as services:
+        for each in bookings:
+            services.day(each["room"], each["start"][:10])["slots"] = [override, {"kind": "empty"}]
+
+        # Each choir has the override's hour and its own three, and gives up 16:30-17:00.
+        for _ in range(2):
+            assert heat(services, rooms, 366, exit_code=1) == f"{len(times) * 4}h 00m"
+            assert services.writes == len(times)
+        assert booked_periods(services, "Room 0") == ["18:00-21:00"] * 364
+
+
 test_a_cancellation_frees_a_slot()
 test_a_full_year()
+test_a_full_year_of_short_days()
