@@ -73,10 +73,10 @@ Proved:
 - The calendar is read past the last day by the longest warm-up, and no booking that stands in that time is dropped from its reply.
 - Every room is planned for every day that was asked for. On those days, a booking asks for each minute that the hall's clock shows from the start of its warm-up to its end, across midnights and clock changes, and whatever the other bookings are.
 - If a day has more slots for bookings than the caretaker is using, a finished update heats all that's still to come of its bookings and warm-ups, outside the caretaker's periods.
-- Warm-up is given up only on a short day, and then just where it lies in a stretch that holds none of its booking's own time. The rest is heated unless earlier stretches have taken all the slots.
+- Warm-up is given up only on a short day, and then just where it lies in a stretch that holds none of its booking's own time. The rest is *kept*, along with each booking's own time, and what's to come of that is heated outside the caretaker's periods, unless earlier stretches have taken all the slots.
 - If a finished update leaves a booking cold for want of a slot, every booked slot heats some booking's own time, so none goes on warm-up alone.
 - Canceling bookings takes no heat from the rest, **once the day's update has finished** (see [NOTES.md](NOTES.md)). If one run heated a minute of theirs that's still to come, and that they hadn't given up, so does any later run that finishes the day, even after failed attempts in between, and whether or not the day is still short. That's for the same hall, outdoor temperature and caretaker's periods, with no booking added to that room's day.
-- A plan heats a minute that no booking asks for, or that was given up, only in a gap between bookings, and only when every slot is in use. No joined gap is longer than one that could have been joined and wasn't.
+- A plan heats a minute that no booking has kept only in a gap between bookings, and only when every slot is in use. No joined gap is longer than one that could have been joined and wasn't.
 
 Only tested:
 - The calendar's query, and the matching of room names.

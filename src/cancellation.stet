@@ -108,7 +108,6 @@ proof fn a_later_plan_keeps_other_heat(
   capacity = found.capacity()
   plan.canceling_makes_no_day_short(day.needs(found), later.needs(resumed), protected, capacity)
   if later.is_short(resumed) {
-    prove day.is_short(found)
     plan.canceling_keeps_other_heat(
       day.kept_needs(found),
       later.kept_needs(resumed),

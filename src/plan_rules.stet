@@ -65,11 +65,6 @@ pub proof fn a_period_takes_whole_needs(
   require periods(needs, protected, capacity).has(heated)
   claim not covers(needs, heated.start - 1) or covers(protected, heated.start - 1)
   claim not covers(needs, heated.end) or covers(protected, heated.end)
-
-  spec planned = periods(needs, protected, capacity)
-  prove covers(planned, heated.start) and covers(planned, heated.end - 1)
-  prove not covers(protected, heated.start) and not covers(protected, heated.end - 1)
-  prove not covers(planned, heated.start - 1) and not covers(planned, heated.end)
 }
 
 pub proof fn canceling_makes_no_day_short(

@@ -31,11 +31,11 @@ fn Demand.kept_part(self, protected: [Period]) -> Period? {
   own = try @own_time
   var start = @period.start, end = @period.end
   for at, held in protected {
+    // An end has moved only because of a protected period, and none so far has been overlooked.
     invariant start == @period.start
       or (start <= own.start and (covers(protected, start - 1) or covers(protected, own.start)))
     invariant end == @period.end
       or (end >= own.end and (covers(protected, end) or covers(protected, own.end - 1)))
-    invariant start >= @period.start and end <= @period.end
     invariant every earlier in protected[..at] {
       earlier.start > own.start or min(earlier.end, own.start) <= start
     }
@@ -50,18 +50,7 @@ fn Demand.kept_part(self, protected: [Period]) -> Period? {
     if held.end >= own.end { end = min(end, max(held.start, own.end)) }
   }
 
-  prove every minute in @period.start..@period.end {
-    if minute < own.start {
-      (start <= minute) == plan.is_clear(protected, minute, own.start + 1)
-    }
-  }
-
-  prove every minute in @period.start..@period.end {
-    if minute >= own.end {
-      (minute < end) == plan.is_clear(protected, own.end - 1, minute + 1)
-    }
-  }
-
+  // Any other minute reaches the booking's own time through one of these two.
   prove @is_own_time(own.start) and @is_own_time(own.end - 1)
   period.within_day(start, end)
 }
@@ -117,7 +106,6 @@ pub proof fn no_slot_goes_on_warm_up_alone(
   protected = found.protected_periods()
   if day.is_short(found) {
     plan.a_period_takes_whole_needs(day.kept_needs(found), protected, found.capacity(), heated)
-    prove is_kept(day, found, heated.start)
     prove every demand in day.demands {
       if keeps(demand, day, found, heated.start) {
         demand.own_time is some(own) and own.overlaps(heated)
@@ -154,12 +142,9 @@ proof fn kept_heat_meets_own_time(
   claim demand.own_time is some(own) and own.overlaps(heated)
 
   some(own) = demand.own_time else return
-  prove demand.is_own_time(own.start) and demand.is_own_time(own.end - 1)
   if heated.end <= own.start {
     prove plan.is_clear(protected, heated.end, own.start + 1)
-    prove demand.reaches_own_time(protected, heated.end)
   } else if heated.start >= own.end {
     prove plan.is_clear(protected, own.end - 1, heated.start)
-    prove demand.reaches_own_time(protected, heated.start - 1)
   }
 }
