@@ -6,25 +6,27 @@ None.
 ## Rules that must always hold
 1. A day never uses more slots than the controller has.
 2. Slots never overlap, even partway through an update.
-3. Canceling one booking never removes another's heat, once the update has finished. Warm-up that a booking has given up on a short day isn't its heat.
+3. Canceling one booking never removes another's heat, from one finished run to a later one. It can lengthen another's warm-up, and never shortens one. Warm-up that a booking has given up on a short day isn't its heat.
 4. The frost setting and the caretaker's overrides are always left in place.
 5. Every booking is heated from the start of its warm-up to its end, or the report says that it isn't.
 6. An empty room is heated only to warm it up or to save a slot, and then across the shortest gaps.
 7. Partway through an update, only a period that's being split or joined loses planned heat. An update that's cut off there exits with 3, and lists that day's bookings.
 8. Each minute of booked heat that's still to come is counted exactly once, for a hirer or as a joined gap.
 9. No slot goes on warm-up alone while a booking in that room goes cold that day, during its own time, for want of a slot.
+10. A shortened warm-up never leaves anyone cold: a room that warms and cools at its two rates is at its target when that booking starts, or the booking is listed.
+11. Once the update of a day that keeps warmth has finished, a later run writes nothing to that day if only the time has changed.
 
 ## Other rules
 - The caretaker's periods cut a room's day into stretches, and each stretch that needs heat takes a slot. The day is *short* if more of them need heat, for bookings and their whole warm-ups, than it has slots for bookings.
 - On a short day, a booking gives up the part of its warm-up that lies in a stretch holding none of its own time, which is from its start to its end. So does a later day's booking. It's given up even if a slot is then left over, or that stretch is heated for someone else. The report and the hours still go by the whole warm-up.
 - If there are still too few slots, the earliest stretches are served first. So a new booking early in a short day can take a later booking's slot, which is reported.
-- A room is taken to start each warm-up at the outdoor temperature, and one temperature serves for all the days. There's no warm-up if it's at or above the target, but the booking itself is still heated.
+- A room is taken to start each full warm-up at the outdoor temperature, and one temperature serves for all the days. There's no warm-up if it's at or above the target, but the booking itself is still heated.
 - Temperatures are from -60 to 55 °C, and rates from 0.01 to 100 degrees an hour, with at most two decimal places.
 - Of two equal gaps, the earlier is joined. A joined period is split again when a slot comes free.
 - An override that's on counts as heat for a booking. A frost period or an override that's off doesn't, and the booking is heated around it and reported.
-- Every `booked` slot on the days being programmed belongs to this program, and is emptied if no booking asks for it.
-- A booking that has ended gives up its slot and isn't reported. Hours are a forecast from now on, and aren't a bill, so a booking that's under way has only what's left of its heat.
-- No new heat is asked for in the past. A warm-up that started late is reported until its booking begins, looking back no further than midnight or the start of the caretaker's latest period.
+- Every `booked` slot on the days being programmed belongs to this program, and is emptied if no booking asks for it and it holds no past heat that's kept.
+- A booking that has ended isn't reported, and gives up its slot unless the day keeps warmth. Hours are a forecast from now on, and aren't a bill, so a booking that's under way has only what's left of its heat.
+- No new heat is asked for in the past. A warm-up that started late is reported until its booking begins, looking back no further than midnight or the start of the caretaker's latest period. A shortened one is judged from its start, for rule 10.
 - A hirer's hours are the heated minutes of their bookings and warm-ups, counted for each room. A minute that several bookings ask for goes to the one that starts first, and then to the lower id. Joined gaps are listed apart, and go to no hirer.
 - Warm-ups are measured in real time, but hours are counted on the controller's clock, so heat that runs through a clock change can be counted up to an hour out. A booking's own time runs from the earliest reading that the clock shows during it to the latest.
 - Rooms and hirers are matched without regard to case or outer spaces.
@@ -35,3 +37,15 @@ None.
 - Ctrl-C, SIGTERM and SIGHUP wait for the day that's being written to be finished.
 - If two runs overlap with different temperatures, the one that writes last decides, until the next run.
 - A run in which a day failed doesn't read the calendar again. One that can't read it again, or finds it changed for the third time, prints no report. All of these exit with 3.
+
+### Days that keep warmth
+A day *keeps warmth* if its room has a cooling rate, the clocks don't change on it, and it has a slot for bookings for each of its stretches, whether or not they need heat.
+
+- A booking *leaves the room warm* if the warm-up that it gets begins that day, and every minute that day of both is heated. No minute in a frost period or an override that's off is heated, even if another slot overlaps it. Any other minute to come is, and a past one is if a booked slot or an override that's on shows it.
+- A booking's warm-up is shortened by the latest end among those that start in an earlier minute and leave the room warm, ended or not. It's the full one if there are none, or if the shortened one would overlap a frost period or an override that's off. Other heat shortens nothing.
+- Joining, the hours and the uncovered list go by the warm-up that a booking gets.
+- A booked period keeps all its past minutes if any of them lies in the own time or full warm-up of a booking that stands, ended or not. Otherwise they go. If the caretaker has set a period across it, each part that's left is judged by itself, for rules 2 and 11.
+- A gap that began before the present minute can't be joined. The present minute is the one in which the run read the calendar.
+- If what's to come can't then fit, every booked period that ended before the present minute is emptied, and the day is planned and reported without them. One that ends at 10:00 stays during the minute 10:00. Each attempt at a day decides this afresh, from the slots that it finds.
+- In a split or a join, past heat stays in its slot, and it's the other part that's briefly out.
+- A booking that ended partway through the present minute still has that minute heated, which counts as a joined gap.
