@@ -60,7 +60,13 @@ fn Listing.standing(self, from: Moment, to: Moment) -> List<Booking> {
     .sorted_by(booking => (booking.start, booking.id[..], booking.room[..]))
 }
 
-// A booking whose times are the wrong way round is kept, so that it can be reported.
 fn Booking.is_within(self, from: Moment, to: Moment) -> Bool {
-  max(@start, @end) > from and @start < to
+  not @has_ended(from) and @start < to
+}
+
+// A booking whose times are the wrong way round lasts until the later, so that it can be reported.
+pub fn Booking.has_ended(self, now: Moment) -> Bool {
+  claim result == (@start <= now and @end <= now)
+
+  max(@start, @end) <= now
 }

@@ -15,7 +15,13 @@ pub type RoomName = Text
   where not it.is_blank() and not it.contains("/") and it != "." and it != "..",
     "must be a name with no slash"
 
-pub data Room { name: RoomName, target_celsius: Celsius, degrees_per_hour: DegreesPerHour }
+// A room with no cooling rate is taken to keep no warmth between bookings.
+pub data Room {
+  name: RoomName,
+  target_celsius: Celsius,
+  degrees_per_hour: DegreesPerHour,
+  cooling_degrees_per_hour: DegreesPerHour? = none,
+}
 
 pub data Hall { time_zone: ZoneName, rooms: List<Room> }
   where rooms.size > 0, "there are no rooms",
@@ -32,6 +38,10 @@ fn has_distinct_names(rooms: [Room]) -> Bool {
 
 pub fn Hall.zone(self) -> Zone {
   tzdata.load(@time_zone) else panic("a ZoneName names a zone")
+}
+
+pub fn Hall.has_cooling_rate(self) -> Bool {
+  @rooms.any(room => room.cooling_degrees_per_hour is not none)
 }
 
 // People type the calendar's room names, so case and outer spaces don't count.

@@ -35,3 +35,10 @@ test "a hall that makes no sense is refused, with the reason" {
   expect problem(good.replace("18.5", "65")).contains("target_celsius")
   expect problem(good.replace("Main", each(" ", "..", "a/b"))).contains("must be a name")
 }
+
+test "a cooling rate has the limits of a heating rate" {
+  (rate, is_valid) =
+    each(("0.01", true), ("100", true), ("0", false), ("100.01", false), ("1.005", false))
+  found = problem(hall_json(main_room.replace(": 6", ": 6, \"cooling_degrees_per_hour\": {rate}")))
+  expect if is_valid { found == "" } else { found.contains("cooling_degrees_per_hour") }
+}

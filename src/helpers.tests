@@ -43,6 +43,11 @@ pub fn sample_hall() -> Hall {
   }
 }
 
+// At 3 °C outdoors, a full warm-up takes five hours, and a shortened one a quarter of the gap.
+pub fn warm_room() -> Room {
+  Room { name: "Main", target_celsius: 18, degrees_per_hour: 3, cooling_degrees_per_hour: 1 }
+}
+
 // A booking on 2027-03-01, which is the date on a test's clock, or some days after it.
 pub fn booking(hirer: Str, times: Str, room: Str = "Main", days_ahead: Int = 0) -> Booking {
   midnight = utc("2027-03-01 00:00") + 24h * days_ahead

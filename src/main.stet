@@ -176,7 +176,10 @@ fn follow_calendar(
     // A booking after the last day matters too, if its warm-up starts on that day.
     horizon = hall.zone().start_of_day(days_after(today, options.days))
       + hall.longest_warm_up(options.outdoor)
-    bookings = diary.bookings(now, horizon) catch e {
+
+    // So does one that has ended today, if it may have left its room warm.
+    since = if hall.has_cooling_rate() { min(hall.zone().start_of_day(today), now) } else { now }
+    bookings = diary.bookings(since, horizon) catch e {
       fail unread_calendar(e, is_first_read: pass == 0)
     }
 
@@ -191,12 +194,16 @@ fn follow_calendar(
       (made, signals.next(wait: 0s) is not none)
     })
 
+    to_report = bookings.filter(booking => not booking.has_ended(now))
     if options.dry_run or results.any(each => each.outcome is :failed(_)) {
-      return (bookings, results)
+      return (to_report, results)
     }
 
-    latest = diary.bookings(now, horizon) catch e { fail unread_calendar(e, is_first_read: false) }
-    if latest == bookings { return (bookings, results) }
+    latest = diary.bookings(since, horizon) catch e {
+      fail unread_calendar(e, is_first_read: false)
+    }
+
+    if latest == bookings { return (to_report, results) }
     if was_signaled_late { break }
   }
 

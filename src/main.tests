@@ -614,6 +614,41 @@ test "neither a cancellation nor the passing of time takes heat that a booking h
   })
 }
 
+// ## A room that keeps its warmth
+
+// The hall has one room, whose full warm-up under `plan_two_days` takes five hours.
+fn set_up_warm_room(slots: [Str], bookings: [Booking]) {
+  set_up_tomorrow(slots, bookings)
+  write_file("hall.json", json.encode(Hall { time_zone: "UTC", rooms: [helpers.warm_room()] }))
+}
+
+fn yoga() -> Booking { tomorrow("Yoga", "09:00-10:00") }
+
+test "a booking that has ended isn't reported, even if it's mistaken or its day fails" {
+  with_hall(() => {
+    backward = Booking { ..yoga(), start: yoga().end, end: yoga().start }
+    set_up_warm_room(["empty"], [yoga(), backward, Booking { ..yoga(), room: "Attic" }])
+    wait_until_tomorrow("10:00")
+    expect summary(run_command(plan_two_days)) == Summary { booked: [], hours: [], exit_code: 0 }
+
+    set_peer("controller", :down)
+    expect uncovered_lines(run_command(plan_two_days)) == ["None."]
+  })
+}
+
+test "a wrong cooling rate is refused, and nothing is changed" {
+  with_hall(() => {
+    set_up_warm_room(["empty"], [yoga()])
+    room = `{"name": "Main", "target_celsius": 18, "degrees_per_hour": 3, `
+      + `"cooling_degrees_per_hour": `
+      + each("0", "100.01", "1.005")
+    write_file("hall.json", `{"time_zone": "UTC", "rooms": [` + room + "}]}")
+    refused = run_command(plan_two_days)
+    expect refused.exit_code == 2 and refused.stderr.contains("cooling_degrees_per_hour")
+    expect Peers.writes == 0
+  })
+}
+
 // ## Failures and races
 
 // Leaves the controller three writes from `busy_slots`, with both a split and a join to make.

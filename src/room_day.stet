@@ -16,8 +16,15 @@ part cancellation, short_day
 pub data Demand { booking: Booking, period: Period, own_time: Period?, has_begun: Bool }
 
 // `now` is the first minute that isn't over, so it's 0 on any day but today. The demands are in the
-// order in which their bookings start.
-pub data RoomDay { room: Text, date: Date, now: Minute, demands: List<Demand> }
+// order in which their bookings start. Those of bookings that have ended are kept apart, since they
+// aren't reported.
+pub data RoomDay {
+  room: Text,
+  date: Date,
+  now: Minute,
+  demands: List<Demand>,
+  ended: List<Demand> = [],
+}
 
 // Returns a day for each date and room, soonest first. `bookings` are in order of their starts.
 pub fn from_bookings(
@@ -106,7 +113,8 @@ fn for_room(
     for edit day in days {
       part = span.on(day.date) else continue
       own_time = own_span.on(day.date)
-      day.demands.push(Demand { booking, period: part, own_time, has_begun: booking.start <= now })
+      demand = Demand { booking, period: part, own_time, has_begun: booking.start <= now }
+      if booking.has_ended(now) { day.ended.push(demand) } else { day.demands.push(demand) }
     }
   }
 
