@@ -3,6 +3,7 @@ import json { Json }
 import tzdata
 import unicode
 import zone { Zone }
+import ./period { Minute }
 
 pub type Hundredths = Decimal(2)
 
@@ -63,4 +64,20 @@ pub fn Hall.longest_warm_up(self, outdoor: Celsius) -> Duration {
 
   minutes = @rooms.map(room => room.warm_up_minutes(outdoor)).max() else panic("a hall has a room")
   1m * minutes
+}
+
+// How a room gains and loses warmth. The full warm-up is in minutes.
+pub data Rates { heating: DegreesPerHour, cooling: DegreesPerHour, full_warm_up: Size }
+
+pub fn Room.rates(self, outdoor: Celsius) -> Rates? {
+  Rates {
+    heating: @degrees_per_hour,
+    cooling: try @cooling_degrees_per_hour,
+    full_warm_up: @warm_up_minutes(outdoor),
+  }
+}
+
+// Returns how much of a gap has to be heated, to win back what the room loses in the rest of it.
+pub fn Rates.rewarm_minutes(self, gap: Minute) -> Size {
+  (gap * @cooling.units).ceil_div(@cooling.units + @heating.units)
 }

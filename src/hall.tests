@@ -11,6 +11,18 @@ test warm_up {
   55, 0.01, -60 => 690_000
 }
 
+fn rewarm(heating: DegreesPerHour, cooling: DegreesPerHour, gap: Minute) -> Int {
+  Rates { heating, cooling, full_warm_up: 300 }.rewarm_minutes(gap)
+}
+
+test rewarm {
+  3, 1, 0         => 0
+  3, 1, 60        => 15
+  3, 1, 210       => 53
+  100, 0.01, 1    => 1
+  0.01, 100, 1440 => 1440
+}
+
 const main_room = `{"name": "Main", "target_celsius": 18.5, "degrees_per_hour": 6}`
 
 fn hall_json(rooms: Str) -> Text { `{"time_zone": "Europe/London", "rooms": [` + rooms + "]}" }

@@ -123,7 +123,8 @@ fn run(options: Options) -> Exit {
     fail Failure { exit: :bad_setup, message: "{e}" }
   }
 
-  (bookings, results) = follow_calendar(options, hall, diary, heating)
+  (bookings, updated) = follow_calendar(options, hall, diary, heating)
+  results = updated.map(each => each.shortened())
   uncovered = coverage.uncovered(hall, bookings, results)
   sections = [
     report.periods(results),

@@ -429,16 +429,23 @@ fn booked_tomorrow() -> List<Text> {
 }
 
 // What a run left in tomorrow's slots, and what it said.
-data Summary { booked: List<Text>, hours: List<Text>, cold: List<Text> = [], exit_code: Int }
+data Summary {
+  booked: List<Text>,
+  hours: List<Text>,
+  gaps: Text = "0h 00m",
+  cold: List<Text> = [],
+  exit_code: Int,
+}
 
-// Checks that no gap is joined, and leaves that line and the total out of the hours.
+// Leaves the total out of the hours.
 fn summary(run: CommandResult) -> Summary {
   lines = run.stdout.lines().map(line => line.words().list().join(" "))
   heading = lines.find("Heating hours to come") else panic("there's a report")
-  gaps = lines.find("Joined gaps 0h 00m") else panic("no gap is joined")
+  gaps = lines.find_where(line => line.starts_with("Joined gaps ")) else panic("gaps have a row")
   Summary {
     booked: booked_tomorrow(),
     hours: lines[heading + 2..gaps],
+    gaps: lines[gaps].trim_prefix("Joined gaps "),
     cold: uncovered_lines(run).filter_map(line => {
       "{try line.cut('(').1}".replace(") no heat", "").replace(" on Tue 2 Mar", "")
     }),
@@ -623,6 +630,94 @@ fn set_up_warm_room(slots: [Str], bookings: [Booking]) {
 }
 
 fn yoga() -> Booking { tomorrow("Yoga", "09:00-10:00") }
+fn toddlers() -> Booking { tomorrow("Toddlers", "11:00-12:00") }
+fn tea_dance() -> Booking { tomorrow("Tea dance", "15:00-16:00") }
+fn all_four() -> List<Booking> { [yoga(), toddlers(), tea_dance(), choir()] }
+
+const four_periods = Summary {
+  booked: ["04:00-10:00", "10:45-12:00", "14:15-16:00", "18:37-21:00"],
+  hours: ["Choir 2h 23m", "Tea dance 1h 45m", "Toddlers 1h 15m", "Yoga 6h 00m"],
+  exit_code: 0,
+}
+
+test "a room that's still warm gets a shorter warm-up, but only if it has a cooling rate" {
+  with_hall(() => {
+    set_up_warm_room(["empty"; 4], all_four())
+    preview = run_command("{plan_two_days} --dry-run")
+    expect preview.exit_code == 0 and Peers.writes == 0
+
+    run = run_command(plan_two_days)
+    expect summary(run) == four_periods and charged_minutes(run, "Total") == 11 * 60 + 23
+    expect preview.stdout == "This is a dry run. Nothing was changed.\n\n{run.stdout}"
+
+    room = Room { ..helpers.warm_room(), cooling_degrees_per_hour: none }
+    write_file("hall.json", json.encode(Hall { time_zone: "UTC", rooms: [room] }))
+    expect summary(run_command(plan_two_days)).booked == ["04:00-21:00"]
+  })
+}
+
+test "an override that's off between two bookings changes nothing" {
+  with_hall(() => {
+    set_up_warm_room(["override_off 12:00-13:00", "empty", "empty", "empty"], [yoga(), tea_dance()])
+    expect summary(run_command(plan_two_days)) == Summary {
+      booked: ["04:00-10:00", "13:45-16:00"],
+      hours: ["Tea dance 2h 15m", "Yoga 6h 00m"],
+      exit_code: 0,
+    }
+  })
+}
+
+test "a warm-up isn't shortened if the heat would be off during it" {
+  with_hall(() => {
+    set_up_warm_room(["override_off 14:00-14:30", "empty", "empty", "empty"], [yoga(), tea_dance()])
+    expect summary(run_command(plan_two_days)) == Summary {
+      booked: ["04:00-14:00", "14:30-16:00"],
+      hours: ["Tea dance 5h 30m", "Yoga 6h 00m"],
+      cold: ["tea dance 14:00-14:30: the caretaker's override"],
+      exit_code: 1,
+    }
+  })
+}
+
+test "a booking that loses warm-up to a frost period doesn't leave the room warm" {
+  with_hall(() => {
+    set_up_warm_room(["frost 00:00-05:00", "empty", "empty", "empty"], [yoga(), tea_dance()])
+    expect summary(run_command(plan_two_days)) == Summary {
+      booked: ["05:00-16:00"],
+      hours: ["Tea dance 6h 00m", "Yoga 5h 00m"],
+      cold: ["yoga 04:00-05:00: a frost period"],
+      exit_code: 1,
+    }
+  })
+}
+
+test "a day keeps warmth only if it has a slot for every stretch, needed or not" {
+  with_hall(() => {
+    (on, hours, gaps) =
+      each(("22:00-23:00", "2h 00m", "0h 00m"), ("22:00-24:00", "1h 15m", "0h 45m"))
+    set_up_warm_room(["override_on {on}", "empty"], [yoga(), toddlers()])
+    expect summary(run_command(plan_two_days)) == Summary {
+      booked: ["04:00-12:00"],
+      hours: ["Toddlers {hours}", "Yoga 6h 00m"],
+      gaps,
+      exit_code: 0,
+    }
+  })
+}
+
+test "a booking whose warm-up begins the day before doesn't leave the room warm" {
+  with_hall(() => {
+    (market, lunch) = (tomorrow("Market", "04:00-06:00"), tomorrow("Lunch", "12:00-13:00"))
+    set_up_warm_room(["empty"; 3], [market, toddlers(), lunch, tea_dance()])
+    expect summary(run_command(plan_two_days)) == Summary {
+      booked: ["00:00-13:00", "14:30-16:00"],
+      hours: ["Lunch 1h 00m", "Market 7h 00m", "Tea dance 1h 30m", "Toddlers 6h 00m"],
+      exit_code: 0,
+    }
+
+    expect Peers.slots() == ["booked 23:00-24:00"]
+  })
+}
 
 test "a booking that has ended isn't reported, even if it's mistaken or its day fails" {
   with_hall(() => {

@@ -8,6 +8,8 @@ pub type Minute = Int where 0 <= it <= minutes_per_day
 // It includes `start` and leaves out `end`, so periods that only touch don't overlap.
 pub data Period { start: Minute, end: Minute } where start < end
 
+pub const whole_day = Period { start: 0, end: minutes_per_day }
+
 // Returns the part of start..end that's within the day, or none if there isn't any.
 pub fn within_day(start: Int, end: Int) -> Period? {
   claim every minute in 0..minutes_per_day {

@@ -2,14 +2,14 @@
 import time { Date }
 import zone { Zone }
 import ./calendar { Booking }
-import ./hall { Celsius, Hall, Room }
+import ./hall { Celsius, Hall, Rates, Room }
 import ./period { Minute, Period, minutes_per_day }
 import ./plan { covers }
 import ./rewrite
 import ./timetable { Timetable }
 import ./wall_clock { Span }
 
-part cancellation, short_day
+part cancellation, short_day, warmth
 
 // `period` is the part of the booking and its warm-up that falls on the day. `own_time` leaves out
 // the warm-up, so it's none for a later day's booking.
@@ -17,13 +17,14 @@ pub data Demand { booking: Booking, period: Period, own_time: Period?, has_begun
 
 // `now` is the first minute that isn't over, so it's 0 on any day but today. The demands are in the
 // order in which their bookings start. Those of bookings that have ended are kept apart, since they
-// aren't reported.
+// aren't reported. `rates` is none if the room has no cooling rate, or the clocks change that day.
 pub data RoomDay {
   room: Text,
   date: Date,
   now: Minute,
   demands: List<Demand>,
   ended: List<Demand> = [],
+  rates: Rates? = none,
 }
 
 // Returns a day for each date and room, soonest first. `bookings` are in order of their starts.
@@ -91,11 +92,13 @@ fn for_room(
   }
 
   (today, minute) = wall_clock.earliest_to_come(hall_zone, now)
+  rates = room.rates(outdoor)
   var days = dates.map(date => RoomDay {
     room: room.name,
     date,
     now: if date == today { minute } else { 0 },
     demands: [],
+    rates: if rates is none or wall_clock.clocks_change_on(hall_zone, date) { none } else { rates },
   })
 
   for at, booking in bookings {
@@ -209,7 +212,11 @@ pub fn RoomDay.wanted(self, timetable: Timetable) -> List<Period> {
     }
   }
 
-  plan.periods(@kept_needs(timetable), timetable.protected_periods(), timetable.capacity())
+  plan.periods(
+    @shortened(timetable).kept_needs(timetable),
+    timetable.protected_periods(),
+    timetable.capacity(),
+  )
 }
 
 // The past can't be heated, so a need starts no earlier than now. But a period that's already

@@ -128,3 +128,33 @@ test "a day is planned from just the hours that the model keeps" (
   day = days.first_where(each => each.room == "Main") else panic("Main has a day")
   expect day.wanted(Timetable { slots }) == plan.periods(kept, protected, capacity)
 }
+
+// ## Days that keep warmth
+
+// Lists the periods that are wanted on a day that's still to come, with four empty slots.
+fn wanted_when_warm(day: Str, bookings: [Booking]) -> List<Period> {
+  described = Hall { ..sample_hall(), rooms: [helpers.warm_room()] }
+  days = from_bookings(described, bookings, 3, [date(day)], utc("2027-02-28 12:00"))
+  days[0].wanted(Timetable { slots: List.filled(4, Slot.empty) })
+}
+
+test "no warmth is kept on the day that the clocks change" {
+  (days_ahead, day, expected) = each(
+    (26, "2027-03-27", "04:00-10:00 10:45-12:00"),
+    (27, "2027-03-28", "05:00-13:00"),
+    (28, "2027-03-29", "05:00-11:00 11:45-13:00"),
+    (244, "2027-10-31", "04:00-12:00"),
+  )
+  bookings = ["09:00-10:00", "11:00-12:00"].map(times => booking("Art", times, "Main", days_ahead))
+  expect wanted_when_warm(day, bookings) == helpers.all_at(expected)
+}
+
+test "warmth isn't carried over midnight" {
+  bookings = [booking("Choir", "19:00-22:00"), booking("Vigil", "00:15-02:00", days_ahead: 1)]
+  expect wanted_when_warm("2027-03-01", bookings) == [at("14:00-24:00")]
+}
+
+test "the gap runs from the latest end, and not from the end of the latest booking to start" {
+  bookings = ["09:00-14:00", "10:00-11:00", "15:00-16:00"].map(times => booking("Art", times))
+  expect wanted_when_warm("2027-03-01", bookings) == helpers.all_at("04:00-14:00 14:45-16:00")
+}

@@ -77,6 +77,13 @@ pub spec fn Timetable.is_switched_on_at(self, minute: Int) -> Bool {
   }
 }
 
+// Whether a frost period or an override that's off has any of start..end.
+pub fn Timetable.is_off_within(self, start: Int, end: Int) -> Bool {
+  @slots.any(slot => {
+    slot is :frost(held) | :override_off(held) and max(held.start, start) < min(held.end, end)
+  })
+}
+
 // Returns when the latest protected period up to `now` began, or midnight if none has.
 pub fn Timetable.last_interruption(self, now: Minute) -> Minute {
   claim result <= now

@@ -10,6 +10,12 @@ import ./timetable { Timetable }
 pub type Outcome = programmed(Timetable) | failed(reason: Text)
 pub data DayResult { day: RoomDay, outcome: Outcome }
 
+// Returns the result with the warm-ups that its bookings get, by the slots that it ended with.
+pub fn DayResult.shortened(self) -> DayResult {
+  :programmed(timetable) = @outcome else return self
+  DayResult { day: @day.shortened(timetable), outcome: @outcome }
+}
+
 const interrupted: Outcome = :failed("not tried, since the run was interrupted")
 
 // A day that gets no answer can take over a minute, so this many running end the tries for a room.

@@ -78,3 +78,8 @@ pub fn earliest_to_come(hall_zone: Zone, now: Moment) -> (Date, Minute) {
   reading = span(hall_zone, now, now + 24h).start
   (Date.from_day_number(reading.floor_div(minutes_per_day)), reading.floor_mod(minutes_per_day))
 }
+
+pub fn clocks_change_on(hall_zone: Zone, date: Date) -> Bool {
+  next = date.plus_days(1) else panic("the clock is more than a year short of 10000")
+  hall_zone.start_of_day(next) - hall_zone.start_of_day(date) != 24h
+}

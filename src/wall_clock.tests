@@ -61,3 +61,15 @@ test "around any clock change, a span is no longer than it has to be, and time d
   expect readings.min() == whole.start and readings.max() == whole.end - 1
   expect earliest_to_come(hall_zone, start) <= earliest_to_come(hall_zone, start + 1m * length)
 }
+
+test "the clocks change on just the day that's longer or shorter, even if they do so at midnight" {
+  (name, changed) = each(
+    ("Europe/London", ["2028-03-26", "2028-10-29"]),
+    ("America/Santiago", ["2028-04-01", "2028-09-03"]),
+    ("America/Havana", ["2028-03-12", "2028-11-05"]),
+    ("Australia/Lord_Howe", ["2028-04-02", "2028-10-01"]),
+  )
+  hall_zone = tzdata.load(name) else panic("that's a zone")
+  year = List.filled_by(366, ahead => Date.from_day_number(date("2028-01-01").day_number() + ahead))
+  expect year.filter(day => clocks_change_on(hall_zone, day)) == changed.map(text => date(text))
+}
