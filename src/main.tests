@@ -719,6 +719,141 @@ test "a booking whose warm-up begins the day before doesn't leave the room warm"
   })
 }
 
+test "past heat stays in its slots, so that runs through the day write nothing" {
+  with_hall(() => {
+    set_up_warm_room(["empty"; 3], all_four())
+    booked: List<Text> = ["04:00-12:00", "14:15-16:00", "18:37-21:00"]
+    expect summary(run_command(plan_two_days)) == Summary { ..four_periods, booked, gaps: "0h 45m" }
+
+    for (clock, total, gaps) in [("10:30", 338, 15), ("13:00", 248, 0), ("18:00", 143, 0)] {
+      wait_until_tomorrow(clock)
+      run = run_command(plan_two_days)
+      expect run.exit_code == 0 and Peers.writes == 3
+      expect run.stdout.contains(booked.join(", ")) and not run.stdout.contains("Yoga")
+      expect (charged_minutes(run, "Total"), charged_minutes(run, "Joined gaps")) == (total, gaps)
+    }
+  })
+}
+
+test "canceling the first booking gives the next its full warm-up" {
+  with_hall(() => {
+    set_up_warm_room(["empty"; 4], all_four())
+    _ = run_command(plan_two_days)
+    Peers.set_bookings([Booking { ..yoga(), canceled: true }] + all_four()[1..])
+    if each(false, true) { wait_until_tomorrow("05:00") }
+    run = run_command(plan_two_days)
+    expect charged_minutes(run, "Total") == 10 * 60 + 8
+    expect summary(run) == Summary {
+      booked: ["06:00-12:00", "14:15-16:00", "18:37-21:00"],
+      hours: ["Choir 2h 23m", "Tea dance 1h 45m", "Toddlers 6h 00m"],
+      exit_code: 0,
+    }
+  })
+}
+
+test "after a cancellation, the gap runs from a booking that has ended" {
+  with_hall(() => {
+    set_up_warm_room(["empty"; 4], all_four())
+    _ = run_command(plan_two_days)
+    Peers.set_bookings([yoga(), toddlers(), choir()])
+    wait_until_tomorrow("13:00")
+    expect summary(run_command(plan_two_days)) == choir_after_toddlers
+  })
+}
+
+const choir_after_toddlers = Summary {
+  booked: ["04:00-10:00", "10:45-12:00", "17:37-21:00"],
+  hours: ["Choir 3h 23m"],
+  exit_code: 0,
+}
+
+test "a booking that warmed up late doesn't leave the room warm" {
+  with_hall(() => {
+    set_up_warm_room(["booked 10:00-16:00", "empty", "empty"], [yoga(), tea_dance()])
+    wait_until_tomorrow("08:30")
+    expect summary(run_command(plan_two_days)) == Summary {
+      booked: ["08:30-16:00"],
+      hours: ["Tea dance 6h 00m", "Yoga 1h 30m"],
+      cold: ["yoga 04:00-08:30: too late to warm up"],
+      exit_code: 1,
+    }
+
+    wait_until_tomorrow("10:30")
+    expect summary(run_command(plan_two_days))
+      == Summary { booked: ["08:30-16:00"], hours: ["Tea dance 5h 30m"], exit_code: 0 }
+    expect Peers.writes == 1
+  })
+}
+
+test "a booking that was never heated doesn't leave the room warm" {
+  with_hall(() => {
+    set_up_warm_room(["empty"; 3], [yoga(), tea_dance()])
+    wait_until_tomorrow("12:00")
+    expect summary(run_command(plan_two_days)) == Summary {
+      booked: ["12:00-16:00"],
+      hours: ["Tea dance 4h 00m"],
+      cold: ["tea dance 10:00-12:00: too late to warm up"],
+      exit_code: 1,
+    }
+  })
+}
+
+test "periods that have ended are emptied only if what's to come wouldn't fit" {
+  with_hall(() => {
+    slots: List<Text> = ["booked 04:00-10:00", "booked 10:45-12:00"]
+    set_up_warm_room(slots, [yoga(), toddlers(), choir()])
+    wait_until_tomorrow("13:00")
+    for _ in 0..2 {
+      expect summary(run_command(plan_two_days))
+        == Summary { booked: ["14:30-21:00"], hours: ["Choir 6h 30m"], exit_code: 0 }
+      expect Peers.writes == 2
+    }
+
+    Peers.set_slots(slots + ["empty"], main_tomorrow)
+    expect summary(run_command(plan_two_days)) == choir_after_toddlers
+  })
+}
+
+test "a gap can be joined in the minute that it begins, and no later" {
+  with_hall(() => {
+    (clock, booked, exit_code) = each(("10:00", "04:00-12:00", 0), ("10:01", "10:01-12:00", 1))
+    set_up_warm_room(["booked 04:00-10:00"], [yoga(), toddlers()])
+    wait_until_tomorrow(clock)
+    expect run_command(plan_two_days).exit_code == exit_code
+    expect booked_tomorrow() == [booked]
+  })
+}
+
+test "a run just after a booking has ended, within the same minute, writes nothing" {
+  with_hall(() => {
+    set_up_warm_room(["empty"; 2], [Booking { ..yoga(), end: yoga().end + 20s }, toddlers()])
+    _ = run_command(plan_two_days)
+    wait_until_tomorrow("10:00")
+    wait(30s)
+    expect summary(run_command(plan_two_days)) == Summary {
+      booked: ["04:00-10:01", "10:45-12:00"],
+      hours: ["Toddlers 1h 15m"],
+      gaps: "0h 01m",
+      exit_code: 0,
+    }
+
+    expect Peers.writes == 2
+  })
+}
+
+test "past heat gives way to an override that was set across it, and doesn't count there" {
+  with_hall(() => {
+    slots: [Str] = ["booked 04:00-10:00", "override_off 07:00-08:00", "empty", "empty"]
+    set_up_warm_room(slots, [yoga(), choir()])
+    wait_until_tomorrow("12:00")
+    expect summary(run_command(plan_two_days)) == Summary {
+      booked: ["04:00-07:00", "08:00-10:00", "14:30-21:00"],
+      hours: ["Choir 6h 30m"],
+      exit_code: 0,
+    }
+  })
+}
+
 test "a booking that has ended isn't reported, even if it's mistaken or its day fails" {
   with_hall(() => {
     backward = Booking { ..yoga(), start: yoga().end, end: yoga().start }

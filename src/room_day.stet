@@ -9,7 +9,7 @@ import ./rewrite
 import ./timetable { Timetable }
 import ./wall_clock { Span }
 
-part cancellation, short_day, warmth
+part cancellation, past_heat, short_day, warmth
 
 // `period` is the part of the booking and its warm-up that falls on the day. `own_time` leaves out
 // the warm-up, so it's none for a later day's booking.
@@ -191,6 +191,16 @@ pub proof fn a_booking_asks_for_every_moment(
 pub fn RoomDay.wanted(self, timetable: Timetable) -> List<Period> {
   claim rewrite.fits(timetable, result)
 
+  if @rates_if_warm(timetable) is none {
+    @wanted_from_cold(timetable)
+  } else {
+    @wanted_with_warmth(timetable)
+  }
+}
+
+fn RoomDay.wanted_from_cold(self, timetable: Timetable) -> List<Period> {
+  claim rewrite.fits(timetable, result)
+
   // The planner gets all that's kept and all the slots, so its promises hold for the real day.
   claim plan.joins_shortest_gaps(result, @kept_needs(timetable), timetable.protected_periods())
   claim every minute in 0..minutes_per_day {
@@ -212,11 +222,7 @@ pub fn RoomDay.wanted(self, timetable: Timetable) -> List<Period> {
     }
   }
 
-  plan.periods(
-    @shortened(timetable).kept_needs(timetable),
-    timetable.protected_periods(),
-    timetable.capacity(),
-  )
+  plan.periods(@kept_needs(timetable), timetable.protected_periods(), timetable.capacity())
 }
 
 // The past can't be heated, so a need starts no earlier than now. But a period that's already

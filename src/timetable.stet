@@ -100,6 +100,17 @@ pub fn Timetable.running_since(self, now: Minute) -> Minute {
   max(running.start, @last_interruption(now))
 }
 
+// Empties the booked periods that ended before `now`. One that ends at it may yet run on.
+pub fn Timetable.without_ended(self, now: Minute) -> Timetable {
+  Timetable {
+    slots: @slots.map(slot => if slot is :booked(held) and held.end < now {
+      Slot.empty
+    } else {
+      slot
+    }),
+  }
+}
+
 pub fn Timetable.allows(self, write: Write) -> Bool {
   // **Only slots that exist.**
   claim if result {
