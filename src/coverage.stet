@@ -91,8 +91,10 @@ fn cold_spells(demand: Demand, timetable: Timetable, now: Minute) -> List<Cold> 
   }
 
   // A late warm-up matters until the booking begins. Slots that are over get reused, so nothing is
-  // known about the time before the last protected period.
-  judged_from = if demand.has_begun { now } else { timetable.last_interruption(now) }
+  // known about the time before the last protected period. But a shortened warm-up gets no benefit
+  // of the doubt, since its day keeps past heat in the slots.
+  known_from = if demand.is_shortened { 0 } else { timetable.last_interruption(now) }
+  judged_from = if demand.has_begun { now } else { known_from }
   judged =
     period.within_day(max(demand.period.start, judged_from), demand.period.end) else return []
   var spells = List<Cold>()

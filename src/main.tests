@@ -854,6 +854,20 @@ test "past heat gives way to an override that was set across it, and doesn't cou
   })
 }
 
+test "a shortened warm-up that was missed is listed, even if an override has begun since" {
+  with_hall(() => {
+    slots: [Str] = ["booked 04:00-10:00", "override_on 14:40-15:00", "empty"]
+    set_up_warm_room(slots, [yoga(), tea_dance()])
+    wait_until_tomorrow("14:50")
+    expect summary(run_command(plan_two_days)) == Summary {
+      booked: ["04:00-10:00", "15:00-16:00"],
+      hours: ["Tea dance 1h 10m"],
+      cold: ["tea dance 13:45-14:40: too late to warm up"],
+      exit_code: 1,
+    }
+  })
+}
+
 test "a booking that has ended isn't reported, even if it's mistaken or its day fails" {
   with_hall(() => {
     backward = Booking { ..yoga(), start: yoga().end, end: yoga().start }

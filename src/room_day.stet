@@ -12,8 +12,14 @@ import ./wall_clock { Span }
 part cancellation, past_heat, short_day, warmth
 
 // `period` is the part of the booking and its warm-up that falls on the day. `own_time` leaves out
-// the warm-up, so it's none for a later day's booking.
-pub data Demand { booking: Booking, period: Period, own_time: Period?, has_begun: Bool }
+// the warm-up, so it's none for a later day's booking. Only `RoomDay.shortened` shortens a warm-up.
+pub data Demand {
+  booking: Booking,
+  period: Period,
+  own_time: Period?,
+  has_begun: Bool,
+  is_shortened: Bool = false,
+}
 
 // `now` is the first minute that isn't over, so it's 0 on any day but today. The demands are in the
 // order in which their bookings start. Those of bookings that have ended are kept apart, since they

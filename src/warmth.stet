@@ -53,7 +53,8 @@ fn Demand.starts_at(self, minute: Int) -> Bool { @own_time is some(own) and own.
 fn Heating.shorten(self, demand: Demand, warm_ends: [Minute?]) -> Demand {
   own = demand.own_time else return demand
   start = @start_for(demand, warm_ends[own.start])
-  Demand { ..demand, period: Period { start, end: demand.period.end } }
+  is_shortened = start > demand.period.start
+  Demand { ..demand, period: Period { start, end: demand.period.end }, is_shortened }
 }
 
 // Returns when a booking's warm-up begins, if the room was last left warm at `warm_end`.
