@@ -868,6 +868,22 @@ test "a shortened warm-up that was missed is listed, even if an override has beg
   })
 }
 
+test "a busy controller costs no past heat in a split or a join, even if that's the shorter part" {
+  with_hall(() => {
+    fair = tomorrow("Fair", "11:00-19:00")
+    apart: List<Text> = ["04:00-10:00", "10:45-19:00"]
+    joined: List<Text> = ["04:00-19:00", "21:15-23:00"]
+    (before, after) = each((apart, joined), (joined, apart))
+    quiz = Booking { ..tomorrow("Quiz", "22:00-23:00"), canceled: after == apart }
+    slots: List<Text> = before.map(times => "booked {times}")
+    set_up_warm_room(slots, [yoga(), fair, quiz])
+    wait_until_tomorrow("08:00")
+    Peers.refuse_writes([1, 1, 1], retry_after_seconds: 1)
+    expect run_command(plan_two_days).exit_code == 0
+    expect booked_tomorrow() == after
+  })
+}
+
 test "a booking that has ended isn't reported, even if it's mistaken or its day fails" {
   with_hall(() => {
     backward = Booking { ..yoga(), start: yoga().end, end: yoga().start }

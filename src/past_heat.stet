@@ -7,6 +7,11 @@ fn RoomDay.wanted_with_warmth(self, timetable: Timetable) -> List<Period> {
   plan.periods(needs, barriers, timetable.capacity())
 }
 
+// Before this minute, the slots are a record that a later run will go by.
+pub fn RoomDay.record_end(self, timetable: Timetable) -> Minute {
+  if @rates_if_warm(timetable) is none { 0 } else { @now }
+}
+
 // Returns the slots to plan from. They lack the periods that have ended if those would leave no
 // room for what's to come.
 fn RoomDay.usable_record(self, timetable: Timetable) -> Timetable {

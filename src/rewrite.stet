@@ -2,7 +2,7 @@
 //
 // Each write is chosen from the timetable as it stands, so an update that was cut short needs no
 // record: the next run carries on from whatever it finds.
-import ./period { Period }
+import ./period { Minute, Period }
 import ./timetable { Slot, Timetable, Write }
 
 part rewrite_rules
@@ -11,7 +11,8 @@ part rewrite_rules
 //
 // Splitting or joining periods has to take some wanted heat out before it can put it back, or
 // slots would overlap. Choosing the write that loses least leaves that until there's no other way.
-pub fn next_write(timetable: Timetable, wanted: [Period]) -> Write? {
+// Wanted heat before `record_end` is spared above all, since a later attempt couldn't put it back.
+pub fn next_write(timetable: Timetable, wanted: [Period], record_end: Minute = 0) -> Write? {
   claim if result is some(write) { timetable.allows(write) }
   claim if result is none and fits(timetable, wanted) { holds_exactly(timetable, wanted) }
   claim if result is some(write) {
@@ -25,7 +26,9 @@ pub fn next_write(timetable: Timetable, wanted: [Period]) -> Write? {
   safe = useful_writes(timetable, wanted).filter(write => timetable.allows(write))
   proof a_safe_write_remains(timetable, wanted)
   proof a_full_day_lacks_nothing(timetable, wanted)
-  cheapest = safe.min_by(write => cost(timetable, wanted, write))
+  cheapest = safe.min_by(write => {
+    (loses_record(timetable, wanted, write, record_end), cost(timetable, wanted, write))
+  })
 
   // Resizing a one-to-one slot is safe and loses nothing, so no other write to that slot can win.
   prove every write in safe {
@@ -118,6 +121,13 @@ fn cost(timetable: Timetable, wanted: [Period], write: Write) -> (Int, Bool, Boo
   replaced = timetable.slots[write.index]
   lost = wanted.sum(period => minutes_lost(period, replaced, write.slot))
   (lost, write.slot is :empty, replaced is :empty)
+}
+
+fn loses_record(timetable: Timetable, wanted: [Period], write: Write, record_end: Minute) -> Bool {
+  wanted.any(planned => {
+    period.within_day(planned.start, min(planned.end, record_end)) is some(past)
+      and minutes_lost(past, timetable.slots[write.index], write.slot) > 0
+  })
 }
 
 fn minutes_lost(period: Period, before: Slot, after: Slot) -> Int {

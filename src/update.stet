@@ -155,7 +155,8 @@ fn program_day(controller: Controller, day: RoomDay, edit retries: Retries) -> T
   var seen = controller.read(day.room, day.date)
   spec at_first = seen.timetable
   wanted = day.wanted(seen.timetable)
-  while rewrite.next_write(seen.timetable, wanted) is some(write) {
+  record_end = day.record_end(seen.timetable)
+  while rewrite.next_write(seen.timetable, wanted, record_end) is some(write) {
     invariant rewrite.has_same_protected(seen.timetable, at_first)
     invariant rewrite.keeps_heat(seen.timetable, at_first, wanted)
     invariant Controller.write.calls.size + rewrite.writes_left(seen.timetable, wanted)
