@@ -1,5 +1,5 @@
 // A cancellation as it really happens: between two runs, of which the second is later, and starts
-// from the slots that the first one left.
+// from the slots that the first one left. Days that keep warmth are in warmth_rules.stet.
 part of room_day
 
 // What a run gives `from_bookings`, besides the hall and the temperature.
@@ -18,12 +18,21 @@ pub proof fn canceling_leaves_other_demands(
   require from_bookings(hall, first.bookings, outdoor, first.dates, first.now).has(day)
   require from_bookings(hall, second.bookings, outdoor, second.dates, second.now).has(later)
   require later.room == day.room, later.date == day.date
-  require every demand in later.demands { first.bookings.has(demand.booking) }
-  claim every demand in day.demands {
-    if second.bookings.has(demand.booking) { has_same_demand(later, demand) }
+  require every demand in later.demands {
+    first.bookings.has(demand.booking) and not demand.booking.has_ended(first.now)
   }
 
-  claim every demand in later.demands { has_same_demand(day, demand) }
+  claim later.rates == day.rates
+  claim every demand in day.demands {
+    if second.bookings.has(demand.booking) and not demand.booking.has_ended(second.now) {
+      has_same_demand(later.demands, demand)
+    }
+  }
+
+  claim every demand in later.demands { has_same_demand(day.demands, demand) }
+  claim every demand in later.ended {
+    if first.bookings.has(demand.booking) { has_same_demand(day.demands + day.ended, demand) }
+  }
 }
 
 // **Canceling one booking never removes another's heat.** One run took the slots from `found` to
@@ -42,10 +51,11 @@ pub proof fn a_later_run_keeps_other_heat(
   finished: Timetable,
   minute: Int,
 ) {
+  require not day.keeps_warmth(found), later.rates == day.rates
   require rewrite.is_finished(left, found, day.wanted(found))
   require follows_run(resumed, found, day.now)
   require rewrite.is_finished(finished, resumed, later.wanted(resumed))
-  require every demand in later.demands { has_same_demand(day, demand) }
+  require every demand in later.demands { has_same_demand(day.demands, demand) }
   require day.now <= later.now <= minute
   require any demand in later.demands { keeps(demand, day, found, minute) }
   claim if left.heats(minute) { finished.heats(minute) }
@@ -55,7 +65,7 @@ pub proof fn a_later_run_keeps_other_heat(
 }
 
 pub proof fn what_a_run_leaves_follows_it(day: RoomDay, found: Timetable, left: Timetable) {
-  require rewrite.is_finished(left, found, day.wanted(found))
+  require not day.keeps_warmth(found), rewrite.is_finished(left, found, day.wanted(found))
   claim follows_run(left, found, day.now)
 }
 
@@ -66,7 +76,7 @@ pub proof fn so_does_any_part_of_a_later_run(
   resumed: Timetable,
   partway: Timetable,
 ) {
-  require follows_run(resumed, found, now), now <= later.now
+  require not later.keeps_warmth(resumed), follows_run(resumed, found, now), now <= later.now
   require rewrite.has_same_protected(partway, resumed)
   require rewrite.keeps_heat(partway, resumed, later.wanted(resumed))
   claim follows_run(partway, found, now)
@@ -80,8 +90,8 @@ spec fn follows_run(timetable: Timetable, found: Timetable, now: Minute) -> Bool
   }
 }
 
-spec fn has_same_demand(day: RoomDay, demand: Demand) -> Bool {
-  any own in day.demands {
+spec fn has_same_demand(demands: [Demand], demand: Demand) -> Bool {
+  any own in demands {
     own.booking == demand.booking
       and own.period == demand.period
       and own.own_time == demand.own_time
@@ -97,10 +107,11 @@ proof fn a_later_plan_keeps_other_heat(
   resumed: Timetable,
   minute: Int,
 ) {
+  require not day.keeps_warmth(found), not later.keeps_warmth(resumed)
   require resumed.protected_periods() == found.protected_periods()
   require resumed.capacity() == found.capacity()
   require found.running_since(day.now) <= resumed.running_since(later.now) <= minute
-  require every demand in later.demands { has_same_demand(day, demand) }
+  require every demand in later.demands { has_same_demand(day.demands, demand) }
   require any demand in later.demands { keeps(demand, day, found, minute) }
   claim if covers(day.wanted(found), minute) { covers(later.wanted(resumed), minute) }
 

@@ -51,7 +51,7 @@ fn run(options: Options) -> Exit {
   // **Exit code 0 means that every booking is heated,** on every day that was planned.
   claim if succeeds and result is :all_covered {
     last update.program_days(_, _, _, _) returned results
-      and every each in results { coverage.is_fully_heated(each) }
+      and every each in results { coverage.is_fully_heated(each.shortened()) }
   }
 
   // Each code means just what README.md says, and only a finished run can give 0 or 1.
@@ -77,13 +77,14 @@ fn run(options: Options) -> Exit {
 
   // Nothing is dropped between the calendar and the report: each step gets all that the last made.
   claim before Calendar.bookings(_, from, _) {
-    any Clock.now() returned moment { from == moment }
+    any Clock.now() returned moment { from <= moment }
   }
 
   claim before room_day.from_bookings(described, planned, outdoor, asked, at) {
     last Calendar.bookings(_, from, _) returned listed
       and planned == listed
-      and at == from
+      and (any Clock.now() returned moment { at == moment })
+      and from == calendar_start(described, at)
       and outdoor == options.outdoor
       and asked.size == options.days
       and wall_clock.earliest_to_come(described.zone(), at) is (first, _)
@@ -98,9 +99,10 @@ fn run(options: Options) -> Exit {
 
   claim before coverage.uncovered(_, checked, judged) {
     last Calendar.bookings(_, _, _) returned listed
-      and checked == listed
+      and last room_day.from_bookings(_, _, _, _, at) returned _
+      and checked == listed.filter(booking => not booking.has_ended(at))
       and last update.program_days(_, _, _, _) returned made
-      and judged == made
+      and judged == made.map(each => each.shortened())
   }
 
   claim before report.uncovered(shown, _) {
@@ -108,7 +110,8 @@ fn run(options: Options) -> Exit {
   }
 
   claim before report.heating_hours(totals) {
-    last update.program_days(_, _, _, _) returned made and totals == hours.add_up(made)
+    last update.program_days(_, _, _, _) returned made
+      and totals == hours.add_up(made.map(each => each.shortened()))
   }
 
   claim if succeeds {
@@ -155,18 +158,21 @@ fn follow_calendar(
 
   claim if succeeds {
     last Calendar.bookings(_, _, _) returned listed
-      and last room_day.from_bookings(_, planned, _, _, _) returned _
+      and last room_day.from_bookings(_, planned, _, _, at) returned _
       and planned == listed
-      and listed == result.0
+      and result.0 == listed.filter(booking => not booking.has_ended(at))
   }
 
   // The calendar is read past the last day, by as long as any room takes to warm up.
   claim before Calendar.bookings(_, from, to) {
-    wall_clock.earliest_to_come(hall.zone(), from) is (first, _)
-      and first.plus_days(options.days) is some(beyond)
-      and every room in hall.rooms {
-        to >= hall.zone().start_of_day(beyond) + 1m * room.warm_up_minutes(options.outdoor)
-      }
+    any Clock.now() returned moment {
+      from == calendar_start(hall, moment)
+        and wall_clock.earliest_to_come(hall.zone(), moment) is (first, _)
+        and first.plus_days(options.days) is some(beyond)
+        and every room in hall.rooms {
+          to >= hall.zone().start_of_day(beyond) + 1m * room.warm_up_minutes(options.outdoor)
+        }
+    }
   }
 
   for pass in 0..max_passes {
@@ -177,9 +183,7 @@ fn follow_calendar(
     // A booking after the last day matters too, if its warm-up starts on that day.
     horizon = hall.zone().start_of_day(days_after(today, options.days))
       + hall.longest_warm_up(options.outdoor)
-
-    // So does one that has ended today, if it may have left its room warm.
-    since = if hall.has_cooling_rate() { min(hall.zone().start_of_day(today), now) } else { now }
+    since = calendar_start(hall, now)
     bookings = diary.bookings(since, horizon) catch e {
       fail unread_calendar(e, is_first_read: pass == 0)
     }
@@ -212,6 +216,15 @@ fn follow_calendar(
     exit: :incomplete,
     message: "the calendar changed during the run, so run it again",
   }
+}
+
+// A booking that has ended today still matters if it may have left its room warm.
+fn calendar_start(hall: Hall, now: Moment) -> Moment {
+  claim result <= now
+
+  if not hall.has_cooling_rate() { return now }
+  (today, _) = wall_clock.earliest_to_come(hall.zone(), now)
+  min(hall.zone().start_of_day(today), now)
 }
 
 fn unread_calendar(cause: error.Error, is_first_read: Bool) -> Failure {

@@ -3,13 +3,15 @@
 part of room_day
 
 fn RoomDay.wanted_with_warmth(self, timetable: Timetable) -> List<Period> {
+  claim rewrite.fits(timetable, result)
+
   (needs, barriers) = @needs_and_barriers(@usable_record(timetable))
   plan.periods(needs, barriers, timetable.capacity())
 }
 
 // Before this minute, the slots are a record that a later run will go by.
 pub fn RoomDay.record_end(self, timetable: Timetable) -> Minute {
-  if @rates_if_warm(timetable) is none { 0 } else { @now }
+  if @keeps_warmth(timetable) { @now } else { 0 }
 }
 
 // Returns the slots to plan from. They lack the periods that have ended if those would leave no

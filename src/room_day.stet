@@ -51,12 +51,7 @@ pub fn from_bookings(
 
   // **No booking is left out of a day, or changes what another asks of it.**
   claim every day in result {
-    any room in hall.rooms {
-      day.room == room.name
-        and day.demands == bookings.filter_map(
-          booking => demand_on(day.date, booking, room, hall.zone(), outdoor, now)
-        )
-    }
+    any room in hall.rooms { is_made_from(day, bookings, room, hall.zone(), outdoor, now) }
   }
 
   // Only today has minutes that are over.
@@ -85,11 +80,7 @@ fn for_room(
 ) -> List<RoomDay> {
   claim result.size == dates.size
   claim every index, day in result {
-    day.room == room.name
-      and day.date == dates[index]
-      and day.demands == bookings.filter_map(
-        booking => demand_on(day.date, booking, room, hall_zone, outdoor, now)
-      )
+    day.date == dates[index] and is_made_from(day, bookings, room, hall_zone, outdoor, now)
   }
 
   claim every day in result {
@@ -98,23 +89,18 @@ fn for_room(
   }
 
   (today, minute) = wall_clock.earliest_to_come(hall_zone, now)
-  rates = room.rates(outdoor)
   var days = dates.map(date => RoomDay {
     room: room.name,
     date,
     now: if date == today { minute } else { 0 },
     demands: [],
-    rates: if rates is none or wall_clock.clocks_change_on(hall_zone, date) { none } else { rates },
+    rates: rates_on(date, room, hall_zone, outdoor),
   })
 
   for at, booking in bookings {
     // Each day has the demands of the bookings so far.
     invariant every index, day in days {
-      day.room == room.name
-        and day.date == dates[index]
-        and day.demands == bookings[..at].filter_map(
-          each => demand_on(day.date, each, room, hall_zone, outdoor, now)
-        )
+      day.date == dates[index] and is_made_from(day, bookings[..at], room, hall_zone, outdoor, now)
     }
 
     span = heated_span(booking, room, hall_zone, outdoor) else continue
@@ -128,6 +114,11 @@ fn for_room(
   }
 
   days
+}
+
+fn rates_on(date: Date, room: Room, hall_zone: Zone, outdoor: Celsius) -> Rates? {
+  rates = try room.rates(outdoor)
+  if wall_clock.clocks_change_on(hall_zone, date) { none } else { rates }
 }
 
 // From the start of the booking's warm-up to its end, or none if it asks nothing of this room.
@@ -144,6 +135,21 @@ fn heated_span(booking: Booking, room: Room, hall_zone: Zone, outdoor: Celsius) 
 
   if not room.is_named(booking.room) or booking.end <= booking.start { return none }
   wall_clock.span(hall_zone, booking.start - 1m * room.warm_up_minutes(outdoor), booking.end)
+}
+
+spec fn is_made_from(
+  day: RoomDay,
+  bookings: [Booking],
+  room: Room,
+  hall_zone: Zone,
+  outdoor: Celsius,
+  now: Moment,
+) -> Bool {
+  asked = bookings.filter_map(each => demand_on(day.date, each, room, hall_zone, outdoor, now))
+  day.room == room.name
+    and day.demands == asked.filter(demand => not demand.booking.has_ended(now))
+    and day.ended == asked.filter(demand => demand.booking.has_ended(now))
+    and day.rates == rates_on(day.date, room, hall_zone, outdoor)
 }
 
 // What one booking asks of a room on a date. No other booking comes into it.
@@ -173,7 +179,7 @@ pub proof fn a_booking_asks_for_every_moment(
   minute: Int,
 ) {
   require hall.rooms.has(room), run.bookings.has(booking), room.is_named(booking.room)
-  require wall_clock.is_ordinary(moment), booking.start < booking.end
+  require wall_clock.is_ordinary(moment), booking.start < booking.end, run.now < booking.end
   require booking.start - 1m * room.warm_up_minutes(outdoor) <= moment < booking.end
   require from_bookings(hall, run.bookings, outdoor, run.dates, run.now).has(day)
   require day.room == room.name, 0 <= minute < minutes_per_day
@@ -184,9 +190,10 @@ pub proof fn a_booking_asks_for_every_moment(
       and (moment < booking.start or demand.is_own_time(minute))
   }
 
-  prove day.demands == run.bookings.filter_map(
-    each => demand_on(day.date, each, room, hall.zone(), outdoor, run.now)
-  )
+  prove day.demands
+    == run.bookings
+      .filter_map(each => demand_on(day.date, each, room, hall.zone(), outdoor, run.now))
+      .filter(demand => not demand.booking.has_ended(run.now))
   prove heated_span(booking, room, hall.zone(), outdoor) is not none
   prove demand_on(day.date, booking, room, hall.zone(), outdoor, run.now) is some(demand)
     and demand.period.has(minute)
@@ -196,12 +203,10 @@ pub proof fn a_booking_asks_for_every_moment(
 // Returns the periods that the day's booked slots should hold.
 pub fn RoomDay.wanted(self, timetable: Timetable) -> List<Period> {
   claim rewrite.fits(timetable, result)
+  claim if not @keeps_warmth(timetable) { result == @wanted_from_cold(timetable) }
 
-  if @rates_if_warm(timetable) is none {
-    @wanted_from_cold(timetable)
-  } else {
-    @wanted_with_warmth(timetable)
-  }
+  if @keeps_warmth(timetable) { return @wanted_with_warmth(timetable) }
+  @wanted_from_cold(timetable)
 }
 
 fn RoomDay.wanted_from_cold(self, timetable: Timetable) -> List<Period> {
@@ -248,17 +253,24 @@ pub spec fn asks_for(day: RoomDay, minute: Int) -> Bool {
 
 // **Canceling one booking never removes another's heat.** `fewer` is `day` after cancellations. If
 // an update would have heated a minute that a booking that's left didn't give up, it still does.
+// On a day that keeps warmth, the rule runs from a finished update, and is in warmth_rules.stet.
 pub proof fn canceling_keeps_other_heat(
   day: RoomDay,
   fewer: RoomDay,
   found: Timetable,
+  left: Timetable,
+  left_for_fewer: Timetable,
   minute: Int,
 ) {
+  require not day.keeps_warmth(found), fewer.rates == day.rates
   require fewer.now == day.now, every demand in fewer.demands { day.demands.has(demand) }
   require any demand in fewer.demands { keeps(demand, day, found, minute) }
-  claim if rewrite.outcome(found, day.wanted(found)).heats(minute) {
-    rewrite.outcome(found, fewer.wanted(found)).heats(minute)
-  }
+  require rewrite.is_finished(left, found, day.wanted(found))
+  require rewrite.is_finished(left_for_fewer, found, fewer.wanted(found))
+  claim if left.heats(minute) { left_for_fewer.heats(minute) }
+
+  prove not fewer.keeps_warmth(found)
+  prove if covers(day.wanted_from_cold(found), minute) { minute >= found.running_since(day.now) }
 
   if minute >= found.running_since(day.now) {
     a_later_plan_keeps_other_heat(day, found, fewer, found, minute)
@@ -266,10 +278,16 @@ pub proof fn canceling_keeps_other_heat(
 }
 
 // **Nobody goes cold for want of a slot** while bookings have more slots than the caretaker does.
-pub proof fn an_update_heats_every_booking(day: RoomDay, found: Timetable, minute: Int) {
-  require found.capacity() > found.protected_periods().size
+pub proof fn an_update_heats_every_booking(
+  day: RoomDay,
+  found: Timetable,
+  left: Timetable,
+  minute: Int,
+) {
+  require not day.keeps_warmth(found), found.capacity() > found.protected_periods().size
   require minute >= day.now, asks_for(day, minute), not covers(found.protected_periods(), minute)
-  claim rewrite.outcome(found, day.wanted(found)).heats(minute)
+  require rewrite.is_finished(left, found, day.wanted(found))
+  claim left.heats(minute)
 
   prove not day.is_short(found)
 
@@ -279,4 +297,5 @@ pub proof fn an_update_heats_every_booking(day: RoomDay, found: Timetable, minut
     found.capacity(),
     minute,
   )
+  prove covers(day.wanted_from_cold(found), minute)
 }

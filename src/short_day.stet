@@ -84,7 +84,7 @@ pub spec fn is_kept(day: RoomDay, found: Timetable, minute: Int) -> Bool {
 // **No slot goes on warm-up alone while a booking goes cold for want of one.** If an update leaves
 // any minute of a booking cold, and the caretaker hasn't taken that minute, then each booked slot
 // heats some booking's own time. It supposes that each booking asks for its own time, and isn't
-// over.
+// over. On a day that keeps warmth, nobody goes cold for want of a slot.
 pub proof fn no_slot_goes_on_warm_up_alone(
   day: RoomDay,
   found: Timetable,
@@ -98,6 +98,7 @@ pub proof fn no_slot_goes_on_warm_up_alone(
     }
   }
 
+  require not day.keeps_warmth(found)
   require rewrite.is_finished(left, found, day.wanted(found)), left.slots.has(:booked(heated))
   require cold >= day.now, asks_for(day, cold)
   require not left.heats(cold), not covers(found.protected_periods(), cold)

@@ -1,17 +1,17 @@
 // Shorter warm-ups, for a room that's still warm from an earlier booking.
 part of room_day
 
-// Returns the room's rates if the day *keeps warmth*. That takes a slot for every stretch, needed
-// or not, so that neither bookings nor the passing of time can change the answer.
-fn RoomDay.rates_if_warm(self, timetable: Timetable) -> Rates? {
-  rates = try @rates
-  protected = timetable.protected_periods()
-  if plan.is_short([period.whole_day], protected, timetable.capacity()) { none } else { rates }
+// It takes a slot for every stretch, needed or not, so that neither bookings nor the passing of
+// time can change the answer.
+pub fn RoomDay.keeps_warmth(self, timetable: Timetable) -> Bool {
+  @rates is not none
+    and not plan.is_short([period.whole_day], timetable.protected_periods(), timetable.capacity())
 }
 
 // Returns the day with the warm-ups that its bookings get, by the past heat that these slots show.
 pub fn RoomDay.shortened(self, timetable: Timetable) -> RoomDay {
-  rates = @rates_if_warm(timetable) else return self
+  rates = @rates else return self
+  if not @keeps_warmth(timetable) { return self }
   heating = Heating { rates, timetable, now: @now }
   warm_ends = heating.warm_ends(@demands + @ended)
   RoomDay {
