@@ -70,6 +70,13 @@ pub fn Hall.longest_warm_up(self, outdoor: Celsius) -> Duration {
 pub data Rates { heating: DegreesPerHour, cooling: DegreesPerHour, full_warm_up: Size }
 
 pub fn Room.rates(self, outdoor: Celsius) -> Rates? {
+  claim if result is some(rates) {
+    rates.full_warm_up * rates.heating.units >= (@target_celsius.units - outdoor.units) * 60
+      and rates.heating == @degrees_per_hour
+  }
+
+  claim result?.cooling == @cooling_degrees_per_hour
+
   Rates {
     heating: @degrees_per_hour,
     cooling: try @cooling_degrees_per_hour,
@@ -79,5 +86,10 @@ pub fn Room.rates(self, outdoor: Celsius) -> Rates? {
 
 // Returns how much of a gap has to be heated, to win back what the room loses in the rest of it.
 pub fn Rates.rewarm_minutes(self, gap: Minute) -> Size {
+  // This is enough, and a minute less wouldn't be.
+  claim result * @heating.units >= (gap - result) * @cooling.units
+  claim (result - 1) * @heating.units < (gap - result + 1) * @cooling.units
+  claim result <= gap
+
   (gap * @cooling.units).ceil_div(@cooling.units + @heating.units)
 }

@@ -9,7 +9,7 @@ import ./rewrite
 import ./timetable { Timetable }
 import ./wall_clock { Span }
 
-part cancellation, past_heat, short_day, warmth
+part cancellation, past_heat, short_day, warmth, warmth_rules
 
 // `period` is the part of the booking and its warm-up that falls on the day. `own_time` leaves out
 // the warm-up, so it's none for a later day's booking. Only `RoomDay.shortened` shortens a warm-up.
@@ -205,8 +205,8 @@ pub fn RoomDay.wanted(self, timetable: Timetable) -> List<Period> {
   claim rewrite.fits(timetable, result)
   claim if not @keeps_warmth(timetable) { result == @wanted_from_cold(timetable) }
 
-  if @keeps_warmth(timetable) { return @wanted_with_warmth(timetable) }
-  @wanted_from_cold(timetable)
+  warmth = @warmth(timetable) else return @wanted_from_cold(timetable)
+  warmth.fitted().wanted()
 }
 
 fn RoomDay.wanted_from_cold(self, timetable: Timetable) -> List<Period> {

@@ -77,8 +77,22 @@ pub spec fn Timetable.is_switched_on_at(self, minute: Int) -> Bool {
   }
 }
 
-// Whether a frost period or an override that's off has any of start..end.
+pub spec fn Timetable.is_off_at(self, minute: Int) -> Bool {
+  any slot in @slots {
+    slot is :frost(period) | :override_off(period) and period.start <= minute < period.end
+  }
+}
+
 pub fn Timetable.is_off_within(self, start: Int, end: Int) -> Bool {
+  claim result == any minute in start..end { @is_off_at(minute) }
+
+  // The first minute that the two share is the one that settles it.
+  prove every slot in @slots {
+    if slot is :frost(held) | :override_off(held) and start < held.end {
+      @is_off_at(max(held.start, start))
+    }
+  }
+
   @slots.any(slot => {
     slot is :frost(held) | :override_off(held) and max(held.start, start) < min(held.end, end)
   })
@@ -102,6 +116,12 @@ pub fn Timetable.running_since(self, now: Minute) -> Minute {
 
 // Empties the booked periods that ended before `now`. One that ends at it may yet run on.
 pub fn Timetable.without_ended(self, now: Minute) -> Timetable {
+  claim result.capacity() == @capacity()
+  claim result.slots.size == @slots.size
+  claim every index, slot in @slots {
+    result.slots[index] == if slot is :booked(held) and held.end < now { Slot.empty } else { slot }
+  }
+
   Timetable {
     slots: @slots.map(slot => if slot is :booked(held) and held.end < now {
       Slot.empty

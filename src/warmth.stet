@@ -10,37 +10,69 @@ pub fn RoomDay.keeps_warmth(self, timetable: Timetable) -> Bool {
 
 // Returns the day with the warm-ups that its bookings get, by the past heat that these slots show.
 pub fn RoomDay.shortened(self, timetable: Timetable) -> RoomDay {
-  rates = @rates else return self
-  if not @keeps_warmth(timetable) { return self }
-  heating = Heating { rates, timetable, now: @now }
-  warm_ends = heating.warm_ends(@demands + @ended)
-  RoomDay {
-    ..self,
-    demands: @demands.map(demand => heating.shorten(demand, warm_ends)),
-    ended: @ended.map(demand => heating.shorten(demand, warm_ends)),
+  claim result.room == @room and result.date == @date and result.now == @now
+  claim match @warmth(timetable) {
+    none => result == self
+    some(warmth) => warmth.gives_all(@demands, result.demands)
   }
+
+  warmth = @warmth(timetable) else return self
+  RoomDay { ..self, demands: warmth.shorten_all(@demands) }
 }
 
-// All that a day's warm-ups depend on, besides its bookings.
-data Heating { rates: Rates, timetable: Timetable, now: Minute }
+// All that a day's warm-ups depend on. `standing` has the bookings that have ended too.
+pub data Warmth { rates: Rates, standing: List<Demand>, timetable: Timetable, now: Minute }
+
+pub fn RoomDay.warmth(self, timetable: Timetable) -> Warmth? {
+  if not @keeps_warmth(timetable) { return none }
+  Warmth { rates: try @rates, standing: @demands + @ended, timetable, now: @now }
+}
+
+fn Warmth.shorten_all(self, demands: [Demand]) -> List<Demand> {
+  claim @gives_all(demands, result)
+
+  warm_ends = @warm_ends()
+  demands.map(demand => {
+    own = demand.own_time else return demand
+    start = @start_after(warm_ends[own.start], demand)
+    is_shortened = start > demand.period.start
+    Demand { ..demand, period: Period { start, end: demand.period.end }, is_shortened }
+  })
+}
 
 // Returns, for each minute, the latest end of the bookings that start before it and leave the room
 // warm.
-fn Heating.warm_ends(self, demands: [Demand]) -> List<Minute?> {
+fn Warmth.warm_ends(self) -> List<Minute?> {
+  claim result.size == minutes_per_day
+  claim every minute, end in result { end == @warm_end_at(minute) }
+
   var ends = List<Minute?>(), latest: Minute? = none
   for minute in 0..minutes_per_day {
+    invariant ends.size == minute and latest == @warm_end_at(minute)
+
     ends.push(latest)
-    latest = @next_warm_end(demands, minute, latest)
+    latest = @next_warm_end(latest, minute)
   }
 
   ends
 }
 
 // Takes in the bookings that start in this minute. None of them can shorten another's warm-up.
-fn Heating.next_warm_end(self, demands: [Demand], minute: Int, warm_end: Minute?) -> Minute? {
+fn Warmth.next_warm_end(self, warm_end: Minute?, minute: Minute) -> Minute? {
+  claim is_no_later(warm_end, result)
+  claim every demand in @standing {
+    if demand.starts_at(minute) and @leaves_room_warm(warm_end, demand) {
+      is_no_later(demand.period.end, result)
+    }
+  }
+
+  claim result == warm_end or any demand in @standing {
+    demand.starts_at(minute) and @leaves_room_warm(warm_end, demand) and result == demand.period.end
+  }
+
   var latest = warm_end
-  for demand in demands {
-    if demand.starts_at(minute) and @leaves_room_warm(demand, warm_end) {
+  for demand in @standing {
+    if demand.starts_at(minute) and @leaves_room_warm(warm_end, demand) {
       latest = max(latest else 0, demand.period.end)
     }
   }
@@ -48,32 +80,26 @@ fn Heating.next_warm_end(self, demands: [Demand], minute: Int, warm_end: Minute?
   latest
 }
 
-fn Demand.starts_at(self, minute: Int) -> Bool { @own_time is some(own) and own.start == minute }
-
-fn Heating.shorten(self, demand: Demand, warm_ends: [Minute?]) -> Demand {
-  own = demand.own_time else return demand
-  start = @start_for(demand, warm_ends[own.start])
-  is_shortened = start > demand.period.start
-  Demand { ..demand, period: Period { start, end: demand.period.end }, is_shortened }
-}
+fn Demand.starts_at(self, minute: Minute) -> Bool { @own_time is some(own) and own.start == minute }
 
 // Returns when a booking's warm-up begins, if the room was last left warm at `warm_end`.
-fn Heating.start_for(self, demand: Demand, warm_end: Minute?) -> Minute {
+fn Warmth.start_after(self, warm_end: Minute?, demand: Demand) -> Minute {
   full_start = demand.period.start
   (some(own), some(left_at)) = (demand.own_time, warm_end) else return full_start
   start = own.start - @rates.rewarm_minutes(max(own.start - left_at, 0))
   if start <= full_start or @timetable.is_off_within(start, own.start) { full_start } else { start }
 }
 
-fn Heating.leaves_room_warm(self, demand: Demand, warm_end: Minute?) -> Bool {
+fn Warmth.leaves_room_warm(self, warm_end: Minute?, demand: Demand) -> Bool {
   own = demand.own_time else return false
-  start = @start_for(demand, warm_end)
+  start = @start_after(warm_end, demand)
   begins_today = start > demand.period.start or own.start - start >= @rates.full_warm_up
   begins_today and @heats_all(start, demand.period.end)
 }
 
-// There's a slot for every stretch, so only the caretaker can stop heat that's still to come.
-fn Heating.heats_all(self, start: Minute, end: Minute) -> Bool {
+fn Warmth.heats_all(self, start: Minute, end: Minute) -> Bool {
+  claim result == every minute in start..end { @is_heated(minute) }
+
   for minute in start..min(end, @now) {
     if not @timetable.heats(minute) { return false }
   }
