@@ -37,20 +37,6 @@ pub fn Period.intersection(self, other: Period) -> Period? {
 
 pub fn Period.since(self, minute: Minute) -> Period? { within_day(max(@start, minute), @end) }
 
-// Returns the unbroken parts of start..end that none of these periods has, in order.
-pub fn gaps_between(periods: [Period], start: Minute, end: Minute) -> List<Period> {
-  var gaps = List<Period>(), from = start
-  for minute in start..end {
-    if periods.any(period => period.has(minute)) {
-      if from < minute { gaps.push(Period { start: from, end: minute }) }
-      from = minute + 1
-    }
-  }
-
-  if from < end { gaps.push(Period { start: from, end }) }
-  gaps
-}
-
 pub Period is Shown {
   fn text(self) -> Text { "{format_minute(@start)}-{format_minute(@end)}" }
 }

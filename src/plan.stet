@@ -2,7 +2,7 @@
 //
 // The caretaker's periods cut the day into *stretches*. A period can't reach from one stretch into
 // the next, so each stretch that needs heat takes at least one slot.
-import ./period { Period, minutes_per_day }
+import ./period { Minute, Period, minutes_per_day }
 
 part plan_rules
 
@@ -77,6 +77,33 @@ pub fn is_short(needs: [Period], protected: [Period], capacity: Size) -> Bool {
   proof protected_periods_limit_stretches(needs, protected, minutes_per_day)
   if capacity > protected.size { return false }
   find_runs(needs, protected, capacity + 1).count(run => not run.can_join) > capacity
+}
+
+// Returns the unbroken parts of start..end that none of these periods has, in order.
+pub fn gaps_between(periods: [Period], start: Minute, end: Minute) -> List<Period> {
+  claim every minute in start..end { covers(result, minute) or covers(periods, minute) }
+  claim every gap in result {
+    start <= gap.start
+      and gap.end <= end
+      and is_clear(periods, gap.start, gap.end)
+      and (gap.start == start or covers(periods, gap.start - 1))
+      and (gap.end == end or covers(periods, gap.end))
+  }
+
+  var gaps = List<Period>(), from = start
+  for minute in start..end {
+    invariant start <= from <= minute and is_clear(periods, from, minute)
+    invariant from == start or covers(periods, from - 1)
+    invariant every past in start..from { covers(gaps, past) or covers(periods, past) }
+
+    if periods.any(period => period.has(minute)) {
+      if from < minute { gaps.push(Period { start: from, end: minute }) }
+      from = minute + 1
+    }
+  }
+
+  if from < end { gaps.push(Period { start: from, end }) }
+  gaps
 }
 
 // Returns the runs of the first `capacity` stretches that need heat. The choice mustn't depend on

@@ -198,6 +198,32 @@ proof fn fewer_needs_fewer_stretches(
   }
 }
 
+// Barring just the first minutes of some stretches makes no more of them.
+pub proof fn narrowing_adds_no_stretch(
+  needs: [Period],
+  barriers: [Period],
+  all: [Period],
+  protected: [Period],
+  end: Int,
+) {
+  require every minute in 0..end { covers(all, minute) }
+  require every minute in 0..end { covers(barriers, minute) or not covers(protected, minute) }
+  require every minute in 1..end {
+    if covers(barriers, minute) { covers(protected, minute) or covers(barriers, minute - 1) }
+  }
+
+  claim if has_need_in_stretch(needs, barriers, end) { has_need_in_stretch(all, protected, end) }
+  claim stretches_before(needs, barriers, end) <= stretches_before(all, protected, end)
+  claim if has_need_in_stretch(all, protected, end)
+      and not has_need_in_stretch(needs, barriers, end) {
+    stretches_before(needs, barriers, end) < stretches_before(all, protected, end)
+  }
+
+  if end > 0 {
+    narrowing_adds_no_stretch(needs, barriers, all, protected, end - 1)
+  }
+}
+
 // Each stretch that's over was ended by the start of a protected period.
 proof fn protected_periods_limit_stretches(needs: [Period], protected: [Period], end: Int) {
   claim stretches_before(needs, protected, end)

@@ -1,5 +1,6 @@
 // One room's slots for one day, and the rule for which changes to them are safe.
 import ./period { Minute, Period, minutes_per_day }
+import ./plan { covers }
 
 // This program writes only `empty` and `booked` slots. The others are the caretaker's.
 pub type Slot = empty | booked(Period) | frost(Period) | override_on(Period) | override_off(Period)
@@ -37,6 +38,35 @@ pub fn Timetable.booked_periods(self) -> List<Period> {
   claim every period: Period { result.has(period) == @slots.has(:booked(period)) }
 
   @slots.filter_map(slot => if slot is :booked(period) { period } else { none })
+}
+
+// Returns what's past of each booked period, in parts if the caretaker has set a period across it.
+pub fn Timetable.booked_before(self, now: Minute) -> List<Period> {
+  spec held = @protected_periods()
+  claim every minute in 0..now {
+    covers(result, minute) == (@is_booked_at(minute) and not covers(held, minute))
+  }
+
+  claim every part in result {
+    any booked in @booked_periods() {
+      booked.start <= part.start
+        and part.end <= min(booked.end, now)
+        and (part.start == booked.start or covers(held, part.start - 1))
+        and (part.end == min(booked.end, now) or covers(held, part.end))
+    }
+  }
+
+  (periods, protected) = (@booked_periods(), @protected_periods())
+  var parts = List<Period>()
+  for at, booked in periods {
+    invariant every minute in 0..now {
+      covers(parts, minute) == (covers(periods[..at], minute) and not covers(held, minute))
+    }
+
+    parts.append(plan.gaps_between(protected, booked.start, min(booked.end, now)))
+  }
+
+  parts
 }
 
 pub fn Timetable.protected_periods(self) -> List<Period> {

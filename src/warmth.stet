@@ -1,11 +1,14 @@
 // Shorter warm-ups, for a room that's still warm from an earlier booking.
 part of room_day
 
-// It takes a slot for every stretch, needed or not, so that neither bookings nor the passing of
-// time can change the answer.
 pub fn RoomDay.keeps_warmth(self, timetable: Timetable) -> Bool {
-  @rates is not none
-    and not plan.is_short([period.whole_day], timetable.protected_periods(), timetable.capacity())
+  @rates is not none and has_slot_for_every_stretch(timetable)
+}
+
+// A stretch counts even if it needs no heat, so that neither bookings nor the passing of time can
+// change the answer.
+fn has_slot_for_every_stretch(timetable: Timetable) -> Bool {
+  not plan.is_short([period.whole_day], timetable.protected_periods(), timetable.capacity())
 }
 
 // Returns the day with the warm-ups that its bookings get, by the past heat that these slots show.

@@ -16,6 +16,10 @@ pub spec fn Warmth.start_of(self, demand: Demand) -> Minute {
   @start_after(@warm_end_at(own.start), demand)
 }
 
+spec fn Warmth.asks_for(self, minute: Int) -> Bool {
+  any demand in @standing { @start_of(demand) <= minute < demand.period.end }
+}
+
 // `given` is `demands` with the warm-ups that they get, and nothing else changed.
 pub spec fn Warmth.gives_all(self, demands: [Demand], given: [Demand]) -> Bool {
   given.size == demands.size and every index, demand in demands {
