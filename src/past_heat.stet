@@ -8,14 +8,17 @@ pub fn RoomDay.record_end(self, timetable: Timetable) -> Minute {
 }
 
 // Forgets the periods that have ended, if they would leave too few slots for what's to come.
-pub fn Warmth.fitted(self) -> Warmth {
+fn Warmth.fitted(self) -> Warmth {
+  claim result == self or result == @without_ended()
+  claim result == self or @is_short()
+
   // **What's to come always fits.**
   claim if has_slot_for_every_stretch(@timetable) and result.is_short() returns is_short {
     not is_short
   }
 
   if not @is_short() { return self }
-  fitted = Warmth { ..self, timetable: @timetable.without_ended(@now) }
+  fitted = @without_ended()
 
   // The past heat that's left runs on to the end of its stretch, or can be joined to what's to
   // come.
@@ -23,6 +26,10 @@ pub fn Warmth.fitted(self) -> Warmth {
   proof same_protected_periods(fitted.timetable, @timetable)
   prove every booked in fitted.timetable.booked_periods() { booked.end >= fitted.now }
   fitted
+}
+
+pub fn Warmth.without_ended(self) -> Warmth {
+  Warmth { ..self, timetable: @timetable.without_ended(@now) }
 }
 
 fn Warmth.is_short(self) -> Bool {
@@ -45,24 +52,11 @@ fn Warmth.is_short(self) -> Bool {
 
 fn Warmth.wanted(self) -> List<Period> {
   claim rewrite.fits(@timetable, result)
+  claim if not @is_short() { @is_met_by(result) }
 
-  // **No heat is added in the past.**
+  // **The past is just what's kept of it,** so no heat is added there.
   claim every minute in 0..@now {
-    if covers(result, minute) {
-      covers(@past_heat(), minute) and @timetable.is_booked_at(minute)
-    }
-  }
-
-  // Unless the slots are too few, the past heat that's kept stays, and all that's to come is
-  // heated.
-  claim every minute in 0..@now {
-    if not @is_short() and covers(@past_heat(), minute) { covers(result, minute) }
-  }
-
-  claim every minute in @now..minutes_per_day {
-    if not @is_short() and @asks_for(minute) {
-      covers(result, minute) or covers(@timetable.protected_periods(), minute)
-    }
+    if not @is_short() { covers(result, minute) == covers(@past_heat(), minute) }
   }
 
   // From now on, an empty room is heated only to save a slot, and across the shortest gaps.

@@ -204,6 +204,9 @@ pub proof fn a_booking_asks_for_every_moment(
 pub fn RoomDay.wanted(self, timetable: Timetable) -> List<Period> {
   claim rewrite.fits(timetable, result)
   claim if not @keeps_warmth(timetable) { result == @wanted_from_cold(timetable) }
+  claim if @warmth(timetable) is some(found) {
+    found.is_met_by(result) or found.without_ended().is_met_by(result)
+  }
 
   warmth = @warmth(timetable) else return @wanted_from_cold(timetable)
   warmth.fitted().wanted()
