@@ -78,8 +78,8 @@ fn mistake(hall: Hall, booking: Booking) -> Problem? {
 }
 
 fn cold_spells(demand: Demand, timetable: Timetable, now: Minute) -> List<Cold> {
-  // Of the minutes still to come, just those that are asked for and not heated are listed.
-  claim every minute in now..minutes_per_day {
+  // Of the minutes that always count, just those that are asked for and not heated are listed.
+  claim every minute in counts_from(demand, now)..minutes_per_day {
     lists(result, minute) == (demand.period.has(minute) and not timetable.heats(minute))
   }
 
@@ -133,13 +133,18 @@ spec fn lists(spells: [Cold], minute: Int) -> Bool {
   any cold in spells { cold.period.start <= minute < cold.period.end }
 }
 
-// If the day failed, the booking is listed as unconfirmed. Otherwise each of its minutes that's
-// still to come is heated, or is listed as cold.
+// What's still to come always counts. So does all of a shortened warm-up, until its booking begins.
+spec fn counts_from(demand: Demand, now: Minute) -> Minute {
+  if demand.is_shortened and not demand.has_begun { 0 } else { now }
+}
+
+// If the day failed, the booking is listed as unconfirmed. Otherwise each of its minutes that
+// counts is heated, or is listed as cold.
 spec fn accounts_for(found: [Uncovered], each: DayResult, demand: Demand) -> Bool {
   match each.outcome {
     :failed(_) =>
       found.has(Uncovered { booking: demand.booking, problem: :unconfirmed(each.day.date) })
-    :programmed(timetable) => every minute in each.day.now..minutes_per_day {
+    :programmed(timetable) => every minute in counts_from(demand, each.day.now)..minutes_per_day {
       if demand.period.has(minute) and not timetable.heats(minute) {
         any entry in found {
           entry.booking == demand.booking

@@ -9,7 +9,7 @@ import ./rewrite
 import ./timetable { Timetable }
 import ./wall_clock { Span }
 
-part cancellation, past_heat, short_day, warmth, warmth_rules
+part cancellation, past_heat, short_day, temperature, warmth, warmth_rules
 
 // `period` is the part of the booking and its warm-up that falls on the day. `own_time` leaves out
 // the warm-up, so it's none for a later day's booking. Only `RoomDay.shortened` shortens a warm-up.

@@ -74,7 +74,7 @@ test "when the clocks go back, warm-up that reads later than its booking is give
 type NearbyMinutes = Int where -150 <= it <= 150
 type Length = Int where 1 <= it <= 150
 
-// `no_slot_goes_on_warm_up_alone` supposes this.
+// `no_slot_goes_on_warm_up_alone` and `a_shortened_warm_up_is_enough` suppose this.
 test "around any clock change, a booking asks for its own time, and some of that is to come" (
   start_after_change: NearbyMinutes,
   length: Length,
