@@ -930,6 +930,22 @@ test "whatever fails, success is true, and the next run finishes the job" {
   })
 }
 
+test "whatever fails, and with two runs at once, a join loses no past heat" {
+  with_hall(() => {
+    set_up_warm_room(
+      ["booked 04:00-10:00", "booked 10:45-19:00"],
+      [yoga(), tomorrow("Fair", "11:00-19:00"), tomorrow("Quiz", "22:00-23:00")],
+    )
+    wait_until_tomorrow("06:00")
+    command = "hall.json --outdoor 3 --days 1"
+    _ = simulate(() => tasks.map_index(2, _ => run_command(command)))
+    expect run_command(command).exit_code == 0
+
+    wait(1m)
+    expect booked_tomorrow() == ["04:00-19:00", "21:15-23:00"]
+  })
+}
+
 test "an outage in the middle of a split is reported, and costs only the part being split off" {
   with_hall(() => {
     spare_slot = "/rooms/Main/days/2027-03-01/slots/3"

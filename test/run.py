@@ -9,9 +9,10 @@ sys.path.insert(0, str(pathlib.Path(__file__).resolve().parent.parent / "demo"))
 from services import booking, sample_bookings, serving
 
 
-def heat(services, rooms, days, exit_code=0):
+def heat(services, rooms, days, exit_code=0, **settings):
     """Programs rooms that take 90 minutes to warm up, and returns the report's total."""
-    described = [{"name": name, "target_celsius": 18, "degrees_per_hour": 10} for name in rooms]
+    room = {"target_celsius": 18, "degrees_per_hour": 10, **settings}
+    described = [{"name": name, **room} for name in rooms]
     pathlib.Path("hall.json").write_text(json.dumps({"time_zone": "UTC", "rooms": described}))
     command = [os.environ["PROGRAM"], "hall.json", "--outdoor", "3", "--days", str(days)]
     run = services.run(command, capture_output=True, text=True)
@@ -69,6 +70,23 @@ def test_a_full_year_of_short_days():
         assert booked_periods(services, "Room 0") == ["18:00-21:00"] * 364
 
 
+def test_a_full_year_of_warm_rooms():
+    rooms = [f"Room {number}" for number in range(3)]
+    times = [(room, day, hour) for room in rooms for day in range(2, 366) for hour in range(7, 23, 2)]
+    bookings = [
+        booking(number, "Class", room, day, hour, hour + 1)
+        for number, (room, day, hour) in enumerate(times)
+    ]
+
+    # After the first booking, each warm-up takes 10 minutes, and five gaps of 50 are joined.
+    expected = f"{len(rooms) * 364 * (8 * 60 + 90 + 7 * 10 + 5 * 50) // 60}h 00m"
+    with serving(bookings) as services:
+        for _ in range(2):
+            assert heat(services, rooms, 366, cooling_degrees_per_hour=2) == expected
+            assert services.writes == len(rooms) * 364 * 3
+
+
 test_a_cancellation_frees_a_slot()
 test_a_full_year()
 test_a_full_year_of_short_days()
+test_a_full_year_of_warm_rooms()
