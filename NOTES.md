@@ -1,7 +1,8 @@
 # Notes
 
 ## Open questions
-None.
+- **Should a late full warm-up be judged from its start too, on a day that keeps warmth?** A shortened one is, for rule 10. A full one still isn't listed for time before the caretaker's latest period began, though on such a day the slots usually show that time. Neither kind is listed for the past once its booking has begun.
+- **Should a colder `--outdoor` undo a morning's warmth?** For now it does. It lengthens the first booking's full warm-up into minutes that weren't heated, so that booking no longer leaves the room warm. The next gets its full warm-up, and may be listed as too late.
 
 ## Rules that must always hold
 1. A day never uses more slots than the controller has.

@@ -15,7 +15,7 @@ For a real hall, describe its time zone and rooms as [demo/hall.json](demo/hall.
 
 | Option | Meaning |
 |-|-|
-| `--outdoor CELSIUS` | The outdoor temperature. A warm-up takes (`target_celsius` − outdoor) ÷ `degrees_per_hour`, rounded up to a minute. |
+| `--outdoor CELSIUS` | The outdoor temperature. A full warm-up takes (`target_celsius` − outdoor) ÷ `degrees_per_hour`, rounded up to a minute. |
 | `--days N` | How many days to program, starting today. The default is 7, and the most is 366. |
 | `--dry-run` | Print the report, but change nothing. |
 
@@ -28,11 +28,25 @@ Only slots that need to change are written, so it can be run as often as you lik
 | 2 | An option, a setting or the hall's file is wrong. Nothing was changed. |
 | 3 | A service failed, the calendar kept changing, the run was interrupted, or the report was lost. **Run it again,** since a half-written day may be missing some heat. |
 
-**A last-minute booking during an override can get a short warm-up and exit code 0.** The slots don't show what happened before midnight, or before the caretaker's latest period began, so that time is taken as heated when a late warm-up is judged.
+**A last-minute booking during an override can get a short warm-up and exit code 0.** The slots don't show what happened before midnight, or before the caretaker's latest period began, so that time is taken as heated when a late warm-up is judged. A shortened warm-up is judged from its start.
+
+## Rooms that keep their warmth
+
+A room in the hall's file may have `cooling_degrees_per_hour`, which is how fast it cools with the heat off. Like `degrees_per_hour`, it's from 0.01 to 100, with at most two decimal places. A room without it starts every warm-up from the outdoor temperature.
+
+    {"name": "Main Hall", "target_celsius": 18, "degrees_per_hour": 3, "cooling_degrees_per_hour": 1}
+
+Once a booking and its warm-up have been heated in full, a later booking only has to win back what the room has lost since. Its warm-up takes the gap × cooling rate ÷ (cooling rate + heating rate), rounded up to a minute, and never more than the full one. So in this room, an hour's gap needs 15 minutes.
+
+- **Warmth isn't carried over midnight.** Each day's first booking gets the full warm-up, and a booking whose warm-up began the day before shortens nobody's.
+- Today's past heat stays in its slots and is printed, since it's the only record that the room was heated. If that leaves too few slots for what's to come, the periods that have ended are emptied, and warm-ups grow again.
+- The setting does nothing on a day when the clocks change, or when the caretaker's periods cut the day into more stretches than it has slots for bookings.
+
+[NOTES.md](NOTES.md) has the exact rules.
 
 ## The services
 
-**The calendar** answers `GET /bookings?from=TIME&to=TIME` with every booking that overlaps that time, in one reply of up to 16 MiB. Times are RFC 3339. A canceled booking is left out, or has `"canceled": true`.
+**The calendar** answers `GET /bookings?from=TIME&to=TIME` with every booking that overlaps that time, in one reply of up to 16 MiB. Times are RFC 3339. A canceled booking is left out, or has `"canceled": true`. If any room has a cooling rate, `from` is the start of today, so the reply has to have the bookings that have ended since.
 
     {"bookings": [{"id": "b1", "room": "Main Hall", "hirer": "Yoga",
                    "start": "2027-01-09T08:00:00Z", "end": "2027-01-09T09:00:00Z"}]}
@@ -61,7 +75,7 @@ Proved:
 - A real run exits with 0 or 1 only if it read the calendar after its last write, and found the bookings that it had planned for.
 
 Only tested:
-- That each write of a split or a join is the one that loses least heat.
+- That each write of a split or a join is the one that loses least heat, and that on a day that keeps warmth, sparing past heat comes first.
 - The services' JSON, the addresses, the slot numbers and `If-Match`.
 - Recovery from errors, lost replies, late writes, kills and signals, a busy controller, two runs at once, and a caretaker who acts during an update. A fake controller checks the slot rules at every write.
 
@@ -69,9 +83,11 @@ Checked at run time: after each write, the controller's reply has to show exactl
 
 ### Who gets heat
 Proved:
-- A warm-up is the fewest minutes that reach the target at the room's rate.
+- A full warm-up is the fewest minutes that reach the target at the room's rate.
 - The calendar is read past the last day by the longest warm-up, and no booking that stands in that time is dropped from its reply.
-- Every room is planned for every day that was asked for. On those days, a booking asks for each minute that the hall's clock shows from the start of its warm-up to its end, across midnights and clock changes, and whatever the other bookings are.
+- Every room is planned for every day that was asked for. On those days, a booking that hasn't ended asks for each minute that the hall's clock shows from the start of its full warm-up to its end, across midnights and clock changes, and whatever the other bookings are. Only a day that keeps warmth shortens that.
+
+Proved of a day that doesn't keep warmth:
 - If a day has more slots for bookings than the caretaker is using, a finished update heats all that's still to come of its bookings and warm-ups, outside the caretaker's periods.
 - Warm-up is given up only on a short day, and then just where it lies in a stretch that holds none of its booking's own time. The rest is *kept*, along with each booking's own time, and what's to come of that is heated outside the caretaker's periods, unless earlier stretches have taken all the slots.
 - If a finished update leaves a booking cold for want of a slot, every booked slot heats some booking's own time, so none goes on warm-up alone.
@@ -80,15 +96,29 @@ Proved:
 
 Only tested:
 - The calendar's query, and the matching of room names.
-- That a booking asks for no more minutes than it has to, and gives up its slot once it's over.
+- That a booking asks for no more minutes than it has to, and gives up its slot once it's over, unless the day keeps warmth.
 - That a booking's own time is no longer than from its start to its end, lies within what it asks for, and isn't over. The proof that no slot goes on warm-up alone relies on these.
 - That a later run never takes the hall's clock to be earlier, which the cancellation proof supposes.
 - That no other plan would cover the bookings with less heat, by comparing with an exhaustive search.
 
+### Days that keep warmth
+Proved:
+- A finished update heats all that's still to come of every booking and the warm-up that it gets, unless the caretaker has the heat off then. The report goes by the same warm-ups as the plan.
+- A shortened warm-up leaves nobody cold. After a finished update, take a booking with one that hasn't begun. A room that follows the slots, and warms and cools at its two rates, is at its target when the booking starts, or the booking is listed.
+- Canceling bookings shortens no other's warm-up, and takes none of their heat that's still to come, from one finished run to a later one. That's for the same hall, outdoor temperature and caretaker's periods, with no booking added to that room's day, and a clock that hasn't gone back.
+- No write books a past minute that wasn't booked when its attempt began. A booked period that has a past minute of a standing booking, or of its full warm-up, keeps its past outside the caretaker's periods, unless it has ended and the slots are too few. *Past* means before the minute in which the run read the calendar, so a write that's held up can show heat for the minutes that it waited.
+- From the present minute on, a gap is joined only when every slot is in use.
+
+Only tested:
+- That a later run writes nothing if only the time has changed.
+- That each warm-up is as short as the rules allow, and which gaps are joined, by comparing with a slow model.
+- Telling the days on which the clocks change, and reading the calendar from the start of today.
+- That a booking's own time starts before what it asks for ends, which the proof about the room's temperature supposes.
+
 ### The report
 Proved:
 - Every day has a result, whatever the controller does. In a real run, a day counts as programmed only if its update finished, and it's judged by the slots that the controller last showed.
-- The list of uncovered bookings has every minute still to come that a booking asks for and the slots don't heat, every booking on a day that failed, and every booking with an unknown room or no duration. It lists a minute as cold only if the slots now show no heat then, which for a past minute may not be what happened.
+- The list of uncovered bookings has every minute still to come that a booking asks for and the slots don't heat, every booking on a day that failed, and every booking with an unknown room or no duration, apart from those that have ended. It lists a minute as cold only if the slots now show no heat then, which for a past minute may not be what happened.
 - A run exits with 0 only if no day failed and that list is empty, so that all that's still to come of every booking on those days is heated, or in a dry run would be. It exits with 1 only if no day failed and the list isn't empty, and with 2 only if it has written nothing.
 - Each minute of booked heat that's still to come on a programmed day is counted exactly once: for the first booking that asks for it, or else as a joined gap. An override that's on is counted only where a booking asks for it.
 
