@@ -1,5 +1,5 @@
 // Shares out the heat that's still to come among the hirers. Past heat is left out, since it may
-// have been for a booking that has ended, which a run can't see.
+// have been for a booking that has ended, which isn't reported.
 import unicode
 import ./period { minutes_per_day }
 import ./room_day { RoomDay, asks_for }

@@ -22,7 +22,6 @@ fn Warmth.fitted(self) -> Warmth {
 
   // The past heat that's left runs on to the end of its stretch, or can be joined to what's to
   // come.
-  spec protected = fitted.timetable.protected_periods()
   proof same_protected_periods(fitted.timetable, @timetable)
   prove every booked in fitted.timetable.booked_periods() { booked.end >= fitted.now }
   fitted

@@ -204,6 +204,7 @@ pub proof fn a_booking_asks_for_every_moment(
 pub fn RoomDay.wanted(self, timetable: Timetable) -> List<Period> {
   claim rewrite.fits(timetable, result)
   claim if not @keeps_warmth(timetable) { result == @wanted_from_cold(timetable) }
+  claim if @warmth(timetable) is some(found) { result == found.fitted().wanted() }
   claim if @warmth(timetable) is some(found) {
     found.is_met_by(result) or found.without_ended().is_met_by(result)
   }
@@ -272,7 +273,6 @@ pub proof fn canceling_keeps_other_heat(
   require rewrite.is_finished(left_for_fewer, found, fewer.wanted(found))
   claim if left.heats(minute) { left_for_fewer.heats(minute) }
 
-  prove not fewer.keeps_warmth(found)
   prove if covers(day.wanted_from_cold(found), minute) { minute >= found.running_since(day.now) }
 
   if minute >= found.running_since(day.now) {
@@ -291,8 +291,6 @@ pub proof fn an_update_heats_every_booking(
   require minute >= day.now, asks_for(day, minute), not covers(found.protected_periods(), minute)
   require rewrite.is_finished(left, found, day.wanted(found))
   claim left.heats(minute)
-
-  prove not day.is_short(found)
 
   plan.enough_slots_heat_every_need(
     day.needs(found),

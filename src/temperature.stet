@@ -85,13 +85,13 @@ proof fn a_warm_booking_stays_at_target(
 
   some(own) = demand.own_time else return
   start = warmth.start_of(demand)
-  prove every each in start..demand.period.end { warmth.asks_for(each) and warmth.is_on(each) }
   if start > demand.period.start {
     rewarming_wins_back_the_loss(warmth, coldest, demand, own)
   } else {
     heat_warms(warmth, coldest, start, own.start)
   }
 
+  // Either warm-up reaches the target, and the booking's own heat holds the room there.
   prove warmth.chill_at(coldest, own.start) == 0
   heat_warms(warmth, coldest, own.start, minute)
 }

@@ -51,8 +51,6 @@ fn Warmth.warm_ends(self) -> List<Minute?> {
 
   var ends = List<Minute?>(), latest: Minute? = none
   for minute in 0..minutes_per_day {
-    invariant ends.size == minute and latest == @warm_end_at(minute)
-
     ends.push(latest)
     latest = @next_warm_end(latest, minute)
   }

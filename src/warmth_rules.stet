@@ -86,9 +86,6 @@ proof fn an_update_changes_no_warm_up(planned: Warmth, wanted: [Period], left: W
   claim adds_no_past_heat(left.timetable, planned.timetable, left.now)
 
   same_switches(left.timetable, planned.timetable)
-  prove every minute in 0..minutes_per_day {
-    left.timetable.is_booked_at(minute) == covers(wanted, minute)
-  }
 
   prove every demand in left.standing {
     every minute in demand.period.start..demand.period.end {
@@ -129,10 +126,6 @@ pub proof fn canceling_only_lengthens_warm_ups(
   }
 
   an_update_serves_a_warm_day(later, resumed, finished)
-  same_switches(finished.timetable, left.timetable)
-  prove every minute in 0..minutes_per_day {
-    if finished.is_heated(minute) { left.is_heated(minute) }
-  }
 
   less_warmth_shortens_nothing(finished, left, demand)
 }
@@ -163,7 +156,6 @@ proof fn less_warmth_shortens_nothing(colder: Warmth, warmer: Warmth, demand: De
 
   some(own) = demand.own_time else return
   less_warmth_ends_sooner(colder, warmer, own.start)
-  a_longer_gap_starts_sooner(colder, warmer, own.start, demand)
 }
 
 proof fn less_warmth_ends_sooner(colder: Warmth, warmer: Warmth, minute: Minute) {
@@ -176,26 +168,7 @@ proof fn less_warmth_ends_sooner(colder: Warmth, warmer: Warmth, minute: Minute)
     if colder.leaves_room_warm(colder.warm_end_at(minute - 1), demand) {
       warmer.leaves_room_warm(warmer.warm_end_at(minute - 1), demand)
     }
-  } by {
-    a_longer_gap_starts_sooner(colder, warmer, minute - 1, demand)
   }
-}
-
-proof fn a_longer_gap_starts_sooner(
-  colder: Warmth,
-  warmer: Warmth,
-  minute: Minute,
-  demand: Demand,
-) {
-  require is_no_warmer(colder, warmer)
-  require is_no_later(colder.warm_end_at(minute), warmer.warm_end_at(minute))
-  claim colder.start_after(colder.warm_end_at(minute), demand)
-    <= warmer.start_after(warmer.warm_end_at(minute), demand)
-
-  (some(own), some(early), some(late)) =
-    (demand.own_time, colder.warm_end_at(minute), warmer.warm_end_at(minute)) else return
-  prove colder.rates.rewarm_minutes(max(own.start - early, 0))
-    >= colder.rates.rewarm_minutes(max(own.start - late, 0))
 }
 
 proof fn same_switches(after: Timetable, before: Timetable) {
