@@ -1,21 +1,23 @@
 # Notes
 
 ## Open questions
-- **Should a late full warm-up be judged from its start too, on a day that keeps warmth?** A shortened one is, for rule 10. A full one still isn't listed for time before the caretaker's latest period began, though on such a day the slots usually show that time. Neither kind is listed for the past once its booking has begun.
-- **Should a colder `--outdoor` undo a morning's warmth?** For now it does. It lengthens the first booking's full warm-up into minutes that weren't heated, so that booking no longer leaves the room warm. The next gets its full warm-up, and may be listed as too late.
+- **Should a booking that loses heat to a closed day be listed?** For now it is, by rule 5, so the run exits with 1. That's one that lies partly on a closed day, or an early one on the day after, whose warm-up would begin before midnight. Like any late warm-up, that lost time is no longer listed once midnight has passed.
+- **Should a booking that starts early on a closed day, and runs on into an open one, be warmed up the evening before?** For now it is, since it doesn't lie wholly on closed days, though that heat is wasted.
 
 ## Rules that must always hold
 1. A day never uses more slots than the controller has.
 2. Slots never overlap, even partway through an update.
 3. Canceling one booking never removes another's heat, from one finished run to a later one. It can lengthen another's warm-up, and never shortens one. Warm-up that a booking has given up on a short day isn't its heat.
-4. The frost setting and the caretaker's overrides are always left in place.
-5. Every booking is heated from the start of its warm-up to its end, or the report says that it isn't.
+4. The frost setting and the caretaker's overrides are always left in place, even on a closed day.
+5. Every booking is heated from the start of its warm-up to its end, or the report says that it isn't. A booking that lies wholly on closed days doesn't count, since it won't take place.
 6. An empty room is heated only to warm it up or to save a slot, and then across the shortest gaps.
 7. Partway through an update, only a period that's being split or joined loses planned heat. An update that's cut off there exits with 3, and lists that day's bookings.
 8. Each minute of booked heat that's still to come is counted exactly once, for a hirer or as a joined gap.
 9. No slot goes on warm-up alone while a booking in that room goes cold that day, during its own time, for want of a slot.
 10. A shortened warm-up never leaves anyone cold: a room that warms and cools at its two rates is at its target when that booking starts, or the booking is listed.
 11. Once the update of a day that keeps warmth has finished, a later run writes nothing to that day if only the time has changed.
+12. The command never books heat on a closed day.
+13. A hall with no closed dates is programmed and reported as if there were no such setting.
 
 ## Other rules
 - The caretaker's periods cut a room's day into stretches, and each stretch that needs heat takes a slot. The day is *short* if more of them need heat, for bookings and their whole warm-ups, than it has slots for bookings.
@@ -27,7 +29,7 @@
 - An override that's on counts as heat for a booking. A frost period or an override that's off doesn't, and the booking is heated around it and reported.
 - Every `booked` slot on the days being programmed belongs to this program, and is emptied if no booking asks for it and it holds no past heat that's kept.
 - A booking that has ended isn't reported, and gives up its slot unless the day keeps warmth. Hours are a forecast from now on, and aren't a bill, so a booking that's under way has only what's left of its heat.
-- No new heat is asked for in the past. A warm-up that started late is reported until its booking begins, looking back no further than midnight or the start of the caretaker's latest period. A shortened one is judged from its start, for rule 10.
+- No new heat is asked for in the past. A warm-up that started late is reported until its booking begins, looking back no further than midnight or the start of the caretaker's latest period. That holds for a full one even on a day that keeps warmth, but a shortened one is judged from its start, for rule 10.
 - A hirer's hours are the heated minutes of their bookings and warm-ups, counted for each room. A minute that several bookings ask for goes to the one that starts first, and then to the lower id. Joined gaps are listed apart, and go to no hirer.
 - Warm-ups are measured in real time, but hours are counted on the controller's clock, so heat that runs through a clock change can be counted up to an hour out. A booking's own time runs from the earliest reading that the clock shows during it to the latest.
 - Rooms and hirers are matched without regard to case or outer spaces.
@@ -36,14 +38,21 @@
 - A day is tried six times, or once after a 401, 403 or 404. A `Retry-After` is obeyed, but one that would take the day past two minutes fails it. Both limits start again after each confirmed write, up to two writes for each slot.
 - A day that fails doesn't stop the others, except that a room's remaining days are left untried once two of them in a row have had no answer.
 - Ctrl-C, SIGTERM and SIGHUP wait for the day that's being written to be finished.
-- If two runs overlap with different temperatures, the one that writes last decides, until the next run.
+- If two runs overlap with different temperatures or closed dates, the one that writes last decides, until the next run.
 - A run in which a day failed doesn't read the calendar again. One that can't read it again, or finds it changed for the third time, prints no report. All of these exit with 3.
 
+### Closed days
+- A booking lies wholly on closed days if its own time does, whether or not those days are being programmed. Its warm-up doesn't count, and nor does a day that begins just as it ends.
+- Any other booking is heated as usual on open days. What it lacks on a closed day is listed with `the hall is closed`, even during a frost period or an override that's off.
+- An override that's on still heats a closed day, and counts as heat for such a booking.
+- A closed day is named on the `Closed:` line even if it couldn't be cleared, which exits with 3.
+
 ### Days that keep warmth
-A day *keeps warmth* if its room has a cooling rate, the clocks don't change on it, and it has a slot for bookings for each of its stretches, whether or not they need heat.
+A day *keeps warmth* if it isn't closed, its room has a cooling rate, the clocks don't change on it, and it has a slot for bookings for each of its stretches, whether or not they need heat.
 
 - A booking *leaves the room warm* if the warm-up that it gets begins that day, and every minute that day of both is heated. No minute in a frost period or an override that's off is heated, even if another slot overlaps it. Any other minute to come is, and a past one is if a booked slot or an override that's on shows it.
 - A booking's warm-up is shortened by the latest end among those that start in an earlier minute and leave the room warm, ended or not. It's the full one if there are none, or if the shortened one would overlap a frost period or an override that's off. Other heat shortens nothing.
+- A colder `--outdoor` later in the day lengthens the first booking's full warm-up into minutes that weren't heated, so that booking no longer leaves the room warm. The next gets its full warm-up, and may be listed as too late.
 - Joining, the hours and the uncovered list go by the warm-up that a booking gets.
 - A booked period keeps all its past minutes if any of them lies in the own time or full warm-up of a booking that stands, ended or not. Otherwise they go. If the caretaker has set a period across it, each part that's left is judged by itself, for rules 2 and 11.
 - A gap that began before the present minute can't be joined. The present minute is the one in which the run read the calendar.
