@@ -1,5 +1,6 @@
 // The hall as its committee describes it, and how long its rooms take to warm up.
 import json { Json }
+import time { Date }
 import tzdata
 import unicode
 import zone { Zone }
@@ -24,7 +25,8 @@ pub data Room {
   cooling_degrees_per_hour: DegreesPerHour? = none,
 }
 
-pub data Hall { time_zone: ZoneName, rooms: List<Room> }
+// The closed dates may be in any order, and may be repeated.
+pub data Hall { time_zone: ZoneName, rooms: List<Room>, closed_dates: List<Date> = [] }
   where rooms.size > 0, "there are no rooms",
     has_distinct_names(rooms), "two rooms have the same name"
 

@@ -38,6 +38,14 @@ test "a hall is read from JSON, and its rooms are found however their names are 
   expect room.is_named(" MAIN") and not room.is_named("Main 2")
 }
 
+test "a hall has no closed dates unless its file names some" {
+  open = hall_json(main_room)
+  expect json.decode_strict<Hall>(open).closed_dates.is_empty()
+
+  closed = open.replace(`"rooms"`, `"closed_dates": ["2028-02-29"], "rooms"`)
+  expect json.decode_strict<Hall>(closed).closed_dates == [Date { year: 2028, month: 2, day: 29 }]
+}
+
 test "a hall that makes no sense is refused, with the reason" {
   good = hall_json(main_room)
   expect problem(hall_json("")).contains("there are no rooms")

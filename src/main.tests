@@ -909,6 +909,28 @@ test "a wrong cooling rate is refused, and nothing is changed" {
   })
 }
 
+// ## Closed days
+
+test "closed dates that aren't a list of real dates are refused, and nothing is changed" {
+  with_hall(() => {
+    Peers.set_bookings([yoga()])
+    dates = each(
+      `["2027-02-30"]`,
+      `["25/12/2027"]`,
+      `"2027-12-25"`,
+      `["2027-12-25", "2027-12-26T00:00:00Z"]`,
+      `[21177]`,
+      `[{"year": 2027, "month": 12, "day": 25}]`,
+      `[null]`,
+      `null`,
+    )
+    write_file("hall.json", json.encode(sample_hall()).replace("[]", dates))
+    refused = run_command(plan_two_days)
+    expect refused.exit_code == 2 and refused.stderr.contains("closed_dates")
+    expect Peers.writes == 0
+  })
+}
+
 // ## Failures and races
 
 // Leaves the controller three writes from `busy_slots`, with both a split and a join to make.
