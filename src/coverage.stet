@@ -4,7 +4,7 @@ import time { Date }
 import ./calendar { Booking }
 import ./hall { Hall }
 import ./period { Minute, Period, minutes_per_day }
-import ./room_day { Demand }
+import ./room_day { Demand, RoomDay }
 import ./timetable { Timetable }
 import ./update { DayResult }
 
@@ -13,6 +13,7 @@ pub table Cause | text: Str {
   frost         | "a frost period"
   override_off  | "the caretaker's override"
   no_slot       | "no slot is left"
+  closed        | "the hall is closed"
 }
 
 pub data Cold { period: Period, cause: Cause }
@@ -64,7 +65,7 @@ fn uncovered_on(each: DayResult) -> List<Uncovered> {
   day.demands.flat_map(demand => {
     problems: List<Problem> = match outcome {
       :programmed(timetable) =>
-        cold_spells(demand, timetable, day.now).map(cold => Problem.cold(day.date, cold))
+        cold_spells(demand, timetable, day).map(cold => Problem.cold(day.date, cold))
       :failed(_) => [:unconfirmed(day.date)]
     }
 
@@ -77,9 +78,9 @@ fn mistake(hall: Hall, booking: Booking) -> Problem? {
   if booking.end <= booking.start { :no_duration } else { none }
 }
 
-fn cold_spells(demand: Demand, timetable: Timetable, now: Minute) -> List<Cold> {
+fn cold_spells(demand: Demand, timetable: Timetable, day: RoomDay) -> List<Cold> {
   // Of the minutes that always count, just those that are asked for and not heated are listed.
-  claim every minute in counts_from(demand, now)..minutes_per_day {
+  claim every minute in counts_from(demand, day.now)..minutes_per_day {
     lists(result, minute) == (demand.period.has(minute) and not timetable.heats(minute))
   }
 
@@ -93,14 +94,14 @@ fn cold_spells(demand: Demand, timetable: Timetable, now: Minute) -> List<Cold> 
   // A late warm-up matters until the booking begins. Slots that are over get reused, so nothing is
   // known about the time before the last protected period. But a shortened warm-up gets no benefit
   // of the doubt, since its day keeps past heat in the slots.
-  known_from = if demand.is_shortened { 0 } else { timetable.last_interruption(now) }
-  judged_from = if demand.has_begun { now } else { known_from }
+  known_from = if demand.is_shortened { 0 } else { timetable.last_interruption(day.now) }
+  judged_from = if demand.has_begun { day.now } else { known_from }
   judged =
     period.within_day(max(demand.period.start, judged_from), demand.period.end) else return []
   var spells = List<Cold>()
   for minute in judged.start..judged.end {
     if not timetable.heats(minute) {
-      add_minute(edit spells, minute, cause_at(minute, timetable, now))
+      add_minute(edit spells, minute, cause_at(minute, timetable, day))
     }
   }
 
@@ -120,13 +121,14 @@ fn add_minute(edit spells: List<Cold>, minute: Int, cause: Cause) {
   }
 }
 
-fn cause_at(minute: Int, timetable: Timetable, now: Minute) -> Cause {
+fn cause_at(minute: Int, timetable: Timetable, day: RoomDay) -> Cause {
+  if day.is_closed { return :closed }
   for slot in timetable.slots {
     if slot is :override_off(held) and held.has(minute) { return :override_off }
     if slot is :frost(held) and held.has(minute) { return :frost }
   }
 
-  if minute < now { :too_late } else { :no_slot }
+  if minute < day.now { :too_late } else { :no_slot }
 }
 
 spec fn lists(spells: [Cold], minute: Int) -> Bool {

@@ -7,7 +7,7 @@ import server/scenarios {
   set_peer_behavior, start_command, wait, write_file,
 }
 import ./calendar { Booking }
-import ./hall { Room }
+import ./hall { DegreesPerHour, Room }
 import ./helpers { Hours, at, booking, sample_hall, utc }
 import ./model { ModelDay }
 import ./services { Intervention, Services, main_today, slot }
@@ -910,6 +910,112 @@ test "a wrong cooling rate is refused, and nothing is changed" {
 }
 
 // ## Closed days
+
+const plan_a_week = "hall.json --outdoor 3"
+
+// The hall has one room, whose full warm-up under `plan_a_week` takes five hours.
+fn close_on(dates: [Str], time_zone: Str = "UTC", cooling: DegreesPerHour? = none) {
+  room = Room { ..helpers.warm_room(), cooling_degrees_per_hour: cooling }
+  closed_dates = dates.map(text => helpers.date(text))
+  write_file("hall.json", json.encode(Hall { time_zone, rooms: [room], closed_dates }))
+}
+
+// Reads a day of the month and a time in UTC, such as "25 09:00".
+fn december(time: Str) -> Moment { utc("2027-12-{time}") }
+
+fn in_december(hirer: Str, start: Str, end: Str, room: Str = "Main") -> Booking {
+  Booking { id: hirer.lower_ascii(), room, hirer, start: december(start), end: december(end) }
+}
+
+fn at_christmas(bookings: [Booking], story: fn()) {
+  with_hall(() => {
+    wait(december("23 08:00") - Clock.now())
+    Peers.set_bookings(bookings)
+    story()
+  })
+}
+
+// Lists the slots that are in use from the 23rd to the 29th, each after its day of the month.
+fn christmas_slots() -> List<Text> {
+  List
+    .filled_by(7, ahead => 23 + ahead)
+    .flat_map(day => Peers.slots("Main 2027-12-{day}").map(held => "{day} {held}"))
+}
+
+test "closing a day clears its heat, past and to come, even in a room that keeps its warmth" {
+  bookings = [
+    in_december("Yoga", "25 09:00", "25 10:00"),
+    in_december("Toddlers", "25 11:00", "25 12:00"),
+    in_december("Choir", "25 19:30", "25 21:00"),
+  ]
+  at_christmas(bookings, () => {
+    close_on([], cooling: 1)
+    _ = run_command(plan_a_week)
+    expect christmas_slots()
+      == ["25 booked 04:00-10:00", "25 booked 10:45-12:00", "25 booked 17:37-21:00"]
+
+    wait(december("25 11:30") - Clock.now())
+    close_on(["2027-12-25"], cooling: 1)
+    run = run_command(plan_a_week)
+    expect christmas_slots().is_empty() and charged_minutes(run, "Total") == 0
+  })
+}
+
+test "a booking whose warm-up would begin on a closed day is listed" {
+  at_christmas([in_december("Market", "26 03:00", "26 05:00")], () => {
+    close_on(["2027-12-25"], cooling: each(none, 1))
+    run = run_command(plan_a_week)
+    expect run.exit_code == 1 and christmas_slots() == ["26 booked 00:00-05:00"]
+    expect summary(run).hours == ["Market 5h 00m"]
+    expect uncovered_lines(run) == [
+      "Sun 26 Dec 03:00 Main Market (market) no heat 22:00-24:00 on Sat 25 Dec: the hall is closed",
+    ]
+  })
+}
+
+test "a booking that's partly on a closed day is heated on the open ones, and listed" {
+  bookings = [
+    in_december("Party", "24 20:00", "25 01:00"),
+    in_december("Vigil", "25 23:00", "26 02:00"),
+  ]
+  at_christmas(bookings, () => {
+    close_on(["2027-12-25"], cooling: each(none, 1))
+    run = run_command(plan_a_week)
+    expect christmas_slots() == ["24 booked 15:00-24:00", "26 booked 00:00-02:00"]
+    expect run.exit_code == 1 and summary(run).hours == ["Party 9h 00m", "Vigil 2h 00m"]
+    expect uncovered_lines(run) == [
+      "Fri 24 Dec 20:00 Main Party (party) no heat 00:00-01:00 on Sat 25 Dec: the hall is closed",
+      "Sat 25 Dec 23:00 Main Vigil (vigil) no heat 18:00-24:00 on Sat 25 Dec: the hall is closed",
+    ]
+  })
+}
+
+test "no booking leaves the room warm for another on a closed day" {
+  bookings = [
+    in_december("Party", "25 20:00", "26 01:00"),
+    in_december("Vigil", "25 23:00", "26 02:00"),
+  ]
+  at_christmas(bookings, () => {
+    close_on(["2027-12-25"], cooling: 1)
+    expect summary(run_command(plan_a_week)).cold == [
+      "party 15:00-24:00 on Sat 25 Dec: the hall is closed",
+      "vigil 18:00-24:00 on Sat 25 Dec: the hall is closed",
+    ]
+  })
+}
+
+test "the caretaker's periods stay on a closed day, and an override that's on still heats" {
+  at_christmas([in_december("Party", "24 20:00", "25 02:00")], () => {
+    slots: [Str] = ["override_on 00:00-01:00", "frost 01:30-05:00", "booked 01:00-01:30"]
+    Peers.set_slots(slots, "Main 2027-12-25")
+    close_on(["2027-12-25"])
+    run = summary(run_command(plan_a_week))
+    expect christmas_slots()
+      == ["24 booked 15:00-24:00", "25 override_on 00:00-01:00", "25 frost 01:30-05:00"]
+    expect run.hours == ["Party 10h 00m"]
+    expect run.cold == ["party 01:00-02:00 on Sat 25 Dec: the hall is closed"]
+  })
+}
 
 test "closed dates that aren't a list of real dates are refused, and nothing is changed" {
   with_hall(() => {

@@ -2,6 +2,7 @@
 import time { Date }
 import zone { Zone }
 import ./calendar { Booking }
+import ./closure { ClosedDays }
 import ./hall { Celsius, Hall, Rates, Room }
 import ./period { Minute, Period, minutes_per_day }
 import ./plan { covers }
@@ -24,6 +25,7 @@ pub data Demand {
 // `now` is the first minute that isn't over, so it's 0 on any day but today. The demands are in the
 // order in which their bookings start. Those of bookings that have ended are kept apart, since they
 // aren't reported. `rates` is none if the room has no cooling rate, or the clocks change that day.
+// A closed day gets no heat, but has demands so that the report can say who goes without.
 pub data RoomDay {
   room: Text,
   date: Date,
@@ -31,6 +33,7 @@ pub data RoomDay {
   demands: List<Demand>,
   ended: List<Demand> = [],
   rates: Rates? = none,
+  is_closed: Bool = false,
 }
 
 // Returns a day for each date and room, soonest first. `bookings` are in order of their starts.
@@ -60,10 +63,10 @@ pub fn from_bookings(
       and day.now == if day.date == today { minute } else { 0 }
   }
 
-  zone = hall.zone()
+  (zone, closed) = (hall.zone(), ClosedDays.of(hall))
   var days = List<RoomDay>()
   for room in hall.rooms {
-    days.append(for_room(room, zone, bookings, outdoor, dates, now))
+    days.append(for_room(room, zone, closed, bookings, outdoor, dates, now))
   }
 
   days.sort_by(day => day.date)
@@ -73,6 +76,7 @@ pub fn from_bookings(
 fn for_room(
   room: Room,
   hall_zone: Zone,
+  closed: ClosedDays,
   bookings: [Booking],
   outdoor: Celsius,
   dates: [Date],
@@ -95,6 +99,7 @@ fn for_room(
     now: if date == today { minute } else { 0 },
     demands: [],
     rates: rates_on(date, room, hall_zone, outdoor),
+    is_closed: closed.has(date),
   })
 
   for at, booking in bookings {
@@ -209,6 +214,7 @@ pub fn RoomDay.wanted(self, timetable: Timetable) -> List<Period> {
     found.is_met_by(result) or found.without_ended().is_met_by(result)
   }
 
+  if @is_closed { return [] }
   warmth = @warmth(timetable) else return @wanted_from_cold(timetable)
   warmth.fitted().wanted()
 }

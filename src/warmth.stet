@@ -2,7 +2,7 @@
 part of room_day
 
 pub fn RoomDay.keeps_warmth(self, timetable: Timetable) -> Bool {
-  @rates is not none and has_slot_for_every_stretch(timetable)
+  not @is_closed and @rates is not none and has_slot_for_every_stretch(timetable)
 }
 
 // A stretch counts even if it needs no heat, so that neither bookings nor the passing of time can

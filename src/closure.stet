@@ -1,0 +1,12 @@
+// The days on which the hall is closed.
+import time { Date }
+import ./hall { Hall }
+
+// Days are kept by their numbers, since a booking can reach beyond the range of a Date.
+pub type ClosedDays { numbers: Set<Int> }
+
+pub fn ClosedDays.of(hall: Hall) -> ClosedDays {
+  ClosedDays { numbers: Set.of(hall.closed_dates.map(date => Int(date.day_number()))) }
+}
+
+pub fn ClosedDays.has(self, date: Date) -> Bool { @numbers.has(date.day_number()) }
