@@ -958,6 +958,67 @@ test "closing a day clears its heat, past and to come, even in a room that keeps
     close_on(["2027-12-25"], cooling: 1)
     run = run_command(plan_a_week)
     expect christmas_slots().is_empty() and charged_minutes(run, "Total") == 0
+    expect summary(run) == nothing_to_report
+  })
+}
+
+const nothing_to_report = Summary { booked: [], hours: [], exit_code: 0 }
+
+test "a booking on a closed day gets no warm-up the day before, even if that's the last day" {
+  at_christmas([in_december("Market", "25 03:00", "25 05:00")], () => {
+    days = each(7, 2)
+    close_on(["2027-12-25"])
+    run = run_command("{plan_a_week} --days {days}")
+    expect christmas_slots().is_empty() and charged_minutes(run, "Total") == 0
+    expect summary(run) == nothing_to_report
+
+    close_on([])
+    expect run_command(plan_a_week).exit_code == 0
+    expect christmas_slots() == ["24 booked 22:00-24:00", "25 booked 00:00-05:00"]
+
+    // Only the days being programmed are cleared.
+    close_on(["2027-12-25"])
+    expect run_command("{plan_a_week} --days {days}") == run
+    expect christmas_slots() == if days == 2 { ["25 booked 00:00-05:00"] } else { [] }
+  })
+}
+
+test "a closed day runs from midnight to midnight on the hall's clock" {
+  bookings = [
+    in_december("Yoga", "24 20:00", "24 21:00"),
+    in_december("Choir", "25 20:00", "25 21:00"),
+  ]
+  at_christmas(bookings, () => {
+    close_on(["2027-12-25"], time_zone: "Pacific/Auckland")
+    run = run_command(plan_a_week)
+    expect christmas_slots() == ["26 booked 04:00-10:00"]
+    expect summary(run) == Summary { ..nothing_to_report, hours: ["Choir 6h 00m"] }
+  })
+}
+
+test "a booking that ends at midnight has none of the next day, open or closed" {
+  bookings = [
+    in_december("Carols", "24 22:00", "25 00:00"),
+    in_december("Scouts", "25 18:00", "27 00:00"),
+  ]
+  at_christmas(bookings, () => {
+    close_on(["2027-12-25", "2027-12-26"])
+    run = run_command(plan_a_week)
+    expect christmas_slots() == ["24 booked 17:00-24:00"]
+    expect summary(run) == Summary { ..nothing_to_report, hours: ["Carols 7h 00m"] }
+  })
+}
+
+test "a mistake in the calendar is listed even on a closed day" {
+  (held, problem) = each(
+    (in_december("Darts", "25 09:00", "25 10:00", room: "Shed"), "the hall has no such room"),
+    (in_december("Darts", "25 09:00", "25 09:00"), "it doesn't end after it starts"),
+  )
+  at_christmas([held], () => {
+    close_on(["2027-12-25"])
+    run = run_command(plan_a_week)
+    expect run.exit_code == 1 and Peers.writes == 0
+    expect uncovered_lines(run) == ["Sat 25 Dec 09:00 {held.room} Darts (darts) no heat: {problem}"]
   })
 }
 

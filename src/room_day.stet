@@ -110,6 +110,7 @@ fn for_room(
 
     span = heated_span(booking, room, hall_zone, outdoor) else continue
     own_span = wall_clock.span(hall_zone, booking.start, booking.end)
+    if closed.has_all_of(own_span) { continue }  // It won't take place.
     for edit day in days {
       part = span.on(day.date) else continue
       own_time = own_span.on(day.date)

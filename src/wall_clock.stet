@@ -66,6 +66,11 @@ pub fn Span.on(self, date: Date) -> Period? {
   period.within_day(@start - midnight, @end - midnight)
 }
 
+// Returns the numbers of the first and last days that the span falls on.
+pub fn Span.day_numbers(self) -> (Int, Int) {
+  (@start.floor_div(minutes_per_day), (@end - 1).floor_div(minutes_per_day))
+}
+
 // Returns the earliest reading that isn't over for good. That's what the clock shows now, except
 // just before it goes back.
 pub fn earliest_to_come(hall_zone: Zone, now: Moment) -> (Date, Minute) {
