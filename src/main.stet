@@ -135,7 +135,7 @@ fn run(options: Options) -> Exit {
     report.uncovered(uncovered, hall.zone()),
   ]
   notice = if options.dry_run { "This is a dry run. Nothing was changed.\n\n" } else { "" }
-  io.write_stdout(notice + sections.join("\n")) catch e {
+  io.write_stdout(notice + report.closed_days(results) + sections.join("\n")) catch e {
     fail Failure { exit: :incomplete, message: "the report was lost: {e}" }
   }
 

@@ -942,6 +942,80 @@ fn christmas_slots() -> List<Text> {
     .flat_map(day => Peers.slots("Main 2027-12-{day}").map(held => "{day} {held}"))
 }
 
+fn daily_yoga() -> List<Booking> {
+  [24, 25, 26, 27].map(day => in_december("Yoga", "{day} 09:00", "{day} 10:00"))
+}
+
+const untidy_dates: List<Text> = ["2027-12-26", "2027-12-25", "2027-12-25", "2026-12-25"]
+
+const christmas_report = """
+  Closed: Sat 25 Dec, Sun 26 Dec
+
+  Heating periods
+  ---------------
+  Fri 24 Dec  Main  04:00-10:00
+  Mon 27 Dec  Main  04:00-10:00
+
+  Heating hours to come
+  ---------------------
+  Yoga         12h 00m
+  Joined gaps   0h 00m
+  Total        12h 00m
+
+  Uncovered bookings
+  ------------------
+  None.
+
+  """
+
+test "the report names each closed day once, in order, and a second run writes nothing" {
+  at_christmas(daily_yoga(), () => {
+    close_on(untidy_dates)
+    for _ in 0..2 {
+      expect run_command(plan_a_week) == CommandResult { stdout: christmas_report }
+      expect christmas_slots() == ["24 booked 04:00-10:00", "27 booked 04:00-10:00"]
+      expect Peers.writes == 2
+    }
+  })
+}
+
+test "days that were programmed can be closed, and opened again" {
+  at_christmas(daily_yoga(), () => {
+    every_day = [24, 25, 26, 27].map(day => "{day} booked 04:00-10:00")
+    close_on([])
+    open = run_command(plan_a_week)
+    expect christmas_slots() == every_day and open.stdout.starts_with("Heating periods")
+    expect summary(open) == Summary { ..nothing_to_report, hours: ["Yoga 24h 00m"] }
+
+    close_on(untidy_dates)
+    expect run_command("{plan_a_week} --dry-run")
+      == CommandResult { stdout: "This is a dry run. Nothing was changed.\n\n{christmas_report}" }
+    expect Peers.writes == 4
+    expect run_command(plan_a_week) == CommandResult { stdout: christmas_report }
+    expect Peers.writes == 6 and christmas_slots() == [every_day[0], every_day[3]]
+
+    close_on([])
+    expect run_command(plan_a_week) == open and christmas_slots() == every_day
+  })
+}
+
+test "a closed day is named once for all the rooms, even if one couldn't be cleared" {
+  at_christmas([in_december("Yoga", "25 09:00", "25 10:00")], () => {
+    described = Hall { ..sample_hall(), closed_dates: [helpers.date("2027-12-25")] }
+    write_file("hall.json", json.encode(described))
+    Peers.set_slots(["booked 08:00-10:00"], "Annex 2027-12-25")
+    set_peer_behavior("controller", Behavior {
+      path: "/rooms/Main/days/2027-12-25",
+      response: :status(503),
+    })
+
+    run = run_command(plan_a_week)
+    expect run.stdout.starts_with("Closed: Sat 25 Dec\n\nHeating periods\n")
+    expect run.exit_code == 3 and uncovered_lines(run) == ["None."]
+    expect Peers.slots("Annex 2027-12-25").is_empty()
+  })
+}
+
 test "closing a day clears its heat, past and to come, even in a room that keeps its warmth" {
   bookings = [
     in_december("Yoga", "25 09:00", "25 10:00"),
@@ -971,6 +1045,7 @@ test "a booking on a closed day gets no warm-up the day before, even if that's t
     run = run_command("{plan_a_week} --days {days}")
     expect christmas_slots().is_empty() and charged_minutes(run, "Total") == 0
     expect summary(run) == nothing_to_report
+    expect run.stdout.contains("Closed:") == (days == 7)
 
     close_on([])
     expect run_command(plan_a_week).exit_code == 0

@@ -7,6 +7,14 @@ import ./hours { Hours }
 import ./timetable { Slot, Timetable }
 import ./update { DayResult }
 
+// `results` are in order of their dates, with one for each room.
+pub fn closed_days(results: [DayResult]) -> Text {
+  var dates = results.filter_map(each => if each.day.is_closed { each.day.date } else { none })
+  if dates.is_empty() { return "" }
+  dates.dedup()
+  "Closed: {dates.map(date => format_date(date)).join(", ")}\n\n"
+}
+
 pub fn periods(results: [DayResult]) -> Text {
   var rows = List<List<Text>>()
   for DayResult { day, outcome } in results {
