@@ -1173,6 +1173,56 @@ test "closed dates that aren't a list of real dates are refused, and nothing is 
   })
 }
 
+type StartHour = Int where 24 <= it < 96
+type LongHours = Int where 1 <= it <= 48
+
+test "closed days lose all their heat, open ones only that of bookings that won't take place" (
+  drawn: [(StartHour, LongHours); 3],
+  is_closed: [Bool; 6],
+  cooling: DegreesPerHour?,
+) {
+  with_hall(() => {
+    (command, midnight) = ("hall.json --outdoor 3 --days 6", utc("2027-03-01 00:00"))
+    dates = List.filled_by(6, ahead => "2027-03-0{ahead + 1}")
+    var bookings = List<Booking>(), taking_place = List<Booking>(), chilled = List<Booking>()
+    for number, (first, count) in drawn {
+      (start, end) = (midnight + 1h * first, midnight + 1h * (first + count))
+      held = Booking { id: "b{number}", room: "Main", hirer: "Hirer{number}", start, end }
+      bookings.push(held)
+
+      last_day = (first + count - 1) / 24
+      if not is_closed[first / 24..last_day + 1].has(false) { continue }
+      taking_place.push(held)
+      if is_closed[(first - 5) / 24..last_day + 1].has(true) { chilled.push(held) }
+    }
+
+    close_on([], cooling: cooling)
+    Peers.set_bookings(taking_place)
+    expect run_command(command).exit_code == 0
+    if_open = dates.map(date => Peers.slots("Main {date}"))
+
+    Peers.set_bookings(bookings)
+    expect run_command(command).exit_code == 0
+    var closed_dates = List<Text>()
+    for ahead, date in dates {
+      if is_closed[ahead] { closed_dates.push(date) }
+    }
+
+    close_on(closed_dates, cooling: cooling)
+    run = run_command(command)
+    expect run.exit_code == if chilled.is_empty() { 0 } else { 1 }
+    for ahead, date in dates {
+      expect Peers.slots("Main {date}") == if is_closed[ahead] { [] } else { if_open[ahead] }
+    }
+
+    for held in bookings {
+      expect run.stdout.contains(held.hirer) == taking_place.has(held)
+      is_listed = uncovered_lines(run).any(line => line.contains("({held.id}) no heat"))
+      expect is_listed == chilled.has(held)
+    }
+  })
+}
+
 // ## Failures and races
 
 // Leaves the controller three writes from `busy_slots`, with both a split and a join to make.
@@ -1207,6 +1257,22 @@ test "whatever fails, and with two runs at once, a join loses no past heat" {
 
     wait(1m)
     expect booked_tomorrow() == ["04:00-19:00", "21:15-23:00"]
+  })
+}
+
+test "whatever fails, and with two runs at once, a closed day only loses heat" {
+  with_hall(() => {
+    old_slots: List<Text> = ["frost 00:00-04:00", "booked 04:00-10:00", "booked 14:30-21:00"]
+    Peers.set_slots(old_slots)
+    Peers.set_bookings([booking("Choir", "19:30-21:00"), tomorrow("Market", "03:00-05:00")])
+    close_on(["2027-03-01"], cooling: 1)
+    command = "hall.json --outdoor 3 --days 1"
+    _ = simulate(() => tasks.map_index(2, _ => run_command(command)))
+    expect Peers.slots().all(held => old_slots.has(held))
+    expect run_command(command).exit_code == 1
+
+    wait(1m)
+    expect Peers.slots() == ["frost 00:00-04:00"]
   })
 }
 

@@ -1,5 +1,6 @@
-// A slow account of which hours are each booking's heat, written from NOTES.md's rule for a short
-// day, with none of the program's own code. Everything here happens on the hour.
+// A slow account of which hours are each booking's heat, written from NOTES.md's rules for short
+// and closed days, with none of the program's own code. Everything here happens on the hour.
+import time { Date }
 import ./calendar { Booking }
 import ./period { Period }
 
@@ -11,6 +12,7 @@ pub data ModelDay {
   protected: List<Period>,
   capacity: Int,
   bookings: List<Booking>,
+  closed_dates: List<Date> = [],
 }
 
 // The hours to come of a booking and its warm-up, less those that it gives up.
@@ -27,8 +29,16 @@ fn ModelDay.is_short(self) -> Bool {
 }
 
 fn ModelDay.asked_hours(self, booking: Booking) -> List<Int> {
+  if @is_closed_at(@midnight) or not @takes_place(booking) { return [] }
   @hours_in(booking.start - @warm_up, booking.end).filter(hour => hour >= @now)
 }
+
+fn ModelDay.takes_place(self, booking: Booking) -> Bool {
+  hours = (booking.end - booking.start).seconds() / 3600
+  List.filled_by(hours, hour => booking.start + 1h * hour).any(moment => not @is_closed_at(moment))
+}
+
+fn ModelDay.is_closed_at(self, moment: Moment) -> Bool { @closed_dates.has(time.date(moment)) }
 
 fn ModelDay.hours_in(self, start: Moment, end: Moment) -> List<Int> {
   List.filled_by(24, hour => hour).filter(hour => start <= @midnight + 1h * hour < end)

@@ -110,6 +110,7 @@ test "a day is planned from just the hours that the model keeps" (
   capacity: FewSlots,
 ) {
   hour = each(0, 10)
+  closed_dates: List<Date> = each([], [date("2027-03-01")], [date("2027-03-02")])
   midnight = utc("2027-03-01 00:00")
   now = midnight + 1h * hour
   bookings = (
@@ -117,14 +118,24 @@ test "a day is planned from just the hours that the model keeps" (
       + [booking("Vigil", "{next_day.period()}", days_ahead: 1)]
   ).filter(held => held.end > now)
   protected: List<Period> = caretaker.map(times => times.period())
-  expected = ModelDay { midnight, now: hour, warm_up: 1h * warm_up, protected, capacity, bookings }
+  expected = ModelDay {
+    midnight,
+    now: hour,
+    warm_up: 1h * warm_up,
+    protected,
+    capacity,
+    bookings,
+    closed_dates,
+  }
+
   kept = bookings
     .flat_map(held => expected.kept_hours(held))
     .map(first => Period { start: first * 60, end: first * 60 + 60 })
 
   var slots = protected.map(held => Slot.frost(held))
   slots.grow_by(capacity, :empty)
-  days = from_bookings(sample_hall(), bookings, Celsius(18 - 6 * warm_up), [time.date(now)], now)
+  described = Hall { ..sample_hall(), closed_dates }
+  days = from_bookings(described, bookings, Celsius(18 - 6 * warm_up), [time.date(now)], now)
   day = days.first_where(each => each.room == "Main") else panic("Main has a day")
   expect day.wanted(Timetable { slots }) == plan.periods(kept, protected, capacity)
 }

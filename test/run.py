@@ -9,11 +9,14 @@ sys.path.insert(0, str(pathlib.Path(__file__).resolve().parent.parent / "demo"))
 from services import booking, sample_bookings, serving
 
 
-def heat(services, rooms, days, exit_code=0, **settings):
+def heat(services, rooms, days, exit_code=0, closed_dates=None, **settings):
     """Programs rooms that take 90 minutes to warm up, and returns the report's total."""
     room = {"target_celsius": 18, "degrees_per_hour": 10, **settings}
     described = [{"name": name, **room} for name in rooms]
-    pathlib.Path("hall.json").write_text(json.dumps({"time_zone": "UTC", "rooms": described}))
+    hall = {"time_zone": "UTC", "rooms": described}
+    if closed_dates:
+        hall["closed_dates"] = closed_dates
+    pathlib.Path("hall.json").write_text(json.dumps(hall))
     command = [os.environ["PROGRAM"], "hall.json", "--outdoor", "3", "--days", str(days)]
     run = services.run(command, capture_output=True, text=True)
     assert (run.returncode, run.stderr) == (exit_code, ""), run
@@ -86,7 +89,20 @@ def test_a_full_year_of_warm_rooms():
             assert services.writes == len(rooms) * 364 * 3
 
 
+def test_a_full_year_with_every_other_day_closed():
+    rooms = [f"Room {number}" for number in range(3)]
+    times = [(room, day) for room in rooms for day in range(2, 366)]
+    bookings = [booking(number, "Choir", room, day, 18, 21) for number, (room, day) in enumerate(times)]
+    closed_dates = [each["start"][:10] for each in bookings[::2]]
+    with serving(bookings) as services:
+        assert heat(services, rooms, 366) == f"{len(times) * 270 // 60}h 00m"
+        assert heat(services, rooms, 366, closed_dates=closed_dates) == f"{len(times) // 2 * 270 // 60}h 00m"
+        assert services.writes == len(times) + len(times) // 2
+        assert booked_periods(services, "Room 0") == ["16:30-21:00"] * 182
+
+
 test_a_cancellation_frees_a_slot()
 test_a_full_year()
 test_a_full_year_of_short_days()
 test_a_full_year_of_warm_rooms()
+test_a_full_year_with_every_other_day_closed()
