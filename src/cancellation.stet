@@ -22,7 +22,7 @@ pub proof fn canceling_leaves_other_demands(
     first.bookings.has(demand.booking) and not demand.booking.has_ended(first.now)
   }
 
-  claim later.rates == day.rates
+  claim later.rates == day.rates and later.is_closed == day.is_closed
   claim every demand in day.demands {
     if second.bookings.has(demand.booking) and not demand.booking.has_ended(second.now) {
       has_same_demand(later.demands, demand)
@@ -51,7 +51,7 @@ pub proof fn a_later_run_keeps_other_heat(
   finished: Timetable,
   minute: Int,
 ) {
-  require not day.keeps_warmth(found), later.rates == day.rates
+  require not day.keeps_warmth(found), later.rates == day.rates, later.is_closed == day.is_closed
   require rewrite.is_finished(left, found, day.wanted(found))
   require follows_run(resumed, found, day.now)
   require rewrite.is_finished(finished, resumed, later.wanted(resumed))
@@ -108,6 +108,7 @@ proof fn a_later_plan_keeps_other_heat(
   minute: Int,
 ) {
   require not day.keeps_warmth(found), not later.keeps_warmth(resumed)
+  require later.is_closed == day.is_closed
   require resumed.protected_periods() == found.protected_periods()
   require resumed.capacity() == found.capacity()
   require found.running_since(day.now) <= resumed.running_since(later.now) <= minute

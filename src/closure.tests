@@ -1,9 +1,10 @@
-import ./helpers { date, sample_hall, utc }
+import tzdata
+import ./helpers { date, utc }
 
 // Whether the hall is closed from `start` to `end`, which are in UTC.
 fn is_shut(time_zone: Str, closed_date: Str, start: Str, end: Str) -> Bool {
-  described = Hall { ..sample_hall(), time_zone, closed_dates: [date(closed_date)] }
-  ClosedDays.of(described).has_all_of(wall_clock.span(described.zone(), utc(start), utc(end)))
+  hall_zone = tzdata.load(time_zone) else panic("that's a zone")
+  ClosedDays.of([date(closed_date)]).has_all_of(wall_clock.span(hall_zone, utc(start), utc(end)))
 }
 
 // London's days have 23 and 25 hours, and Santiago's repeats its last.

@@ -52,9 +52,11 @@ pub fn from_bookings(
     }
   }
 
-  // **No booking is left out of a day, or changes what another asks of it.**
+  // **No booking that takes place is left out of a day, or changes what another asks of it.**
   claim every day in result {
-    any room in hall.rooms { is_made_from(day, bookings, room, hall.zone(), outdoor, now) }
+    any room in hall.rooms {
+      is_made_from(day, bookings, room, hall.zone(), hall.closed_dates, outdoor, now)
+    }
   }
 
   // Only today has minutes that are over.
@@ -63,10 +65,10 @@ pub fn from_bookings(
       and day.now == if day.date == today { minute } else { 0 }
   }
 
-  (zone, closed) = (hall.zone(), ClosedDays.of(hall))
+  zone = hall.zone()
   var days = List<RoomDay>()
   for room in hall.rooms {
-    days.append(for_room(room, zone, closed, bookings, outdoor, dates, now))
+    days.append(for_room(room, zone, hall.closed_dates, bookings, outdoor, dates, now))
   }
 
   days.sort_by(day => day.date)
@@ -76,7 +78,7 @@ pub fn from_bookings(
 fn for_room(
   room: Room,
   hall_zone: Zone,
-  closed: ClosedDays,
+  closed: [Date],
   bookings: [Booking],
   outdoor: Celsius,
   dates: [Date],
@@ -84,7 +86,7 @@ fn for_room(
 ) -> List<RoomDay> {
   claim result.size == dates.size
   claim every index, day in result {
-    day.date == dates[index] and is_made_from(day, bookings, room, hall_zone, outdoor, now)
+    day.date == dates[index] and is_made_from(day, bookings, room, hall_zone, closed, outdoor, now)
   }
 
   claim every day in result {
@@ -93,24 +95,26 @@ fn for_room(
   }
 
   (today, minute) = wall_clock.earliest_to_come(hall_zone, now)
+  closed_days = ClosedDays.of(closed)
   var days = dates.map(date => RoomDay {
     room: room.name,
     date,
     now: if date == today { minute } else { 0 },
     demands: [],
     rates: rates_on(date, room, hall_zone, outdoor),
-    is_closed: closed.has(date),
+    is_closed: closed_days.has(date),
   })
 
   for at, booking in bookings {
     // Each day has the demands of the bookings so far.
     invariant every index, day in days {
-      day.date == dates[index] and is_made_from(day, bookings[..at], room, hall_zone, outdoor, now)
+      day.date == dates[index]
+        and is_made_from(day, bookings[..at], room, hall_zone, closed, outdoor, now)
     }
 
     span = heated_span(booking, room, hall_zone, outdoor) else continue
     own_span = wall_clock.span(hall_zone, booking.start, booking.end)
-    if closed.has_all_of(own_span) { continue }  // It won't take place.
+    if closed_days.has_all_of(own_span) { continue }  // It won't take place.
     for edit day in days {
       part = span.on(day.date) else continue
       own_time = own_span.on(day.date)
@@ -148,14 +152,17 @@ spec fn is_made_from(
   bookings: [Booking],
   room: Room,
   hall_zone: Zone,
+  closed: [Date],
   outdoor: Celsius,
   now: Moment,
 ) -> Bool {
-  asked = bookings.filter_map(each => demand_on(day.date, each, room, hall_zone, outdoor, now))
+  asked =
+    bookings.filter_map(each => demand_on(day.date, each, room, hall_zone, closed, outdoor, now))
   day.room == room.name
     and day.demands == asked.filter(demand => not demand.booking.has_ended(now))
     and day.ended == asked.filter(demand => demand.booking.has_ended(now))
     and day.rates == rates_on(day.date, room, hall_zone, outdoor)
+    and day.is_closed == closed.has(day.date)
 }
 
 // What one booking asks of a room on a date. No other booking comes into it.
@@ -164,16 +171,19 @@ pub spec fn demand_on(
   booking: Booking,
   room: Room,
   hall_zone: Zone,
+  closed: [Date],
   outdoor: Celsius,
   now: Moment,
 ) -> Demand? {
   span = try heated_span(booking, room, hall_zone, outdoor)
-  own_time = wall_clock.span(hall_zone, booking.start, booking.end).on(date)
+  own_span = wall_clock.span(hall_zone, booking.start, booking.end)
+  if closure.lies_wholly_on(own_span, closed) { return none }
+  own_time = own_span.on(date)
   Demand { booking, period: try span.on(date), own_time, has_begun: booking.start <= now }
 }
 
 // **A booking asks for all of its time,** from the start of its warm-up, on whichever day it falls.
-// From the booking's start, that's its own time.
+// From the booking's start, that's its own time. It has to have some moment on an open day.
 pub proof fn a_booking_asks_for_every_moment(
   hall: Hall,
   outdoor: Celsius,
@@ -187,6 +197,12 @@ pub proof fn a_booking_asks_for_every_moment(
   require hall.rooms.has(room), run.bookings.has(booking), room.is_named(booking.room)
   require wall_clock.is_ordinary(moment), booking.start < booking.end, run.now < booking.end
   require booking.start - 1m * room.warm_up_minutes(outdoor) <= moment < booking.end
+  require any open: Moment {
+    wall_clock.is_ordinary(open)
+      and booking.start <= open < booking.end
+      and not closure.falls_on(wall_clock.reading_at(hall.zone(), open), hall.closed_dates)
+  }
+
   require from_bookings(hall, run.bookings, outdoor, run.dates, run.now).has(day)
   require day.room == room.name, 0 <= minute < minutes_per_day
   require wall_clock.reading_of(day.date, minute) == wall_clock.reading_at(hall.zone(), moment)
@@ -196,12 +212,19 @@ pub proof fn a_booking_asks_for_every_moment(
       and (moment < booking.start or demand.is_own_time(minute))
   }
 
+  prove not closure.lies_wholly_on(
+    wall_clock.span(hall.zone(), booking.start, booking.end),
+    hall.closed_dates,
+  )
   prove day.demands
     == run.bookings
-      .filter_map(each => demand_on(day.date, each, room, hall.zone(), outdoor, run.now))
+      .filter_map(
+        each => demand_on(day.date, each, room, hall.zone(), hall.closed_dates, outdoor, run.now)
+      )
       .filter(demand => not demand.booking.has_ended(run.now))
   prove heated_span(booking, room, hall.zone(), outdoor) is not none
-  prove demand_on(day.date, booking, room, hall.zone(), outdoor, run.now) is some(demand)
+  prove demand_on(day.date, booking, room, hall.zone(), hall.closed_dates, outdoor, run.now)
+      is some(demand)
     and demand.period.has(minute)
     and (moment < booking.start or demand.is_own_time(minute))
 }
@@ -209,7 +232,11 @@ pub proof fn a_booking_asks_for_every_moment(
 // Returns the periods that the day's booked slots should hold.
 pub fn RoomDay.wanted(self, timetable: Timetable) -> List<Period> {
   claim rewrite.fits(timetable, result)
-  claim if not @keeps_warmth(timetable) { result == @wanted_from_cold(timetable) }
+  claim if @is_closed { result.size == 0 }
+  claim if not @is_closed and not @keeps_warmth(timetable) {
+    result == @wanted_from_cold(timetable)
+  }
+
   claim if @warmth(timetable) is some(found) { result == found.fitted().wanted() }
   claim if @warmth(timetable) is some(found) {
     found.is_met_by(result) or found.without_ended().is_met_by(result)
@@ -273,7 +300,7 @@ pub proof fn canceling_keeps_other_heat(
   left_for_fewer: Timetable,
   minute: Int,
 ) {
-  require not day.keeps_warmth(found), fewer.rates == day.rates
+  require not day.keeps_warmth(found), fewer.rates == day.rates, fewer.is_closed == day.is_closed
   require fewer.now == day.now, every demand in fewer.demands { day.demands.has(demand) }
   require any demand in fewer.demands { keeps(demand, day, found, minute) }
   require rewrite.is_finished(left, found, day.wanted(found))
@@ -294,6 +321,7 @@ pub proof fn an_update_heats_every_booking(
   left: Timetable,
   minute: Int,
 ) {
+  require not day.is_closed
   require not day.keeps_warmth(found), found.capacity() > found.protected_periods().size
   require minute >= day.now, asks_for(day, minute), not covers(found.protected_periods(), minute)
   require rewrite.is_finished(left, found, day.wanted(found))

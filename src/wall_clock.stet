@@ -66,9 +66,20 @@ pub fn Span.on(self, date: Date) -> Period? {
   period.within_day(@start - midnight, @end - midnight)
 }
 
-// Returns the numbers of the first and last days that the span falls on.
+// Returns the numbers of the first day that the span falls on, and of the day after its last.
 pub fn Span.day_numbers(self) -> (Int, Int) {
-  (@start.floor_div(minutes_per_day), (@end - 1).floor_div(minutes_per_day))
+  claim every number: Int {
+    (result.0 <= number < result.1) == any reading: Int {
+      @has(reading) and reading.floor_div(minutes_per_day) == number
+    }
+  }
+
+  if @end <= @start { return (0, 0) }
+  (first, beyond) = (@start.floor_div(minutes_per_day), @end.ceil_div(minutes_per_day))
+
+  // Each of those days has the span's start, or else its midnight is in the span.
+  prove every number in first..beyond { @has(max(@start, number * minutes_per_day)) }
+  (first, beyond)
 }
 
 // Returns the earliest reading that isn't over for good. That's what the clock shows now, except
