@@ -11,7 +11,12 @@ pub type Controller { api: web.Client }
 
 // A day as the controller last showed it. Only this module can make one, so a write is always
 // judged against the very timetable that its version stands for.
-pub type Snapshot { room: Text, date: Date, version: Int, pub readonly timetable: Timetable }
+pub type Snapshot {
+  room: Text,
+  pub readonly date: Date,
+  version: Int,
+  pub readonly timetable: Timetable,
+}
 
 pub fn from_settings() -> Controller {
   url = settings.url("CONTROLLER_URL") else fail settings.invalid("CONTROLLER_URL", "must be set")

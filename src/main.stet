@@ -48,6 +48,12 @@ type Failure { exit: Exit, message: LogLine }
 fn run(options: Options) -> Exit {
   claim if options.dry_run { Controller.write never called }
 
+  // **No heat is ever booked on a closed day,** even by a run that then fails.
+  claim before Controller.write(_, seen, write) {
+    last settings.json_file<Hall>(_, _) returned described
+      and (write.slot is :empty or not described.closed_dates.has(seen.date))
+  }
+
   // **Exit code 0 means that every booking is heated,** on every day that was planned.
   claim if succeeds and result is :all_covered {
     last update.program_days(_, _, _, _) returned results

@@ -14,6 +14,7 @@ part rewrite_rules
 // Wanted heat before `record_end` is spared above all, since a later attempt couldn't put it back.
 pub fn next_write(timetable: Timetable, wanted: [Period], record_end: Minute = 0) -> Write? {
   claim if result is some(write) { timetable.allows(write) }
+  claim if result is some(write) and write.slot is :booked(period) { wanted.has(period) }
   claim if result is none and fits(timetable, wanted) { holds_exactly(timetable, wanted) }
   claim if result is some(write) {
     writes_left(timetable.after(write), wanted) < writes_left(timetable, wanted)

@@ -7,10 +7,10 @@ import ./hall { Celsius, Hall, Rates, Room }
 import ./period { Minute, Period, minutes_per_day }
 import ./plan { covers }
 import ./rewrite
-import ./timetable { Timetable }
+import ./timetable { Slot, Timetable }
 import ./wall_clock { Span }
 
-part cancellation, past_heat, short_day, temperature, warmth, warmth_rules
+part cancellation, closure_rules, past_heat, short_day, temperature, warmth, warmth_rules
 
 // `period` is the part of the booking and its warm-up that falls on the day. `own_time` leaves out
 // the warm-up, so it's none for a later day's booking. Only `RoomDay.shortened` shortens a warm-up.
@@ -58,6 +58,8 @@ pub fn from_bookings(
       is_made_from(day, bookings, room, hall.zone(), hall.closed_dates, outdoor, now)
     }
   }
+
+  claim every day in result { day.is_closed == hall.closed_dates.has(day.date) }
 
   // Only today has minutes that are over.
   claim every day in result {

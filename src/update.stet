@@ -44,6 +44,11 @@ pub fn program_days(
     if each.outcome is :programmed(timetable) and is_dry_run { was_previewed(each.day, timetable) }
   }
 
+  // Heat is booked only on the date of an open day.
+  claim before Controller.write(_, seen, write) {
+    write.slot is :empty or any day in days { day.date == seen.date and not day.is_closed }
+  }
+
   // **No room goes cold for another's failure.**
   claim every each in result {
     was_tried(each.day) or each.outcome == interrupted or has_been_silent(each.day.room)
@@ -145,6 +150,11 @@ fn program_day(controller: Controller, day: RoomDay, edit retries: Retries) -> T
         found.timetable,
         day.wanted(found.timetable),
       )
+  }
+
+  // A closed day's slots are only ever emptied.
+  claim before Controller.write(_, latest, next) {
+    latest.date == day.date and (next.slot is :empty or not day.is_closed)
   }
 
   // It makes at most two writes for each of the day's slots.
