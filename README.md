@@ -21,6 +21,8 @@ For a real hall, describe its time zone and rooms as [demo/hall.json](demo/hall.
 
 Only slots that need to change are written, so it can be run as often as you like. After writing, it reads the calendar again, and starts over if the bookings have changed.
 
+**Give `--outdoor` one figure all day, such as the forecast low.** In a room that keeps its warmth, a colder figure makes the morning's warm-up count as too short, so the next booking is warmed up from cold. Going from 3 to 2.9 in the afternoon can add over two hours of heat.
+
 | Exit code | Meaning |
 |-|-|
 | 0 | Every booking is covered. |
@@ -29,6 +31,19 @@ Only slots that need to change are written, so it can be run as often as you lik
 | 3 | A service failed, the calendar kept changing, the run was interrupted, or the report was lost. **Run it again,** since a half-written day may be missing some heat. |
 
 **A last-minute booking during an override can get a short warm-up and exit code 0.** The slots don't show what happened before midnight, or before the caretaker's latest period began, so that time is taken as heated when a late warm-up is judged. A shortened warm-up is judged from its start.
+
+## Days when the hall is closed
+
+The hall's file may have `closed_dates`, beside `time_zone` and `rooms`:
+
+    "closed_dates": ["2027-12-25", "2027-12-26"]
+
+Each is a whole day on the hall's clock, for every room. They may come in any order, be repeated, or lie outside the days being programmed. Anything but a list of real dates in that form exits with 2.
+
+- No heat is booked on a closed day, and a run that programs it clears what was booked, past or to come. The caretaker's periods stay, so frost protection and an override that's on still work.
+- A booking that lies wholly on closed days won't take place. It gets no warm-up, even on the day before, and isn't in the report, unless it has an unknown room or no duration.
+- **A booking that's partly on a closed day, or whose warm-up is, loses that heat.** It's listed with `the hall is closed`, and the run exits with 1. So a market at 03:00 on the day after is only warmed from midnight. Once that midnight has passed, the lost warm-up is no longer listed.
+- If any of the days being programmed are closed, the report names them first, as in `Closed: Sat 25 Dec, Sun 26 Dec`.
 
 ## Rooms that keep their warmth
 
@@ -40,7 +55,7 @@ Once a booking and its warm-up have been heated in full, a later booking only ha
 
 - **Warmth isn't carried over midnight.** Each day's first booking gets the full warm-up, and a booking whose warm-up began the day before shortens nobody's.
 - Today's past heat stays in its slots and is printed, since it's the only record that the room was heated. If that leaves too few slots for what's to come, the periods that have ended are emptied, and warm-ups grow again.
-- The setting does nothing on a day when the clocks change, or when the caretaker's periods cut the day into more stretches than it has slots for bookings.
+- The setting does nothing on a closed day, on a day when the clocks change, or when the caretaker's periods cut the day into more stretches than it has slots for bookings.
 
 [NOTES.md](NOTES.md) has the exact rules.
 
@@ -85,9 +100,9 @@ Checked at run time: after each write, the controller's reply has to show exactl
 Proved:
 - A full warm-up is the fewest minutes that reach the target at the room's rate.
 - The calendar is read past the last day by the longest warm-up, and no booking that stands in that time is dropped from its reply.
-- Every room is planned for every day that was asked for. On those days, a booking that hasn't ended asks for each minute that the hall's clock shows from the start of its full warm-up to its end, across midnights and clock changes, and whatever the other bookings are. Only a day that keeps warmth shortens that.
+- Every room is planned for every day that was asked for. On those days, a booking that hasn't ended, and isn't wholly on closed days, asks for each minute that the hall's clock shows from the start of its full warm-up to its end, across midnights and clock changes, and whatever the other bookings are. Only a day that keeps warmth shortens that.
 
-Proved of a day that doesn't keep warmth:
+Proved of an open day that doesn't keep warmth:
 - If a day has more slots for bookings than the caretaker is using, a finished update heats all that's still to come of its bookings and warm-ups, outside the caretaker's periods.
 - Warm-up is given up only on a short day, and then just where it lies in a stretch that holds none of its booking's own time. The rest is *kept*, along with each booking's own time, and what's to come of that is heated outside the caretaker's periods, unless earlier stretches have taken all the slots.
 - If a finished update leaves a booking cold for want of a slot, every booked slot heats some booking's own time, so none goes on warm-up alone.
@@ -115,7 +130,20 @@ Only tested:
 - Telling the days on which the clocks change, and reading the calendar from the start of today.
 - That a booking's own time starts before what it asks for ends, which the proof about the room's temperature supposes.
 
+### Closed days
+Proved:
+- Every write to a date that the hall's file names as closed empties a slot, even in a run that fails. Only those dates are taken as closed.
+- A finished update leaves a closed day with no booked slot, and with the caretaker's periods as they were.
+- A booking whose own time lies wholly on closed days asks for no heat on any day. That its own time is no longer than from its start to its end is only tested.
+
+Only tested:
+- Reading the dates, and the `Closed:` line.
+- That open days get the periods that they would if the bookings that won't take place were canceled.
+- That a hall with no closed dates is programmed and reported just as it was before the setting existed.
+
 ### The report
+Here a booking that lies wholly on closed days counts only if it has an unknown room or no duration.
+
 Proved:
 - Every day has a result, whatever the controller does. In a real run, a day counts as programmed only if its update finished, and it's judged by the slots that the controller last showed.
 - The list of uncovered bookings has every minute still to come that a booking asks for and the slots don't heat, every booking on a day that failed, and every booking with an unknown room or no duration, apart from those that have ended. It lists a minute as cold only if the slots now show no heat then, which for a past minute may not be what happened.
