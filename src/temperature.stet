@@ -91,8 +91,10 @@ proof fn a_warm_booking_stays_at_target(
     heat_warms(warmth, coldest, start, own.start)
   }
 
-  // Either warm-up reaches the target, and the booking's own heat holds the room there.
+  // Either warm-up reaches the target.
   prove warmth.chill_at(coldest, own.start) == 0
+
+  // The booking's own heat then holds the room there.
   heat_warms(warmth, coldest, own.start, minute)
 }
 

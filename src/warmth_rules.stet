@@ -85,8 +85,6 @@ proof fn an_update_changes_no_warm_up(planned: Warmth, wanted: [Period], left: W
   claim left.is_served()
   claim adds_no_past_heat(left.timetable, planned.timetable, left.now)
 
-  same_switches(left.timetable, planned.timetable)
-
   prove every demand in left.standing {
     every minute in demand.period.start..demand.period.end {
       left.is_heated(minute) == planned.is_heated(minute)
@@ -168,13 +166,5 @@ proof fn less_warmth_ends_sooner(colder: Warmth, warmer: Warmth, minute: Minute)
     if colder.leaves_room_warm(colder.warm_end_at(minute - 1), demand) {
       warmer.leaves_room_warm(warmer.warm_end_at(minute - 1), demand)
     }
-  }
-}
-
-proof fn same_switches(after: Timetable, before: Timetable) {
-  require rewrite.has_same_protected(after, before)
-  claim every minute in 0..minutes_per_day {
-    after.is_off_at(minute) == before.is_off_at(minute)
-      and after.is_switched_on_at(minute) == before.is_switched_on_at(minute)
   }
 }
