@@ -78,15 +78,19 @@ Once a booking and its warm-up have been heated in full, a later booking only ha
 
 ## What's proved, and what's tested
 
-The proofs cover all inputs, but don't rule out a panic.
+The proofs cover all inputs, but don't rule out a panic. They go by the hall's file as it was when the run began, and by the time zone rules that are built into the program. [REVIEWS.md](REVIEWS.md) has the known bugs.
+
+- An *update* rewrites one room's slots for one day. After a failure it makes another *attempt*, which reads the slots afresh.
+- A booking's *own time* is from its start to its end. It *asks for* heat during that and its warm-up.
+- The *caretaker's periods* are frost periods and overrides. They cut the rest of a day into *stretches*.
 
 ### The slots
 Proved:
 - Judged against the day as the controller last showed it, every write is to a slot that exists, overlaps no other slot, and replaces no frost period or override.
 - When a day's update succeeds, its booked slots hold just the planned periods. No attempt makes more writes than twice the day's slots.
-- Partway through an attempt, only a split or a join takes planned heat out (see [NOTES.md](NOTES.md)). A period that's already right is never touched, one that only changes its times goes straight from the old ones to the new, and no heat is added that isn't planned.
+- Partway through an attempt, planned heat is taken out only to split a period or to join periods (see [NOTES.md](NOTES.md)). A period that's already right is never touched, one that only changes its times goes straight from the old ones to the new, and no heat is added that isn't planned.
 - A dry run writes nothing, and judges each day by the slots that an update would end with.
-- A day is left untried only as interrupted, or after a call about its own room got no answer. That it takes a real signal, or two silent days running, is only tested.
+- A day is skipped only if the run says that it was interrupted, or another day of the same room has failed. That this takes a real signal, or two days running with no answer, is only tested.
 - A real run exits with 0 or 1 only if it read the calendar after its last write, and found the bookings that it had planned for.
 
 Only tested:
@@ -99,15 +103,15 @@ Checked at run time: after each write, the controller's reply has to show exactl
 ### Who gets heat
 Proved:
 - A full warm-up is the fewest minutes that reach the target at the room's rate.
-- The calendar is read past the last day by the longest warm-up, and no booking that stands in that time is dropped from its reply.
+- The calendar is read past the last day by the longest warm-up. No booking that it lists in that time is dropped, unless it's canceled.
 - Every room is planned for every day that was asked for. On those days, a booking that hasn't ended, and isn't wholly on closed days, asks for each minute that the hall's clock shows from the start of its full warm-up to its end, across midnights and clock changes, and whatever the other bookings are. Only a day that keeps warmth shortens that.
 
 Proved of an open day that doesn't keep warmth:
 - If a day has more slots for bookings than the caretaker is using, a finished update heats all that's still to come of its bookings and warm-ups, outside the caretaker's periods.
-- Warm-up is given up only on a short day, and then just where it lies in a stretch that holds none of its booking's own time. The rest is *kept*, along with each booking's own time, and what's to come of that is heated outside the caretaker's periods, unless earlier stretches have taken all the slots.
+- A booking gives up warm-up only on a day that's short of slots, and only in a stretch that holds none of its own time. All else that it asks for from now on is heated outside the caretaker's periods, unless earlier stretches have taken all the slots.
 - If a finished update leaves a booking cold for want of a slot, every booked slot heats some booking's own time, so none goes on warm-up alone.
 - Canceling bookings takes no heat from the rest, **once the day's update has finished** (see [NOTES.md](NOTES.md)). If one run heated a minute of theirs that's still to come, and that they hadn't given up, so does any later run that finishes the day, even after failed attempts in between, and whether or not the day is still short. That's for the same hall, outdoor temperature and caretaker's periods, with no booking added to that room's day.
-- A plan heats a minute that no booking has kept only in a gap between bookings, and only when every slot is in use. No joined gap is longer than one that could have been joined and wasn't.
+- Apart from bookings and the warm-up that they haven't given up, only gaps between them are heated, and only when every slot is in use. No joined gap is longer than one that could have been joined and wasn't.
 
 Only tested:
 - The calendar's query, and the matching of room names.
@@ -119,20 +123,23 @@ Only tested:
 ### Days that keep warmth
 Proved:
 - A finished update heats all that's still to come of every booking and the warm-up that it gets, unless the caretaker has the heat off then. The report goes by the same warm-ups as the plan.
-- A shortened warm-up leaves nobody cold. After a finished update, take a booking with one that hasn't begun. A room that follows the slots, and warms and cools at its two rates, is at its target when the booking starts, or the booking is listed.
+- A shortened warm-up leaves nobody cold. After a finished update, a booking that has one and hasn't begun will find the room at its target, or is listed. That's for a room that follows the slots, and warms and cools at the rates that the day was planned with.
 - Canceling bookings shortens no other's warm-up, and takes none of their heat that's still to come, from one finished run to a later one. That's for the same hall, outdoor temperature and caretaker's periods, with no booking added to that room's day, and a clock that hasn't gone back.
-- No write books a past minute that wasn't booked when its attempt began. A booked period that has a past minute of a standing booking, or of its full warm-up, keeps its past outside the caretaker's periods, unless it has ended and the slots are too few. *Past* means before the minute in which the run read the calendar, so a write that's held up can show heat for the minutes that it waited.
+- No write books a past minute that wasn't booked when its attempt began. *Past* means before the minute in which the run read the calendar, so a write that's held up can show heat for the minutes that it waited.
+- Past heat for a booking that isn't canceled, or for its full warm-up, stays in the slots until its period has ended, outside the caretaker's periods.
 - From the present minute on, a gap is joined only when every slot is in use.
 
 Only tested:
+- That each day is planned with its room's two rates, as the hall's file gives them.
+- That a period that has ended keeps that past heat too, unless the slots are too few.
 - That a later run writes nothing if only the time has changed.
 - That each warm-up is as short as the rules allow, and which gaps are joined, by comparing with a slow model.
-- Telling the days on which the clocks change, and reading the calendar from the start of today.
+- Telling which days keep warmth, and reading the calendar from the start of today.
 - That a booking's own time starts before what it asks for ends, which the proof about the room's temperature supposes.
 
 ### Closed days
 Proved:
-- Every write to a date that the hall's file names as closed empties a slot, even in a run that fails. Only those dates are taken as closed.
+- Every write to a date that the hall's file names as closed empties a slot, even in a run that fails. Only those dates are taken as closed. A run that began before a date was added can still book it.
 - A finished update leaves a closed day with no booked slot, and with the caretaker's periods as they were.
 - A booking whose own time lies wholly on closed days asks for no heat on any day. That its own time is no longer than from its start to its end is only tested.
 
@@ -142,7 +149,9 @@ Only tested:
 - That a hall with no closed dates is programmed and reported just as it was before the setting existed.
 
 ### The report
-Here a booking that lies wholly on closed days counts only if it has an unknown room or no duration.
+Here a booking that lies wholly on closed days counts only if it has an unknown room or no duration. A minute counts as heated if a booked slot or an override that's on covers it, even if a frost period or an override that's off does too.
+
+**The step that hands each day's bookings to the report is only tested.** What's proved of the report, here and above, supposes that it passes on every booking, with its planned warm-up and the day's slots.
 
 Proved:
 - Every day has a result, whatever the controller does. In a real run, a day counts as programmed only if its update finished, and it's judged by the slots that the controller last showed.
