@@ -45,3 +45,44 @@ With these four slips in a copy, every claim was still proved. Tests caught the 
 - `rates_on` swaps a room's heating and cooling rates.
 - `Warmth.is_short` takes the slots to be too few whenever a period has ended, so past heat is erased.
 - `got_no_answer` counts a 5xx as silence.
+
+## 2027-01-08, a second review, at 93381fe
+
+Four more bugs, all in rare cases. This review looked at runs that overlap as time passes, and at HTTP itself. The hall is as above, with no cooling rate unless it's said.
+
+### Bugs
+1. **A run that's held up as a booking ends takes away the next hirer's heat.**
+   - Input: today's two slots are `booked` 00:00-02:28 and `override_off` 11:00-12:00. Yoga is 01:00-02:28, and Choir 18:00-21:00. A run at 02:27:58 gets a 429 with `Retry-After: 5` when it reads the day. A second run, at 02:28:01, gives Choir 13:00-21:00 and exits with 0.
+   - Right: Choir keeps that, since Yoga is over. NOTES.md lets the last writer decide only if the temperatures or closed dates differ, and here only the time does.
+   - Got: the first run replaces it with 02:27-02:28, which is all in the past. It lists Choir with `no slot is left` and exits with 1, and Choir has no heat until another run.
+   - With just one slot, holding 00:00-21:00, it books 02:27-21:00 instead. That heats an empty room for 10h 32m and saves no slot, against rule 6. Both runs exit with 0.
+2. **A run that's held up erases a new booking's past heat, which adds three hours and a false alarm.**
+   - Input: the room cools at 1 degree an hour and has three slots, and Choir, 16:28-19:28, is programmed. A run at 02:28:55 gets a 429 with `Retry-After: 8` when it reads the day. A second later, Yoga is booked for 07:28-08:28, and a second run writes 02:28-08:28 and 14:28-19:28, with exit 0.
+   - Right: the first run ends with those slots and exit 0. README.md calls it proved that past heat for a booking that isn't canceled stays until its period has ended.
+   - Got: 02:29-08:28 and 11:28-19:28, so Choir has 8h 00m in place of 5h 00m. Yoga is listed with `no heat 02:28-02:29: too late to warm up`. That run and the next exit with 1.
+3. **A controller that hangs up after each reply is never programmed.**
+   - Input: Yoga is 09:00-10:00 tomorrow. The controller answers in HTTP/1.1 with a `Content-Length`, and closes the connection 1 to 50 ms later. This needs a controller that leaves out `Connection: close`, which HTTP requires of it.
+   - Right: 04:00-10:00 and exit 0. It has README.md's API, and one `curl` command makes the same GET and PUT without trouble.
+   - Got: six reads of the day, no write, `FAILED: the connection was closed or reset without a response` and exit 3, in all five runs. It worked with that header, or when the close came at once.
+4. **The longer gap is joined on a night when the clocks change.**
+   - Input: Europe/London, with two empty slots on 2027-03-28. On the hall's clock, a party runs from 20:00 the day before until 00:30, Yoga is 09:00-10:00, and Choir 18:00-21:00.
+   - Right: 00:00-10:00 and 13:00-21:00, by SPEC.md's "cheapest gaps" and rule 6, since 00:30-04:00 lasts only 2h 30m that night. NOTES.md lets the hours be counted out, but says nothing of the choice of gap.
+   - Got: 00:00-00:30 and 04:00-21:00, which joins a gap of 3h. On 2027-10-31, with Choir at 19:00, it joins one that lasts 4h 30m in place of one of 4h.
+
+### For the owner to decide
+README.md or NOTES.md allows each of these, but each was seen, and could hurt.
+- **A new booking can lose all its heat, with no report listing it.** While one run waited, Yoga was booked for tomorrow, and a second run programmed it. The first then emptied that slot, failed on a later day, and so didn't read the calendar again. It exited with 3, but named only that later day, and had `None.` under "Uncovered bookings".
+- **A booking that's first seen as it begins passes as heated.** The first run to see Yoga, 09:00-10:00, is at 09:00. It exits with 0, though the room starts at 3 °C and only reaches 6.
+- **A class can go without its warm-up while a slot is empty.** The slots are `override_on` 06:00-06:15 and 08:45-09:00, and two empty ones. Yoga at 09:00 gets only 09:00-10:00, and is listed with `no slot is left`. The spare slot could have heated 06:15-08:45.
+- **Ctrl-C can take nearly two minutes, even in a dry run.** After three of them, one went on for 70 s with a silent controller, and for 107 s with `Retry-After: 110`.
+- **A controller that asks for a long wait gets none.** With `Retry-After: 300` on every reply, `--days 366` sent it 366 requests within a tenth of a second.
+
+### What was tried
+- Overlapping runs across a minute's end, a booking's end, a new booking and a failed day. Canceling a booking that has ended, and putting it back.
+- Addresses with a path or a query, room names that need escaping, and TLS with a trusted and an untrusted certificate. Each token went only to its own service, even with both at one address.
+- Replies that are chunked, gzipped, HTTP/1.0 or begin with a byte order mark, extra and null fields, and `Retry-After` as a date or out of range. A calendar's redirect isn't followed, and exits with 3.
+- `closed_dates` that's null, misspelled, given twice or put inside a room. Each exits with 2.
+- SIGHUP with and without `nohup`, and a full disk for the report.
+- A year of 109,500 bookings in 20 rooms with a cooling rate took 7 s. With 200 bookings that run until 9999, a year took 2 s.
+
+Bug 4, the booking at 09:00 and the one that was put back ran the real `main` in a test, on a simulated clock. The rest ran the built program.
