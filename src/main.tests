@@ -3,7 +3,7 @@
 import json
 import tasks
 import server/scenarios {
-  Behavior, CommandResult, Peers, checkpoint, peer_address, run_command, set_peer,
+  Behavior, CommandResult, HostProcess, Peers, checkpoint, peer_address, run_command, set_peer,
   set_peer_behavior, start_command, wait, write_file,
 }
 import ./calendar { Booking }
@@ -1220,6 +1220,61 @@ test "closed days lose all their heat, open ones only that of bookings that won'
       is_listed = uncovered_lines(run).any(line => line.contains("({held.id}) no heat"))
       expect is_listed == chilled.has(held)
     }
+  })
+}
+
+// ## Runs that are held up
+
+const plan_eight_days = "hall.json --outdoor 3 --days 8"
+
+fn evening_choir() -> Booking { tomorrow("Choir", "18:00-21:00") }
+
+// The first call to this path is refused, or is handled late. Either way it costs the same time.
+table HoldUp   | peer: Str    | path: Str                     | is_refused: Bool {
+  refused_read | "controller" | "/rooms/Main/days/2027-03-02" | true
+  slow_read    | "controller" | "/rooms/Main/days/2027-03-02" | false
+}
+
+// Starts a run, and returns a second later, while it's held up. Later calls are answered at once.
+fn start_held_up(hold_up: HoldUp, seconds: Int) -> HostProcess {
+  (peer, path) = (hold_up.peer, hold_up.path)
+  behavior = if hold_up.is_refused {
+    Behavior { path, response: :status(429), headers: [("retry-after", "{seconds}")] }
+  } else {
+    Behavior { path, response: :slow(1s * seconds) }
+  }
+
+  set_peer_behavior(peer, behavior)
+  process = start_command(plan_eight_days)
+  wait(1s)
+  set_peer_behavior(peer, Behavior { path })
+  process
+}
+
+fn finish(process: HostProcess) -> CommandResult {
+  exit_code = process.wait_for_exit(10m) else panic("a run ends")
+  CommandResult { exit_code, stdout: process.stdout(), stderr: process.stderr() }
+}
+
+test "a run that's held up as a booking ends leaves the next hirer's heat" {
+  with_hall(() => {
+    (hold_up, slots): (HoldUp, List<Text>) = each(
+      (:refused_read, ["booked 04:00-10:00", "override_off 11:00-12:00"]),
+      (:slow_read, ["booked 04:00-21:00"]),
+    )
+    close_on([])
+    Peers.set_slots(slots, main_tomorrow)
+    Peers.set_bookings([yoga(), evening_choir()])
+    wait_until_tomorrow("09:59")
+    wait(58s)
+    held_up = start_held_up(hold_up, seconds: 5)
+    wait(2s)
+    later = run_command(plan_eight_days)
+
+    expect finish(held_up) == later
+    expect summary(later)
+      == Summary { booked: ["13:00-21:00"], hours: ["Choir 8h 00m"], exit_code: 0 }
+    expect Peers.slots(main_tomorrow) == slots[1..] + ["booked 13:00-21:00"]
   })
 }
 
