@@ -11,6 +11,7 @@ import ./hall { DegreesPerHour, Room }
 import ./helpers { Hours, at, booking, sample_hall, utc }
 import ./model { ModelDay }
 import ./services { Intervention, Services, main_today, slot }
+import ./period
 
 with scenarios
 with Peers = Services.new()
@@ -1230,9 +1231,13 @@ const plan_eight_days = "hall.json --outdoor 3 --days 8"
 fn evening_choir() -> Booking { tomorrow("Choir", "18:00-21:00") }
 
 // The first call to this path is refused, or is handled late. Either way it costs the same time.
-table HoldUp   | peer: Str    | path: Str                     | is_refused: Bool {
-  refused_read | "controller" | "/rooms/Main/days/2027-03-02" | true
-  slow_read    | "controller" | "/rooms/Main/days/2027-03-02" | false
+table HoldUp       | peer: Str    | path: Str                           | is_refused: Bool {
+  refused_calendar | "calendar"   | "/bookings"                         | true
+  slow_calendar    | "calendar"   | "/bookings"                         | false
+  refused_read     | "controller" | "/rooms/Main/days/2027-03-02"       | true
+  slow_read        | "controller" | "/rooms/Main/days/2027-03-02"       | false
+  refused_write    | "controller" | "/rooms/Main/days/2027-03-02/slots" | true
+  slow_write       | "controller" | "/rooms/Main/days/2027-03-02/slots" | false
 }
 
 // Starts a run, and returns a second later, while it's held up. Later calls are answered at once.
@@ -1244,10 +1249,10 @@ fn start_held_up(hold_up: HoldUp, seconds: Int) -> HostProcess {
     Behavior { path, response: :slow(1s * seconds) }
   }
 
-  set_peer_behavior(peer, behavior)
+  set_peer_behavior(peer, behavior, optional: true)  // A run may have nothing to write.
   process = start_command(plan_eight_days)
   wait(1s)
-  set_peer_behavior(peer, Behavior { path })
+  set_peer_behavior(peer, Behavior { path }, optional: true)
   process
 }
 
@@ -1275,6 +1280,71 @@ test "a run that's held up as a booking ends leaves the next hirer's heat" {
     expect summary(later)
       == Summary { booked: ["13:00-21:00"], hours: ["Choir 8h 00m"], exit_code: 0 }
     expect Peers.slots(main_tomorrow) == slots[1..] + ["booked 13:00-21:00"]
+  })
+}
+
+fn tuesday_and_wednesday() -> List<List<Text>> {
+  [Peers.slots(main_tomorrow), Peers.slots("Main 2027-03-03")]
+}
+
+type FreeSlots = Int where 1 <= it <= 3
+
+// Tuesday, as a run on Monday left it. Only the classes whose flags are set were booked by then.
+data Tuesday { classes: [(Hours, Bool); 3], off: Hours?, free: FreeSlots, keeps_warmth: Bool }
+
+fn Tuesday.set_up(self) -> List<Booking> {
+  close_on([], cooling: if @keeps_warmth { 1 } else { none })
+  var slots = List<Text>()
+  slots.grow_by(@free, "empty")
+  if @off is some(held) { slots.push("override_off {held.period()}") }
+  Peers.set_slots(slots, main_tomorrow)
+
+  var bookings = List<Booking>(), known = List<Booking>()
+  for number, (times, was_known) in @classes {
+    bookings.push(tomorrow("Class{number}", "{times.period()}"))
+    if was_known { known.push(bookings[number]) }
+  }
+
+  Peers.set_bookings(known)
+  expect run_command(plan_two_days).exit_code <= 1
+  bookings
+}
+
+// The minutes at which the day's plan is likeliest to change.
+fn Tuesday.turning_point(self, choice: Int) -> Moment {
+  times = @classes.map(((hours, _)) => hours.period()) + [@off?.period() else period.whole_day]
+  minutes = times.flat_map(held => [held.start - 5 * 60 + 1, held.start, held.end, held.end + 1])
+  choices = minutes.filter(minute => minute > 0) + [24 * 60]
+  utc("2027-03-02 00:00") + 1m * choices[choice.floor_mod(choices.size)]
+}
+
+// The held-up run starts just before `moment`, and goes on once a later run has come and gone.
+fn expect_nothing_undone(hold_up: HoldUp, moment: Moment, first: [Booking], latest: [Booking]) {
+  wait(moment - 2s - Clock.now())
+  Peers.set_bookings(first)
+  held_up = start_held_up(hold_up, seconds: 5)
+  wait(2s)
+
+  Peers.set_bookings(latest)
+  writes_before = Peers.writes
+  expect run_command(plan_eight_days).exit_code <= 1
+  (left, has_written) = (tuesday_and_wednesday(), Peers.writes > writes_before)
+  expect finish(held_up).exit_code <= 1
+
+  // Only another write can stop one that's already on its way. It then has to be put right.
+  if has_written or hold_up is not :slow_write { expect tuesday_and_wednesday() == left }
+  writes = Peers.writes
+  expect run_command(plan_eight_days).exit_code <= 1 and Peers.writes == writes
+}
+
+test "wherever a run is held up, and whatever the time, it undoes nothing of a later run's" (
+  tuesday: Tuesday,
+  choice: u8,
+  hold_up: HoldUp,
+) {
+  with_hall(() => {
+    bookings = tuesday.set_up() + [booking("Market", "03:00-05:00", days_ahead: 2)]
+    expect_nothing_undone(hold_up, tuesday.turning_point(choice), bookings, bookings)
   })
 }
 
