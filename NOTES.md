@@ -18,6 +18,7 @@
 11. Once the update of a day that keeps warmth has finished, a later run writes nothing to that day if only the time has changed.
 12. The command never books heat on a closed day.
 13. A hall with no closed dates is programmed and reported as if there were no such setting.
+14. With the same hall and temperature, a held-up run that exits with 0 or 1 has undone nothing of a later run's that a fresh run would keep.
 
 ## Other rules
 - The caretaker's periods cut a room's day into stretches, and each stretch that needs heat takes a slot. The day is *short* if more of them need heat, for bookings and their whole warm-ups, than it has slots for bookings.
@@ -38,6 +39,8 @@
 - A day is tried six times, or once after a 401, 403 or 404. A `Retry-After` is obeyed, but one that would take the day past two minutes fails it. Both limits start again after each confirmed write, up to two writes for each slot.
 - A day that fails doesn't stop the others, except that a room's remaining days are left untried once two of them in a row have had no answer.
 - Ctrl-C, SIGTERM and SIGHUP wait for the day that's being written to be finished.
+- The *present minute* is the one in which a day is planned, which is after its slots have been read. If time passes during its writes, the day is planned again. That never fails a run.
+- A day that ends during a run is left alone from then on, and has no periods, hours or bookings in the report. The run doesn't take on another in its place.
 - If two runs overlap with different temperatures or closed dates, the one that writes last decides, until the next run.
 - A run in which a day failed doesn't read the calendar again. One that can't read it again, or finds it changed for the third time, prints no report. All of these exit with 3.
 
@@ -55,7 +58,7 @@ A day *keeps warmth* if it isn't closed, its room has a cooling rate, the clocks
 - A colder `--outdoor` later in the day lengthens the first booking's full warm-up into minutes that weren't heated, so that booking no longer leaves the room warm. The next gets its full warm-up, and may be listed as too late.
 - Joining, the hours and the uncovered list go by the warm-up that a booking gets.
 - A booked period keeps all its past minutes if any of them lies in the own time or full warm-up of a booking that stands, ended or not. Otherwise they go. If the caretaker has set a period across it, each part that's left is judged by itself, for rules 2 and 11.
-- A gap that began before the present minute can't be joined. The present minute is the one in which the run read the calendar.
+- A gap that began before the present minute can't be joined.
 - If what's to come can't then fit, every booked period that ended before the present minute is emptied, and the day is planned and reported without them. One that ends at 10:00 stays during the minute 10:00. Each attempt at a day decides this afresh, from the slots that it finds.
 - In a split or a join, past heat stays in its slot, and it's the other part that's briefly out.
 - A booking that ended partway through the present minute still has that minute heated, which counts as a joined gap.

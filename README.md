@@ -80,17 +80,18 @@ Once a booking and its warm-up have been heated in full, a later booking only ha
 
 The proofs cover all inputs, but don't rule out a panic. They go by the hall's file as it was when the run began, and by the time zone rules that are built into the program. [REVIEWS.md](REVIEWS.md) has the known bugs.
 
-- An *update* rewrites one room's slots for one day. After a failure it makes another *attempt*, which reads the slots afresh.
+- An *update* rewrites one room's slots for one day. After a failure it makes another *attempt*, which reads the slots afresh. An attempt plans again if time passes while it writes.
 - A booking's *own time* is from its start to its end. It *asks for* heat during that and its warm-up.
 - The *caretaker's periods* are frost periods and overrides. They cut the rest of a day into *stretches*.
 
 ### The slots
 Proved:
 - Judged against the day as the controller last showed it, every write is to a slot that exists, overlaps no other slot, and replaces no frost period or override.
-- When a day's update succeeds, its booked slots hold just the planned periods. No attempt makes more writes than twice the day's slots.
-- Partway through an attempt, planned heat is taken out only to split a period or to join periods (see [NOTES.md](NOTES.md)). A period that's already right is never touched, one that only changes its times goes straight from the old ones to the new, and no heat is added that isn't planned.
+- When a day's update succeeds, its booked slots hold just the planned periods. No plan takes more writes than twice the day's slots.
+- Partway through a plan's writes, planned heat is taken out only to split a period or to join periods (see [NOTES.md](NOTES.md)). A period that's already right is never touched, one that only changes its times goes straight from the old ones to the new, and no heat is added that isn't planned.
 - A dry run writes nothing, and judges each day by the slots that an update would end with.
-- A day is skipped only if the run says that it was interrupted, or another day of the same room has failed. That this takes a real signal, or two days running with no answer, is only tested.
+- Today is planned by the clock as it was read after the slots.
+- A day is skipped only if it's over, the run says that it was interrupted, or another day of the same room has failed. That this takes a real signal, or two days running with no answer, is only tested.
 - A real run exits with 0 or 1 only if it read the calendar after its last write, and found the bookings that it had planned for.
 
 Only tested:
@@ -125,7 +126,7 @@ Proved:
 - A finished update heats all that's still to come of every booking and the warm-up that it gets, unless the caretaker has the heat off then. The report goes by the same warm-ups as the plan.
 - A shortened warm-up leaves nobody cold. After a finished update, a booking that has one and hasn't begun will find the room at its target, or is listed. That's for a room that follows the slots, and warms and cools at the rates that the day was planned with.
 - Canceling bookings shortens no other's warm-up, and takes none of their heat that's still to come, from one finished run to a later one. That's for the same hall, outdoor temperature and caretaker's periods, with no booking added to that room's day, and a clock that hasn't gone back.
-- No write books a past minute that wasn't booked when its attempt began. *Past* means before the minute in which the run read the calendar, so a write that's held up can show heat for the minutes that it waited.
+- No write books a past minute that wasn't booked when its plan was made. *Past* means before the minute in which that was, so a write that's held up can show heat for the minutes that it waited.
 - Past heat for a booking that isn't canceled, or for its full warm-up, stays in the slots until its period has ended, outside the caretaker's periods.
 - From the present minute on, a gap is joined only when every slot is in use.
 
@@ -154,7 +155,7 @@ Here a booking that lies wholly on closed days counts only if it has an unknown 
 **The step that hands each day's bookings to the report is only tested.** What's proved of the report, here and above, supposes that it passes on every booking, with its planned warm-up and the day's slots.
 
 Proved:
-- Every day has a result, whatever the controller does. In a real run, a day counts as programmed only if its update finished, and it's judged by the slots that the controller last showed.
+- Every day has a result, whatever the controller does. One that ends during the run is left out of all that follows. In a real run, a day counts as programmed only if its update finished, and it's judged by the slots that the controller last showed.
 - The list of uncovered bookings has every minute still to come that a booking asks for and the slots don't heat, every booking on a day that failed, and every booking with an unknown room or no duration, apart from those that have ended. It lists a minute as cold only if the slots now show no heat then, which for a past minute may not be what happened.
 - A run exits with 0 only if no day failed and that list is empty, so that all that's still to come of every booking on those days is heated, or in a dry run would be. It exits with 1 only if no day failed and the list isn't empty, and with 2 only if it has written nothing.
 - Each minute of booked heat that's still to come on a programmed day is counted exactly once: for the first booking that asks for it, or else as a joined gap. An override that's on is counted only where a booking asks for it.

@@ -67,6 +67,7 @@ fn uncovered_on(each: DayResult) -> List<Uncovered> {
       :programmed(timetable) =>
         cold_spells(demand, timetable, day).map(cold => Problem.cold(day.date, cold))
       :failed(_) => [:unconfirmed(day.date)]
+      :over => []
     }
 
     problems.map(problem => Uncovered { booking: demand.booking, problem })
@@ -141,9 +142,10 @@ spec fn counts_from(demand: Demand, now: Minute) -> Minute {
 }
 
 // If the day failed, the booking is listed as unconfirmed. Otherwise each of its minutes that
-// counts is heated, or is listed as cold.
+// counts is heated, or is listed as cold. None counts on a day that's over.
 spec fn accounts_for(found: [Uncovered], each: DayResult, demand: Demand) -> Bool {
   match each.outcome {
+    :over => true
     :failed(_) =>
       found.has(Uncovered { booking: demand.booking, problem: :unconfirmed(each.day.date) })
     :programmed(timetable) => every minute in counts_from(demand, each.day.now)..minutes_per_day {
@@ -170,6 +172,7 @@ spec fn is_justified(entry: Uncovered, hall: Hall, results: [DayResult]) -> Bool
 spec fn shows(each: DayResult, entry: Uncovered) -> Bool {
   any demand in each.day.demands {
     demand.booking == entry.booking and match each.outcome {
+      :over => false
       :failed(_) => entry.problem == :unconfirmed(each.day.date)
       :programmed(timetable) => entry.problem is :cold(date, cold)
         and date == each.day.date

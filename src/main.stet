@@ -7,17 +7,17 @@ import error
 import io
 import settings
 import sockets
-import time { Date }
 import web
 import ./calendar { Booking, Calendar }
 import ./controller { Controller }
 import ./coverage
 import ./hall { Celsius, Hall }
 import ./hours
+import ./planner { Planner }
 import ./report
 import ./room_day
 import ./update { DayResult }
-import ./wall_clock
+import ./wall_clock { days_after }
 
 // The only call that changes anything is `Controller.write`, whose callers have to prove it safe.
 claim never uses network except [Calendar.bookings, Controller.read, Controller.write]
@@ -56,13 +56,14 @@ fn run(options: Options) -> Exit {
 
   // **Exit code 0 means that every booking is heated,** on every day that was planned.
   claim if succeeds and result is :all_covered {
-    last update.program_days(_, _, _, _) returned results
-      and every each in results { coverage.is_fully_heated(each.shortened()) }
+    last update.program_days(_, _, _, _, _) returned results and every each in results {
+      each.outcome is :over or coverage.is_fully_heated(each.shortened())
+    }
   }
 
   // Each code means just what README.md says, and only a finished run can give 0 or 1.
   claim if succeeds {
-    last update.program_days(_, _, _, _) returned results
+    last update.program_days(_, _, _, _, _) returned results
       and last coverage.uncovered(_, _, _) returned found
       and match result {
         :all_covered => found.size == 0 and not has_failure(results)
@@ -78,7 +79,7 @@ fn run(options: Options) -> Exit {
 
   // **A real run succeeds only if the calendar was read after its last write.**
   claim if succeeds and result is not :incomplete and not options.dry_run {
-    after update.program_days(_, _, _, _) returned _ { Calendar.bookings returned _ }
+    after update.program_days(_, _, _, _, _) returned _ { Calendar.bookings returned _ }
   }
 
   // Nothing is dropped between the calendar and the report: each step gets all that the last made.
@@ -97,8 +98,9 @@ fn run(options: Options) -> Exit {
       and every ahead, date in asked { first.plus_days(ahead) == date }
   }
 
-  claim before update.program_days(_, given, is_dry_run, _) {
-    last room_day.from_bookings(_, _, _, _, _) returned made
+  claim before update.program_days(_, plans, given, is_dry_run, _) {
+    last room_day.from_bookings(described, planned, outdoor, _, _) returned made
+      and (plans.hall, plans.bookings, plans.outdoor) == (described, planned, outdoor)
       and given == made
       and is_dry_run == options.dry_run
   }
@@ -107,7 +109,7 @@ fn run(options: Options) -> Exit {
     last Calendar.bookings(_, _, _) returned listed
       and last room_day.from_bookings(_, _, _, _, at) returned _
       and checked == listed.filter(booking => not booking.has_ended(at))
-      and last update.program_days(_, _, _, _) returned made
+      and last update.program_days(_, _, _, _, _) returned made
       and judged == made.map(each => each.shortened())
   }
 
@@ -116,7 +118,7 @@ fn run(options: Options) -> Exit {
   }
 
   claim before report.heating_hours(totals) {
-    last update.program_days(_, _, _, _) returned made
+    last update.program_days(_, _, _, _, _) returned made
       and totals == hours.add_up(made.map(each => each.shortened()))
   }
 
@@ -159,7 +161,7 @@ fn follow_calendar(
 ) -> (List<Booking>, List<DayResult>) {
   // The results are the latest, and were planned from the calendar as it was last read.
   claim if succeeds {
-    last update.program_days(_, _, _, _) returned made and made == result.1
+    last update.program_days(_, _, _, _, _) returned made and made == result.1
   }
 
   claim if succeeds {
@@ -186,9 +188,7 @@ fn follow_calendar(
     (today, _) = wall_clock.earliest_to_come(hall.zone(), now)
     dates = List.filled_by(options.days, ahead => days_after(today, ahead))
 
-    // A booking after the last day matters too, if its warm-up starts on that day.
-    horizon = hall.zone().start_of_day(days_after(today, options.days))
-      + hall.longest_warm_up(options.outdoor)
+    horizon = planner.horizon(hall, options.outdoor, days_after(today, options.days))
     since = calendar_start(hall, now)
     bookings = diary.bookings(since, horizon) catch e {
       fail unread_calendar(e, is_first_read: pass == 0)
@@ -198,6 +198,7 @@ fn follow_calendar(
     (results, was_signaled_late) = sockets.receive_signals([:int, :term, :hup], signals => {
       made = update.program_days(
         heating,
+        Planner { hall, outdoor: options.outdoor, bookings },
         days,
         is_dry_run: options.dry_run,
         should_stop: () => signals.next(wait: 0s) is not none,
@@ -244,11 +245,7 @@ fn unread_calendar(cause: error.Error, is_first_read: Bool) -> Failure {
 }
 
 spec fn has_failure(results: [DayResult]) -> Bool {
-  any each in results { each.outcome is not :programmed(_) }
-}
-
-fn days_after(today: Date, count: Int) -> Date {
-  today.plus_days(count) else panic("the clock is more than a year short of 10000")
+  any each in results { each.outcome is :failed(_) }
 }
 
 fn main() -> u8 {

@@ -71,8 +71,8 @@ test "canceling one of two joined bookings leaves the other its heat" {
   })
 }
 
-fn is_heated_at(hour: Int, room_and_date: Str = main_today) -> Bool {
-  clock = "{hour.zero_pad(2)}:00"
+fn is_heated_at(hour: Int, room_and_date: Str = main_today, minute: Int = 0) -> Bool {
+  clock = "{hour.zero_pad(2)}:{minute.zero_pad(2)}"
   Peers.slots(room_and_date).map(text => slot(text)).any(held => {
     held.kind == "booked"
       and (held.start, held.end) is (some(start), some(end))
@@ -1283,6 +1283,52 @@ test "a run that's held up as a booking ends leaves the next hirer's heat" {
   })
 }
 
+test "a write that lands after its booking has ended is put right" {
+  with_hall(() => {
+    slots: List<Text> = ["override_off 11:00-12:00", "booked 13:00-21:00"]
+    close_on([])
+    Peers.set_slots(slots, main_tomorrow)
+    Peers.set_bookings([yoga(), evening_choir()])
+    wait_until_tomorrow("09:59")
+    wait(58s)
+    expect summary(finish(start_held_up(:slow_write, seconds: 5))).exit_code == 0
+    expect Peers.slots(main_tomorrow) == slots and Peers.writes == 2
+  })
+}
+
+test "a day that ends while a run is held up is left alone, and isn't reported" {
+  with_hall(() => {
+    close_on([])
+    Peers.set_slots(["booked 04:00-10:00", "empty"], main_tomorrow)
+    Peers.set_bookings([booking("Market", "03:00-05:00", days_ahead: 2)])
+    wait_until_tomorrow("23:59")
+    wait(58s)
+    run = finish(start_held_up(each(:refused_read, :slow_read), seconds: 5))
+    expect summary(run)
+      == Summary { booked: ["04:00-10:00"], hours: ["Market 5h 00m"], exit_code: 0 }
+    expect not run.stdout.contains("Tue 2 Mar")
+  })
+}
+
+test "a controller that takes nine seconds over every call is programmed, as bookings end" {
+  with_hall(() => {
+    close_on([], cooling: each(none, 1))
+    Peers.set_slots(["booked 04:00-21:00", "empty"], main_tomorrow)
+    talks = List.filled_by(9, n => tomorrow("Talk{n}", "09:00-10:0{n}"))
+    Peers.set_bookings(
+      talks
+        + [evening_choir()]
+        + List.filled_by(7, ahead => booking("Art", "09:00-10:00", days_ahead: ahead + 2))
+    )
+    wait_until_tomorrow("09:59")
+    wait(1s * each(35, 45, 55))
+    set_peer("controller", :slow(9s))
+    run = run_command(plan_eight_days)
+    expect run.exit_code == 0 and is_heated_at(20, main_tomorrow)
+    expect Peers.slots("Main 2027-03-09") == ["booked 04:00-10:00"]
+  })
+}
+
 fn tuesday_and_wednesday() -> List<List<Text>> {
   [Peers.slots(main_tomorrow), Peers.slots("Main 2027-03-03")]
 }
@@ -1326,13 +1372,13 @@ fn expect_nothing_undone(hold_up: HoldUp, moment: Moment, first: [Booking], late
   wait(2s)
 
   Peers.set_bookings(latest)
-  writes_before = Peers.writes
+  found = Peers.slots(main_tomorrow)
   expect run_command(plan_eight_days).exit_code <= 1
-  (left, has_written) = (tuesday_and_wednesday(), Peers.writes > writes_before)
+  left = tuesday_and_wednesday()
   expect finish(held_up).exit_code <= 1
 
-  // Only another write can stop one that's already on its way. It then has to be put right.
-  if has_written or hold_up is not :slow_write { expect tuesday_and_wednesday() == left }
+  // Only another write to its day can stop one that's already on its way. Else it's put right.
+  if left[0] != found or hold_up is not :slow_write { expect tuesday_and_wednesday() == left }
   writes = Peers.writes
   expect run_command(plan_eight_days).exit_code <= 1 and Peers.writes == writes
 }
@@ -1455,7 +1501,11 @@ test "a day is always finished, as long as each write gets through within six tr
     Peers.refuse_writes(refusals.map(count => Int(count)), seconds)
     expect run_command(command).exit_code == 0
     for hour in 9..24 {
-      if later.any(times => times.period().has(hour * 60)) { expect is_heated_at(hour) }
+      // No heat is booked for the minutes that the run spent waiting.
+      minute = max((Clock.now() - utc("2027-03-01 00:00")).seconds() / 60 - hour * 60, 0)
+      if later.any(times => times.period().has(hour * 60)) {
+        expect is_heated_at(hour, minute: minute)
+      }
     }
   })
 }

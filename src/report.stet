@@ -21,6 +21,7 @@ pub fn periods(results: [DayResult]) -> Text {
     description = match outcome {
       :programmed(timetable) => describe_timetable(timetable)
       :failed(reason) => "FAILED: {reason}"
+      :over => ""
     }
 
     if not description.is_empty() { rows.push([format_date(day.date), day.room, description]) }

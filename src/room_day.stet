@@ -61,6 +61,12 @@ pub fn from_bookings(
 
   claim every day in result { day.is_closed == hall.closed_dates.has(day.date) }
 
+  claim every room in hall.rooms {
+    every day in for_room(room, hall.zone(), hall.closed_dates, bookings, outdoor, dates, now) {
+      result.has(day)
+    }
+  }
+
   // Only today has minutes that are over.
   claim every day in result {
     wall_clock.earliest_to_come(hall.zone(), now) is (today, minute)
@@ -75,6 +81,23 @@ pub fn from_bookings(
 
   days.sort_by(day => day.date)
   days
+}
+
+// Returns the same room's day as a run with these bookings would plan it at `now`.
+pub fn RoomDay.remade(
+  self,
+  hall: Hall,
+  bookings: [Booking],
+  outdoor: Celsius,
+  now: Moment,
+) -> RoomDay {
+  claim result.room == @room and result.date == @date
+  claim result.is_closed == hall.closed_dates.has(@date)
+  claim if from_bookings(hall, bookings, outdoor, [@date], now) returns days { days.has(result) }
+
+  room =
+    hall.rooms.first_where(each => each.name == @room) else panic("a day's room is in the hall")
+  for_room(room, hall.zone(), hall.closed_dates, bookings, outdoor, [@date], now)[0]
 }
 
 fn for_room(

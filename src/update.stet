@@ -1,13 +1,15 @@
 // Brings the controller into line with the bookings, one room's day at a time.
 import error
-import ./controller { Controller }
+import ./controller { Controller, Snapshot }
+import ./planner { Planner }
 import ./retries { Retries }
 import ./rewrite
 import ./room_day { RoomDay }
 import ./timetable { Timetable }
 
-// After a failure, any number of a day's writes may have been made.
-pub type Outcome = programmed(Timetable) | failed(reason: Text)
+// After a failure, any number of a day's writes may have been made. A day is `over` if it
+// ended during the run, and is then left alone, as it would be by a run that began afterward.
+pub type Outcome = programmed(Timetable) | failed(reason: Text) | over
 pub data DayResult { day: RoomDay, outcome: Outcome }
 
 // Returns the result with the warm-ups that its bookings get, by the slots that it ended with.
@@ -18,6 +20,9 @@ pub fn DayResult.shortened(self) -> DayResult {
 
 const interrupted: Outcome = :failed("not tried, since the run was interrupted")
 
+const unanswered: Outcome =
+  :failed("not tried, since the controller had stopped answering for this room")
+
 // A day that gets no answer can take over a minute, so this many running end the tries for a room.
 const max_silent_days = 2
 
@@ -25,12 +30,16 @@ const max_silent_days = 2
 // `should_stop` is only asked between days, since a half-written day may be missing some heat.
 pub fn program_days(
   controller: Controller,
+  planner: Planner,
   days: [RoomDay],
   is_dry_run: Bool,
   should_stop: fn() -> Bool,
 ) -> List<DayResult> {
+  proved require every day in days { day.is_closed == planner.hall.closed_dates.has(day.date) }
+
   // **Every day has a result,** whatever fails.
-  claim result.map(each => each.day) == days
+  claim result.size == days.size
+  claim every index, each in result { is_result_for(days[index], each) }
 
   // In a real run, a day counts as programmed only with the slots that its own update ended with.
   claim every each in result {
@@ -41,17 +50,17 @@ pub fn program_days(
 
   // In a dry run, it has the slots that an update would end with.
   claim every each in result {
-    if each.outcome is :programmed(timetable) and is_dry_run { was_previewed(each.day, timetable) }
+    if each.outcome is :programmed(_) and is_dry_run { was_previewed(each) }
   }
 
   // Heat is booked only on the date of an open day.
   claim before Controller.write(_, seen, write) {
-    write.slot is :empty or any day in days { day.date == seen.date and not day.is_closed }
+    write.slot is :empty or not planner.hall.closed_dates.has(seen.date)
   }
 
   // **No room goes cold for another's failure.**
-  claim every each in result {
-    was_tried(each.day) or each.outcome == interrupted or has_been_silent(each.day.room)
+  claim every index, day in days {
+    was_tried(day) or result[index].outcome == interrupted or has_been_silent(day.room)
   }
 
   var results = List<DayResult>(), is_interrupted = false, silent_days_by_room = Map<Text, Int>()
@@ -60,49 +69,67 @@ pub fn program_days(
 
     if should_stop() { is_interrupted = true }
     silent_days = silent_days_by_room.get(day.room) else 0
-    outcome: Outcome = if is_interrupted {
-      interrupted
+    made = if is_interrupted {
+      DayResult { day, outcome: interrupted }
     } else if silent_days >= max_silent_days {
-      :failed("not tried, since the controller had stopped answering for this room")
+      DayResult { day, outcome: unanswered }
     } else {
       silent_days_by_room[day.room] = 0
-      Outcome.programmed(program_with_retries(controller, day, is_dry_run)) catch e {
+      program_with_retries(controller, planner, day, is_dry_run) catch e {
         if got_no_answer(e) { silent_days_by_room[day.room] = silent_days + 1 }
-        :failed(e.operator_message())
+        DayResult { day, outcome: :failed(e.operator_message()) }
       }
     }
 
-    results.push(DayResult { day, outcome })
+    results.push(made)
   }
 
   results
 }
 
-spec fn was_previewed(day: RoomDay, timetable: Timetable) -> Bool {
-  any preview_day(_, given) returned shown { given == day and shown == timetable }
+// The result has the day as it was given, or as it was planned afresh. Only the planner says that a
+// day is over.
+spec fn is_result_for(day: RoomDay, each: DayResult) -> Bool {
+  if each.outcome is :over {
+    any Planner.current(_, given) returned none { given == day }
+  } else {
+    each.day == day
+      or any Planner.current(_, given) returned made { given == day and made == each.day }
+  }
 }
 
-spec fn was_tried(day: RoomDay) -> Bool { program_with_retries(_, day, _) called }
+spec fn was_previewed(each: DayResult) -> Bool { preview_day(_, each.day) returned each }
+
+spec fn was_tried(day: RoomDay) -> Bool { program_with_retries(_, _, day, _) called }
 
 spec fn has_been_silent(room: Str) -> Bool {
-  any program_with_retries(_, day, _) failed failure { day.room == room and got_no_answer(failure) }
+  any program_with_retries(_, _, day, _) failed failure {
+    day.room == room and got_no_answer(failure)
+  }
 }
 
 spec fn was_programmed(day: RoomDay, timetable: Timetable) -> Bool {
-  any program_day(_, given, _) returned left { given == day and left == timetable }
+  any rewrite_day(_, _, given, _) returned left { given == day and left.timetable == timetable }
 }
 
 // Each attempt reads and plans afresh, since a write may have been made though its reply was lost,
 // or been refused because the caretaker had just changed the day.
-fn program_with_retries(controller: Controller, day: RoomDay, is_dry_run: Bool) -> Timetable {
-  claim if succeeds and not is_dry_run { was_programmed(day, result) }
-  claim if succeeds and is_dry_run { was_previewed(day, result) }
+fn program_with_retries(
+  controller: Controller,
+  planner: Planner,
+  day: RoomDay,
+  is_dry_run: Bool,
+) -> DayResult {
+  claim if succeeds { is_result_for(day, result) }
+  claim if succeeds and result.outcome is :programmed(timetable) {
+    if is_dry_run { was_previewed(result) } else { was_programmed(result.day, timetable) }
+  }
 
   var retries = Retries.new()
   loop {
     {
       if is_dry_run { return preview_day(controller, day) }
-      return program_day(controller, day, edit retries)
+      return program_day(controller, planner, day, edit retries)
     } catch e {
       if not retries.wait_after(e) { fail e }
     }
@@ -114,47 +141,107 @@ fn got_no_answer(failure: error.Error) -> Bool {
   failure.cause is :down | :timed_out | :gone and failure.code.to_int() is none
 }
 
-fn preview_day(controller: Controller, day: RoomDay) -> Timetable {
+fn preview_day(controller: Controller, day: RoomDay) -> DayResult {
   claim before Controller.read(_, room, date) { room == day.room and date == day.date }
   claim if succeeds {
     last Controller.read(_, _, _) returned found
-      and rewrite.is_finished(result, found.timetable, day.wanted(found.timetable))
+      and result.day == day
+      and result.outcome is :programmed(timetable)
+      and rewrite.is_finished(timetable, found.timetable, day.wanted(found.timetable))
   }
 
   seen = controller.read(day.room, day.date)
-  rewrite.outcome(seen.timetable, day.wanted(seen.timetable))
+  timetable = rewrite.outcome(seen.timetable, day.wanted(seen.timetable))
+  DayResult { day, outcome: :programmed(timetable) }
 }
 
-fn program_day(controller: Controller, day: RoomDay, edit retries: Retries) -> Timetable {
-  claim if succeeds {
-    any Controller.read(_, _, _) returned found {
-      rewrite.is_finished(result, found.timetable, day.wanted(found.timetable))
-    }
+// The plan is made once the slots have been read, so it's no older than any run that wrote them. If
+// another writes after that, the controller refuses this one.
+fn program_day(
+  controller: Controller,
+  planner: Planner,
+  day: RoomDay,
+  edit retries: Retries,
+) -> DayResult {
+  // **Each plan goes by a time that's no earlier than the slots that it starts from.**
+  claim before Planner.current(_, given) { given == day }
+  claim before rewrite_day(_, _, planned, _) {
+    last Planner.current(_, _) returned some(made)
+      and made == planned
+      and (after Controller.read(_, _, _) returned _ { Planner.current called })
   }
 
   // The result is what the controller last showed of this very room and date.
   claim before Controller.read(_, room, date) { room == day.room and date == day.date }
+  claim before rewrite_day(_, given, _, _) { is_last_shown(given) }
+  claim if succeeds and result.outcome is :programmed(timetable) {
+    last rewrite_day(_, _, planned, _) returned left
+      and planned == result.day
+      and left.timetable == timetable
+  }
+
+  claim before Controller.write(_, latest, next) {
+    latest.date == day.date
+      and (next.slot is :empty or not day.is_closed or not planner.hall.closed_dates.has(day.date))
+  }
+
+  over = DayResult { day, outcome: :over }
+  if planner.current(day) is none { return over }
+  var seen = controller.read(day.room, day.date)
+  var planned = planner.current(day) else return over
+  loop {
+    invariant seen.date == day.date
+    invariant planned == day or planned.is_closed == planner.hall.closed_dates.has(day.date)
+
+    seen = rewrite_day(controller, seen, planned, edit retries)
+
+    // A booking may have ended while a write was on its way.
+    latest = planner.current(day) else return over
+    if latest == planned {
+      return DayResult { day: planned, outcome: :programmed(seen.timetable) }
+    }
+
+    planned = latest
+  }
+}
+
+spec fn is_last_shown(seen: Snapshot) -> Bool {
+  if rewrite_day called {
+    last rewrite_day(_, _, _, _) returned left and left == seen
+  } else {
+    last Controller.read(_, _, _) returned found and found == seen
+  }
+}
+
+// Carries out one plan, and returns the day as the controller last showed it.
+fn rewrite_day(
+  controller: Controller,
+  take found: Snapshot,
+  day: RoomDay,
+  edit retries: Retries,
+) -> Snapshot {
+  claim if succeeds {
+    rewrite.is_finished(result.timetable, found.timetable, day.wanted(found.timetable))
+  }
+
   claim if succeeds {
     if Controller.write called {
-      last Controller.write(_, _, _) returned written and written.timetable == result
+      last Controller.write(_, _, _) returned written and written == result
     } else {
-      last Controller.read(_, _, _) returned found and found.timetable == result
+      result == found
     }
   }
 
+  claim if succeeds { result.date == found.date }
+
   // Wherever the update stops, only a split or a join has taken wanted heat out.
   claim before Controller.write(_, latest, next) {
-    last Controller.read(_, _, _) returned found
-      and rewrite.keeps_heat(
-        latest.timetable.after(next),
-        found.timetable,
-        day.wanted(found.timetable),
-      )
+    rewrite.keeps_heat(latest.timetable.after(next), found.timetable, day.wanted(found.timetable))
   }
 
   // A closed day's slots are only ever emptied.
   claim before Controller.write(_, latest, next) {
-    latest.date == day.date and (next.slot is :empty or not day.is_closed)
+    latest.date == found.date and (next.slot is :empty or not day.is_closed)
   }
 
   // It makes at most two writes for each of the day's slots.
@@ -162,8 +249,8 @@ fn program_day(controller: Controller, day: RoomDay, edit retries: Retries) -> T
     Controller.write.calls.size < 2 * latest.timetable.slots.size
   }
 
-  var seen = controller.read(day.room, day.date)
-  spec at_first = seen.timetable
+  spec at_first = found.timetable
+  var seen = found
   wanted = day.wanted(seen.timetable)
   record_end = day.record_end(seen.timetable)
   while rewrite.next_write(seen.timetable, wanted, record_end) is some(write) {
@@ -176,5 +263,5 @@ fn program_day(controller: Controller, day: RoomDay, edit retries: Retries) -> T
     retries.note_write(seen.timetable.slots.size)
   }
 
-  seen.timetable
+  seen
 }

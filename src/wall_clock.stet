@@ -96,6 +96,9 @@ pub fn earliest_to_come(hall_zone: Zone, now: Moment) -> (Date, Minute) {
 }
 
 pub fn clocks_change_on(hall_zone: Zone, date: Date) -> Bool {
-  next = date.plus_days(1) else panic("the clock is more than a year short of 10000")
-  hall_zone.start_of_day(next) - hall_zone.start_of_day(date) != 24h
+  hall_zone.start_of_day(days_after(date, 1)) - hall_zone.start_of_day(date) != 24h
+}
+
+pub fn days_after(date: Date, count: Int) -> Date {
+  date.plus_days(count) else panic("the clock is more than a year short of 10000")
 }
