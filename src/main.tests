@@ -1329,6 +1329,29 @@ test "a controller that takes nine seconds over every call is programmed, as boo
   })
 }
 
+test "a run that's held up keeps the past heat of a booking that was made meanwhile" {
+  with_hall(() => {
+    set_up_warm_room(["booked 13:00-21:00", "empty", "empty"], [evening_choir()])
+    wait_until_tomorrow("04:00")
+    wait(55s)
+    held_up = start_held_up(:refused_read, seconds: 8)
+    Peers.set_bookings([yoga(), evening_choir()])
+    later = run_command(plan_eight_days)
+
+    first = finish(held_up)
+    expected = Summary {
+      booked: ["04:00-10:00", "16:00-21:00"],
+      hours: ["Choir 5h 00m", "Yoga 6h 00m"],
+      exit_code: 0,
+    }
+
+    expect summary(later) == expected
+    expect summary(first) == Summary { ..expected, hours: ["Choir 5h 00m", "Yoga 5h 59m"] }
+    wait_until_tomorrow("04:02")
+    expect run_command(plan_eight_days).exit_code == 0 and Peers.writes == 2
+  })
+}
+
 fn tuesday_and_wednesday() -> List<List<Text>> {
   [Peers.slots(main_tomorrow), Peers.slots("Main 2027-03-03")]
 }
