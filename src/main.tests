@@ -1392,10 +1392,12 @@ fn expect_nothing_undone(hold_up: HoldUp, moment: Moment, first: [Booking], late
   wait(moment - 2s - Clock.now())
   Peers.set_bookings(first)
   held_up = start_held_up(hold_up, seconds: 5)
-  wait(2s)
-
-  Peers.set_bookings(latest)
   found = Peers.slots(main_tomorrow)
+
+  // A change is programmed at once, so its heat may be in the past when the held-up run goes on.
+  Peers.set_bookings(latest)
+  if latest != first { expect run_command(plan_eight_days).exit_code <= 1 }
+  wait(2s)
   expect run_command(plan_eight_days).exit_code <= 1
   left = tuesday_and_wednesday()
   expect finish(held_up).exit_code <= 1
@@ -1414,6 +1416,23 @@ test "wherever a run is held up, and whatever the time, it undoes nothing of a l
   with_hall(() => {
     bookings = tuesday.set_up() + [booking("Market", "03:00-05:00", days_ahead: 2)]
     expect_nothing_undone(hold_up, tuesday.turning_point(choice), bookings, bookings)
+  })
+}
+
+test "whatever is booked or canceled meanwhile, a held-up run undoes nothing of a later run's" (
+  tuesday: Tuesday,
+  choice: u8,
+  hold_up: HoldUp,
+  stands: [(Bool, Bool); 4],
+) {
+  with_hall(() => {
+    var first = List<Booking>(), latest = List<Booking>()
+    for index, held in tuesday.set_up() + [booking("Market", "03:00-05:00", days_ahead: 2)] {
+      if stands[index].0 { first.push(held) }
+      if stands[index].1 { latest.push(held) }
+    }
+
+    expect_nothing_undone(hold_up, tuesday.turning_point(choice), first, latest)
   })
 }
 
