@@ -41,6 +41,9 @@
 - Ctrl-C, SIGTERM and SIGHUP wait for the day that's being written to be finished.
 - The *present minute* is the one in which a day is planned, which is after its slots have been read. If time passes during its writes, the day is planned again. That never fails a run.
 - A day that ends during a run is left alone from then on, and has no periods, hours or bookings in the report. The run doesn't take on another in its place.
+- Before it writes to today or tomorrow, a run reads the calendar again as far as that day, and plans by that. Any change counts as the calendar having changed. Later days are put right when the run starts over.
+- If that read fails, the run goes on with the bookings that it has. If they then turn out to have changed, it starts over, but prints no report and exits with 3.
+- Rule 14 is about what a later run wrote. If that run wrote nothing to a day, it can't stop writes that were already planned. They're put right afterward, apart from heat that's past by then.
 - If two runs overlap with different temperatures or closed dates, the one that writes last decides, until the next run.
 - A run in which a day failed doesn't read the calendar again. One that can't read it again, or finds it changed for the third time, prints no report. All of these exit with 3.
 

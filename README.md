@@ -19,7 +19,7 @@ For a real hall, describe its time zone and rooms as [demo/hall.json](demo/hall.
 | `--days N` | How many days to program, starting today. The default is 7, and the most is 366. |
 | `--dry-run` | Print the report, but change nothing. |
 
-Only slots that need to change are written, so it can be run as often as you like. After writing, it reads the calendar again, and starts over if the bookings have changed.
+Only slots that need to change are written, so it can be run as often as you like. Runs may overlap: a run reads the calendar again before it writes to today or tomorrow, and goes by the time then. After writing, it reads the calendar once more, and starts over if the bookings have changed.
 
 **Give `--outdoor` one figure all day, such as the forecast low.** In a room that keeps its warmth, a colder figure makes the morning's warm-up count as too short, so the next booking is warmed up from cold. Going from 3 to 2.9 in the afternoon can add over two hours of heat.
 
@@ -90,13 +90,14 @@ Proved:
 - When a day's update succeeds, its booked slots hold just the planned periods. No plan takes more writes than twice the day's slots.
 - Partway through a plan's writes, planned heat is taken out only to split a period or to join periods (see [NOTES.md](NOTES.md)). A period that's already right is never touched, one that only changes its times goes straight from the old ones to the new, and no heat is added that isn't planned.
 - A dry run writes nothing, and judges each day by the slots that an update would end with.
-- Today is planned by the clock as it was read after the slots.
+- Today and tomorrow are planned by the clock as it was after their slots were read. Before writing to them, the run reads the calendar after the slots too, unless such a read has failed.
 - A day is skipped only if it's over, the run says that it was interrupted, or another day of the same room has failed. That this takes a real signal, or two days running with no answer, is only tested.
 - A real run exits with 0 or 1 only if it read the calendar after its last write, and found the bookings that it had planned for.
 
 Only tested:
 - That each write of a split or a join is the one that loses least heat, and that on a day that keeps warmth, sparing past heat comes first.
 - The services' JSON, the addresses, the slot numbers and `If-Match`.
+- That a held-up run undoes nothing of a later run's. For days after tomorrow, that relies on the run starting over before they begin.
 - Recovery from errors, lost replies, late writes, kills and signals, a busy controller, two runs at once, and a caretaker who acts during an update. A fake controller checks the slot rules at every write.
 
 Checked at run time: after each write, the controller's reply has to show exactly that change.
@@ -127,7 +128,7 @@ Proved:
 - A shortened warm-up leaves nobody cold. After a finished update, a booking that has one and hasn't begun will find the room at its target, or is listed. That's for a room that follows the slots, and warms and cools at the rates that the day was planned with.
 - Canceling bookings shortens no other's warm-up, and takes none of their heat that's still to come, from one finished run to a later one. That's for the same hall, outdoor temperature and caretaker's periods, with no booking added to that room's day, and a clock that hasn't gone back.
 - No write books a past minute that wasn't booked when its plan was made. *Past* means before the minute in which that was, so a write that's held up can show heat for the minutes that it waited.
-- Past heat for a booking that isn't canceled, or for its full warm-up, stays in the slots until its period has ended, outside the caretaker's periods.
+- Past heat for a booking that the run has read from the calendar, or for its full warm-up, stays in the slots until its period has ended, outside the caretaker's periods.
 - From the present minute on, a gap is joined only when every slot is in use.
 
 Only tested:

@@ -37,6 +37,20 @@ pub fn Calendar.bookings(self, from: Moment, to: Moment) -> List<Booking> {
     last web.Client.get_json<Listing>(_, _) returned reply and result == reply.standing(from, to)
   }
 
+  @list(from, to)
+}
+
+// Returns `known`, with the bookings that start before `to` as the calendar has them now.
+pub fn Calendar.refreshed(self, known: [Booking], from: Moment, to: Moment) -> List<Booking> {
+  claim if succeeds {
+    last web.Client.get_json<Listing>(_, _) returned reply
+      and result == reply.standing(from, to) + known.filter(booking => booking.start >= to)
+  }
+
+  @list(from, to) + known.filter(booking => booking.start >= to)
+}
+
+fn Calendar.list(self, from: Moment, to: Moment) -> List<Booking> {
   @api.get_json<Listing>("/bookings?from={from}&to={to}").standing(from, to)
 }
 

@@ -20,7 +20,12 @@ import ./update { DayResult }
 import ./wall_clock { days_after }
 
 // The only call that changes anything is `Controller.write`, whose callers have to prove it safe.
-claim never uses network except [Calendar.bookings, Controller.read, Controller.write]
+claim never uses network except [
+  Calendar.bookings,
+  Calendar.refreshed,
+  Controller.read,
+  Controller.write,
+]
 
 // Programs a village hall's heating from its bookings.
 data Options {
@@ -171,6 +176,15 @@ fn follow_calendar(
       and result.0 == listed.filter(booking => not booking.has_ended(at))
   }
 
+  // A finished run saw no other bookings in between, so every day was planned from those.
+  claim if succeeds and not has_failure(result.1) {
+    options.dry_run
+      or (last update.program_days(_, plans, _, _, _) returned _
+        and last Calendar.bookings(_, _, _) returned listed
+        and plans.bookings == listed
+        and not plans.has_seen_change)
+  }
+
   // The calendar is read past the last day, by as long as any room takes to warm up.
   claim before Calendar.bookings(_, from, to) {
     any Clock.now() returned moment {
@@ -183,6 +197,7 @@ fn follow_calendar(
     }
   }
 
+  var is_in_doubt = false
   for pass in 0..max_passes {
     now = Clock.now()
     (today, _) = wall_clock.earliest_to_come(hall.zone(), now)
@@ -195,10 +210,11 @@ fn follow_calendar(
     }
 
     days = room_day.from_bookings(hall, bookings, options.outdoor, dates, now)
+    var plans = Planner { hall, outdoor: options.outdoor, calendar: diary, since, bookings }
     (results, was_signaled_late) = sockets.receive_signals([:int, :term, :hup], signals => {
       made = update.program_days(
         heating,
-        Planner { hall, outdoor: options.outdoor, bookings },
+        edit plans,
         days,
         is_dry_run: options.dry_run,
         should_stop: () => signals.next(wait: 0s) is not none,
@@ -215,7 +231,13 @@ fn follow_calendar(
       fail unread_calendar(e, is_first_read: false)
     }
 
-    if latest == bookings { return (to_report, results) }
+    if latest == bookings and not plans.has_seen_change {
+      if is_in_doubt { break }
+      return (to_report, results)
+    }
+
+    // Old bookings went unchecked, and may have cost past heat, which starting over can't put back.
+    if plans.has_missed_read { is_in_doubt = true }
     if was_signaled_late { break }
   }
 

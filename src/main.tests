@@ -1352,6 +1352,73 @@ test "a run that's held up keeps the past heat of a booking that was made meanwh
   })
 }
 
+test "a run that's held up twice keeps a new booking's heat that begins at midnight" {
+  with_hall(() => {
+    close_on([])
+    wait(utc("2027-03-01 23:59") + 50s - Clock.now())
+    held_up = start_held_up(:slow_read, seconds: 5)
+    Peers.set_bookings([tomorrow("Market", "05:00-06:00")])
+    expect run_command(plan_eight_days).exit_code == 0
+
+    set_peer("controller", :slow(9s))
+    expect finish(held_up).exit_code == 0
+    expect booked_tomorrow() == ["00:00-06:00"] and Peers.writes == 1
+  })
+}
+
+test "a booking that comes and goes during a run is left with no heat" {
+  with_hall(() => {
+    close_on([])
+    Peers.set_bookings([evening_choir()])
+    held_up = start_held_up(:slow_read, seconds: 5)
+    Peers.set_bookings([yoga(), evening_choir()])
+    set_peer_behavior("controller", Behavior {
+      path: "/rooms/Main/days/2027-03-03",
+      response: :slow(5s),
+    })
+
+    wait(6s)
+    expect booked_tomorrow() == ["04:00-10:00", "13:00-21:00"]
+
+    Peers.set_bookings([evening_choir()])
+    expect finish(held_up).exit_code == 0 and booked_tomorrow() == ["13:00-21:00"]
+  })
+}
+
+test "a run that can't check its bookings goes on, and succeeds only if they haven't changed" {
+  with_hall(() => {
+    close_on([])
+    Peers.set_bookings([evening_choir()])
+    held_up = start_held_up(:slow_read, seconds: 5)
+    set_peer("calendar", :status(404))
+    set_peer_behavior("controller", Behavior {
+      path: "/rooms/Main/days/2027-03-03",
+      response: :slow(5s),
+    })
+
+    wait(6s)
+    expect booked_tomorrow() == ["13:00-21:00"]
+
+    set_peer("calendar", :ok)
+    has_changed = each(false, true)
+    if has_changed { Peers.set_bookings([yoga()]) }
+    expect finish(held_up).exit_code == if has_changed { 3 } else { 0 }
+    expect booked_tomorrow() == if has_changed { ["04:00-10:00"] } else { ["13:00-21:00"] }
+  })
+}
+
+test "the calendar is read again only for a write to today or tomorrow" {
+  with_hall(() => {
+    close_on([])
+    Peers.set_bookings(List.filled_by(8, ahead => booking("Art", "18:00-19:00", days_ahead: ahead)))
+    for reads in [4, 2] {
+      since = checkpoint()
+      expect run_command(plan_eight_days).exit_code == 0
+      expect since.outgoing_calls("GET /bookings").size == reads
+    }
+  })
+}
+
 fn tuesday_and_wednesday() -> List<List<Text>> {
   [Peers.slots(main_tomorrow), Peers.slots("Main 2027-03-03")]
 }
@@ -1601,19 +1668,21 @@ test "however runs overlap, the slots end up following the latest calendar" (
 
 test "a run doesn't succeed unless it has seen that its bookings are still the latest" {
   with_hall(() => {
-    Peers.set_bookings([booking("Yoga", "11:00-12:00", room: "Annex")])
+    // Today's attempts read the calendar for themselves, so they would keep up with more changes.
+    (trouble, days_ahead) =
+      each(("outage", 0), ("signal", 0), ("outage", 2), ("signal", 2), ("more changes", 2))
+    Peers.set_bookings([booking("Yoga", "11:00-12:00", "Annex", days_ahead)])
     Peers.refuse_writes([1, 1, 1], retry_after_seconds: 30)
-    process = start_command("hall.json --outdoor 12 --days 1")
+    process = start_command("hall.json --outdoor 12 --days {days_ahead + 1}")
     wait(10s)
 
-    Peers.set_bookings([booking("Yoga", "13:00-14:00", room: "Annex")])
-    trouble = each("outage", "signal", "more changes")
+    Peers.set_bookings([booking("Yoga", "13:00-14:00", "Annex", days_ahead)])
     match trouble {
       "outage" => set_peer("calendar", :down)
       "signal" => process.signal(:term)
       else => for times in ["15:00-16:00", "17:00-18:00"] {
         wait(30s)
-        Peers.set_bookings([booking("Yoga", times, room: "Annex")])
+        Peers.set_bookings([booking("Yoga", times, "Annex", days_ahead)])
       }
     }
 

@@ -1,14 +1,57 @@
 // Keeps a day's plan up to date. A run can be held up for minutes, and would then undo a later
 // run's work if it went by what it knew when it began.
 import time { Date }
-import ./calendar { Booking }
+import ./calendar { Booking, Calendar }
 import ./hall { Celsius, Hall }
 import ./room_day { RoomDay }
 import ./wall_clock { days_after }
 
-pub data Planner { hall: Hall, outdoor: Celsius, bookings: List<Booking> }
+// `bookings` are the calendar's from `since` on, as they were last read.
+pub data Planner {
+  hall: Hall,
+  outdoor: Celsius,
+  calendar: read Calendar,
+  since: Moment,
+  bookings: List<Booking>,
+  has_seen_change: Bool = false,
+  has_missed_read: Bool = false,
+}
 
-// Returns the day as a run that began now would plan it, or none if it's over.
+// Whether it's today or tomorrow. Old bookings can do a later day no lasting harm, since the run
+// starts over before that day begins. But heat that's in the past by then can't be put back.
+pub fn Planner.is_near(self, day: RoomDay) -> Bool {
+  claim last Clock.now() returned now
+    and wall_clock.earliest_to_come(@hall.zone(), now) is (today, _)
+    and result == (day.date.day_number() <= today.day_number() + 1)
+
+  (today, _) = wall_clock.earliest_to_come(@hall.zone(), Clock.now())
+  day.date <= days_after(today, 1)
+}
+
+// Reads the bookings that can reach this day again. A calendar that fails mustn't leave the day
+// cold or hold up the others, so the run then goes on with the bookings that it has.
+pub fn Planner.refresh(edit self, day: RoomDay) {
+  claim (@hall, @outdoor, @since) == (old @hall, old @outdoor, old @since)
+  claim @has_seen_change == (old @has_seen_change or @bookings != old @bookings)
+  claim @has_missed_read
+    or (last Calendar.refreshed(_, _, from, to) returned latest
+      and latest == @bookings
+      and from == @since
+      and to == @reach(day.date))
+  claim if old @has_missed_read { @has_missed_read }
+
+  if @has_missed_read { return }
+  latest = @calendar.refreshed(@bookings, @since, @reach(day.date)) catch _ {
+    @has_missed_read = true
+    return
+  }
+
+  if latest != @bookings { @has_seen_change = true }
+  @bookings = latest
+}
+
+// Returns the day as a run that began now would plan it, or none if it's over. A day that isn't
+// near is returned as it is.
 pub fn Planner.current(self, day: RoomDay) -> RoomDay? {
   claim last Clock.now() returned now
     and wall_clock.earliest_to_come(@hall.zone(), now) is (today, _)
@@ -16,7 +59,8 @@ pub fn Planner.current(self, day: RoomDay) -> RoomDay? {
       none => day.date < today
       some(made) => made.room == day.room
         and made.date == day.date
-        and ((day.date > today and made == day) or (day.date >= today and @gives(made, now)))
+        and ((day.date > days_after(today, 1) and made == day)
+          or (day.date >= today and @gives(made, now)))
     }
 
   claim if result is some(made) and made != day {
@@ -26,17 +70,19 @@ pub fn Planner.current(self, day: RoomDay) -> RoomDay? {
   now = Clock.now()
   (today, _) = wall_clock.earliest_to_come(@hall.zone(), now)
   if day.date < today { return none }
-  if day.date > today { return day }  // The time makes no difference to it yet.
-  until = horizon(@hall, @outdoor, days_after(day.date, 1))
+  if day.date > days_after(today, 1) { return day }
+  until = @reach(day.date)
   day.remade(@hall, @bookings.filter(booking => booking.start < until), @outdoor, now)
 }
 
 // It's one of the days that `from_bookings` makes from all the bookings that can reach its date.
 spec fn Planner.gives(self, day: RoomDay, now: Moment) -> Bool {
-  until = horizon(@hall, @outdoor, days_after(day.date, 1))
+  until = @reach(day.date)
   near = @bookings.filter(booking => booking.start < until)
   if room_day.from_bookings(@hall, near, @outdoor, [day.date], now) returns days { days.has(day) }
 }
+
+fn Planner.reach(self, date: Date) -> Moment { horizon(@hall, @outdoor, days_after(date, 1)) }
 
 // A booking that starts before this may need heat before `date`, for its warm-up.
 pub fn horizon(hall: Hall, outdoor: Celsius, date: Date) -> Moment {

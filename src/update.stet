@@ -30,12 +30,14 @@ const max_silent_days = 2
 // `should_stop` is only asked between days, since a half-written day may be missing some heat.
 pub fn program_days(
   controller: Controller,
-  planner: Planner,
+  edit planner: Planner,
   days: [RoomDay],
   is_dry_run: Bool,
   should_stop: fn() -> Bool,
 ) -> List<DayResult> {
   proved require every day in days { day.is_closed == planner.hall.closed_dates.has(day.date) }
+
+  claim planner.has_seen_change or planner.bookings == (old planner).bookings
 
   // **Every day has a result,** whatever fails.
   claim result.size == days.size
@@ -55,7 +57,7 @@ pub fn program_days(
 
   // Heat is booked only on the date of an open day.
   claim before Controller.write(_, seen, write) {
-    write.slot is :empty or not planner.hall.closed_dates.has(seen.date)
+    write.slot is :empty or not (old planner).hall.closed_dates.has(seen.date)
   }
 
   // **No room goes cold for another's failure.**
@@ -75,7 +77,7 @@ pub fn program_days(
       DayResult { day, outcome: unanswered }
     } else {
       silent_days_by_room[day.room] = 0
-      program_with_retries(controller, planner, day, is_dry_run) catch e {
+      program_with_retries(controller, edit planner, day, is_dry_run) catch e {
         if got_no_answer(e) { silent_days_by_room[day.room] = silent_days + 1 }
         DayResult { day, outcome: :failed(e.operator_message()) }
       }
@@ -116,7 +118,7 @@ spec fn was_programmed(day: RoomDay, timetable: Timetable) -> Bool {
 // or been refused because the caretaker had just changed the day.
 fn program_with_retries(
   controller: Controller,
-  planner: Planner,
+  edit planner: Planner,
   day: RoomDay,
   is_dry_run: Bool,
 ) -> DayResult {
@@ -129,7 +131,7 @@ fn program_with_retries(
   loop {
     {
       if is_dry_run { return preview_day(controller, day) }
-      return program_day(controller, planner, day, edit retries)
+      return program_day(controller, edit planner, day, edit retries)
     } catch e {
       if not retries.wait_after(e) { fail e }
     }
@@ -159,7 +161,7 @@ fn preview_day(controller: Controller, day: RoomDay) -> DayResult {
 // another writes after that, the controller refuses this one.
 fn program_day(
   controller: Controller,
-  planner: Planner,
+  edit planner: Planner,
   day: RoomDay,
   edit retries: Retries,
 ) -> DayResult {
@@ -169,6 +171,14 @@ fn program_day(
     last Planner.current(_, _) returned some(made)
       and made == planned
       and (after Controller.read(_, _, _) returned _ { Planner.current called })
+  }
+
+  // **And by bookings that are no older either,** if it writes to today or tomorrow.
+  claim before rewrite_day(_, given, planned, _) {
+    last Planner.is_near(_, _) returned false
+      or not needs_write(planned, given.timetable)
+      or ((after Controller.read(_, _, _) returned _ { Planner.refresh(_, day) called })
+        and (after Planner.refresh(_, _) returned _ { Planner.current called }))
   }
 
   // The result is what the controller last showed of this very room and date.
@@ -182,7 +192,9 @@ fn program_day(
 
   claim before Controller.write(_, latest, next) {
     latest.date == day.date
-      and (next.slot is :empty or not day.is_closed or not planner.hall.closed_dates.has(day.date))
+      and (next.slot is :empty
+        or not day.is_closed
+        or not (old planner).hall.closed_dates.has(day.date))
   }
 
   over = DayResult { day, outcome: :over }
@@ -192,6 +204,11 @@ fn program_day(
   loop {
     invariant seen.date == day.date
     invariant planned == day or planned.is_closed == planner.hall.closed_dates.has(day.date)
+
+    if planner.is_near(day) and needs_write(planned, seen.timetable) {
+      planner.refresh(day)
+      planned = planner.current(day) else return over
+    }
 
     seen = rewrite_day(controller, seen, planned, edit retries)
 
@@ -203,6 +220,10 @@ fn program_day(
 
     planned = latest
   }
+}
+
+fn needs_write(day: RoomDay, timetable: Timetable) -> Bool {
+  rewrite.next_write(timetable, day.wanted(timetable), day.record_end(timetable)) is not none
 }
 
 spec fn is_last_shown(seen: Snapshot) -> Bool {
