@@ -1224,6 +1224,38 @@ test "closed days lose all their heat, open ones only that of bookings that won'
   })
 }
 
+// ## The caretaker's periods
+
+test "a booking with the heat switched off is listed, even under an override that's on" {
+  with_hall(() => {
+    (off, hours, cold) = each(
+      ("override_off 08:00-12:00", "4h 00m", "08:00-10:00: the caretaker's override"),
+      ("frost 00:00-05:00", "5h 00m", "04:00-05:00: a frost period"),
+    )
+    close_on([], cooling: each(none, 1))
+    Peers.set_slots(["override_on 00:00-24:00", off, "empty", "empty"], main_tomorrow)
+    Peers.set_bookings([yoga()])
+    expect summary(run_command(plan_eight_days))
+      == Summary { booked: [], hours: ["Yoga {hours}"], cold: ["yoga {cold}"], exit_code: 1 }
+    expect Peers.writes == 0
+  })
+}
+
+test "warm-up that was lost to a frost period stays listed once an override has begun" {
+  with_hall(() => {
+    close_on([], cooling: each(none, 1))
+    Peers.set_slots(["frost 00:00-08:00", "override_on 08:00-12:00", "empty"], main_tomorrow)
+    Peers.set_bookings([yoga()])
+    wait_until_tomorrow("08:06")
+    expect summary(run_command(plan_eight_days)) == Summary {
+      booked: [],
+      hours: ["Yoga 1h 54m"],
+      cold: ["yoga 04:00-08:00: a frost period"],
+      exit_code: 1,
+    }
+  })
+}
+
 // ## Runs that are held up
 
 const plan_eight_days = "hall.json --outdoor 3 --days 8"
