@@ -39,6 +39,11 @@ pub fn uncovered(hall: Hall, bookings: [Booking], results: [DayResult]) -> List<
     if result.size == 0 and each.outcome is :programmed(_) { is_fully_heated(each) }
   }
 
+  // **No minute with the heat off passes as heated,** whatever else the slots hold.
+  claim every each in results {
+    every demand in each.day.demands { lists_time_off(result, each, demand) }
+  }
+
   // There are no false alarms.
   claim every entry in result { is_justified(entry, hall, results) }
 
@@ -150,14 +155,28 @@ spec fn accounts_for(found: [Uncovered], each: DayResult, demand: Demand) -> Boo
       found.has(Uncovered { booking: demand.booking, problem: :unconfirmed(each.day.date) })
     :programmed(timetable) => every minute in counts_from(demand, each.day.now)..minutes_per_day {
       if demand.period.has(minute) and not timetable.heats(minute) {
-        any entry in found {
-          entry.booking == demand.booking
-            and entry.problem is :cold(date, cold)
-            and date == each.day.date
-            and cold.period.has(minute)
-        }
+        is_listed(found, demand.booking, each.day.date, minute)
       }
     }
+  }
+}
+
+// Until a booking begins, that goes for the past minutes of its warm-up too.
+spec fn lists_time_off(found: [Uncovered], each: DayResult, demand: Demand) -> Bool {
+  :programmed(timetable) = each.outcome else return true
+  every minute in demand.period.start..demand.period.end {
+    if timetable.is_off_at(minute) and (minute >= each.day.now or not demand.has_begun) {
+      is_listed(found, demand.booking, each.day.date, minute)
+    }
+  }
+}
+
+spec fn is_listed(found: [Uncovered], booking: Booking, on: Date, minute: Int) -> Bool {
+  any entry in found {
+    entry.booking == booking
+      and entry.problem is :cold(date, cold)
+      and date == on
+      and cold.period.has(minute)
   }
 }
 
@@ -187,7 +206,8 @@ spec fn shows(each: DayResult, entry: Uncovered) -> Bool {
 pub spec fn is_fully_heated(each: DayResult) -> Bool {
   each.outcome is :programmed(timetable) and every demand in each.day.demands {
     every minute in max(demand.period.start, each.day.now)..demand.period.end {
-      timetable.is_booked_at(minute) or timetable.is_switched_on_at(minute)
+      (timetable.is_booked_at(minute) or timetable.is_switched_on_at(minute))
+        and not timetable.is_off_at(minute)
     }
   }
 }

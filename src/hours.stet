@@ -75,6 +75,7 @@ fn share_day(day: RoomDay, timetable: Timetable) -> (List<Int>, Int) {
 }
 
 // The total is all of the booked heat to come, and as much of the overrides as warms a booking.
+// **No minute with the heat off is counted,** whatever else the slots hold.
 pub proof fn the_total_is_the_heat_given(results: [DayResult]) {
   claim add_up(results).total_minutes() == results.sum(each => given_minutes(each))
 
@@ -87,6 +88,7 @@ spec fn given_minutes(each: DayResult) -> Int {
   :programmed(timetable) = each.outcome else return 0
   range_list(0, minutes_per_day).count(minute => {
     minute >= each.day.now
+      and not timetable.is_off_at(minute)
       and (timetable.is_booked_at(minute)
         or (timetable.is_switched_on_at(minute) and asks_for(each.day, minute)))
   })
@@ -94,12 +96,16 @@ spec fn given_minutes(each: DayResult) -> Int {
 
 spec fn is_hired(day: RoomDay, timetable: Timetable, minute: Int) -> Bool {
   minute >= day.now
+    and not timetable.is_off_at(minute)
     and asks_for(day, minute)
     and (timetable.is_booked_at(minute) or timetable.is_switched_on_at(minute))
 }
 
 spec fn is_joined(day: RoomDay, timetable: Timetable, minute: Int) -> Bool {
-  minute >= day.now and timetable.is_booked_at(minute) and not asks_for(day, minute)
+  minute >= day.now
+    and not timetable.is_off_at(minute)
+    and timetable.is_booked_at(minute)
+    and not asks_for(day, minute)
 }
 
 // The minute is heated, and this is the first demand that asks for it.
