@@ -19,6 +19,7 @@
 12. The command never books heat on a closed day.
 13. A hall with no closed dates is programmed and reported as if there were no such setting.
 14. With the same hall and temperature, a held-up run that exits with 0 or 1 has undone nothing of a later run's that a fresh run would keep.
+15. No minute in a frost period or an override that's off ever counts as heat for a booking, whatever overlaps it.
 
 ## Other rules
 - The caretaker's periods cut a room's day into stretches, and each stretch that needs heat takes a slot. The day is *short* if more of them need heat, for bookings and their whole warm-ups, than it has slots for bookings.
@@ -30,7 +31,7 @@
 - An override that's on counts as heat for a booking. A frost period or an override that's off doesn't, and the booking is heated around it and reported.
 - Every `booked` slot on the days being programmed belongs to this program, and is emptied if no booking asks for it and it holds no past heat that's kept.
 - A booking that has ended isn't reported, and gives up its slot unless the day keeps warmth. Hours are a forecast from now on, and aren't a bill, so a booking that's under way has only what's left of its heat.
-- No new heat is asked for in the past. A warm-up that started late is reported until its booking begins, looking back no further than midnight or the start of the caretaker's latest period. That holds for a full one even on a day that keeps warmth, but a shortened one is judged from its start, for rule 10.
+- No new heat is asked for in the past. A warm-up that started late is reported until its booking begins, looking back no further than midnight or the start of the caretaker's latest period. Its minutes in today's frost periods and overrides that are off are listed however early they were. That holds for a full one even on a day that keeps warmth, but a shortened one is judged from its start, for rule 10.
 - A hirer's hours are the heated minutes of their bookings and warm-ups, counted for each room. A minute that several bookings ask for goes to the one that starts first, and then to the lower id. Joined gaps are listed apart, and go to no hirer.
 - Warm-ups are measured in real time, but hours are counted on the controller's clock, so heat that runs through a clock change can be counted up to an hour out. A booking's own time runs from the earliest reading that the clock shows during it to the latest.
 - Rooms and hirers are matched without regard to case or outer spaces.
@@ -56,7 +57,7 @@
 ### Days that keep warmth
 A day *keeps warmth* if it isn't closed, its room has a cooling rate, the clocks don't change on it, and it has a slot for bookings for each of its stretches, whether or not they need heat.
 
-- A booking *leaves the room warm* if the warm-up that it gets begins that day, and every minute that day of both is heated. No minute in a frost period or an override that's off is heated, even if another slot overlaps it. Any other minute to come is, and a past one is if a booked slot or an override that's on shows it.
+- A booking *leaves the room warm* if the warm-up that it gets begins that day, and every minute that day of both is heated. Outside frost periods and overrides that are off, any minute to come is, and a past one is if a booked slot or an override that's on shows it.
 - A booking's warm-up is shortened by the latest end among those that start in an earlier minute and leave the room warm, ended or not. It's the full one if there are none, or if the shortened one would overlap a frost period or an override that's off. Other heat shortens nothing.
 - A colder `--outdoor` later in the day lengthens the first booking's full warm-up into minutes that weren't heated, so that booking no longer leaves the room warm. The next gets its full warm-up, and may be listed as too late.
 - Joining, the hours and the uncovered list go by the warm-up that a booking gets.

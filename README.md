@@ -30,7 +30,9 @@ Only slots that need to change are written, so it can be run as often as you lik
 | 2 | An option, a setting or the hall's file is wrong. Nothing was changed. |
 | 3 | A service failed, the calendar kept changing, the run was interrupted, or the report was lost. **Run it again,** since a half-written day may be missing some heat. |
 
-**A last-minute booking during an override can get a short warm-up and exit code 0.** The slots don't show what happened before midnight, or before the caretaker's latest period began, so that time is taken as heated when a late warm-up is judged. A shortened warm-up is judged from its start.
+**A last-minute booking during an override can get a short warm-up and exit code 0.** The slots don't show what happened before midnight, or before the caretaker's latest period began, so that time is taken as heated when a late warm-up is judged, apart from today's frost periods and overrides that are off. A shortened warm-up is judged from its start.
+
+**No minute in a frost period or an override that's off counts as heated,** in the list or the hours, even if an override that's on overlaps it. The slots can't say which period wins, so this can warn needlessly, on a controller that lets the override that's on win.
 
 ## Days when the hall is closed
 
@@ -151,15 +153,16 @@ Only tested:
 - That a hall with no closed dates is programmed and reported just as it was before the setting existed.
 
 ### The report
-Here a booking that lies wholly on closed days counts only if it has an unknown room or no duration. A minute counts as heated if a booked slot or an override that's on covers it, even if a frost period or an override that's off does too.
+Here a booking that lies wholly on closed days counts only if it has an unknown room or no duration. A minute counts as heated if a booked slot or an override that's on covers it, and no frost period or override that's off does.
 
 **The step that hands each day's bookings to the report is only tested.** What's proved of the report, here and above, supposes that it passes on every booking, with its planned warm-up and the day's slots.
 
 Proved:
 - Every day has a result, whatever the controller does. One that ends during the run is left out of all that follows. In a real run, a day counts as programmed only if its update finished, and it's judged by the slots that the controller last showed.
 - The list of uncovered bookings has every minute still to come that a booking asks for and the slots don't heat, every booking on a day that failed, and every booking with an unknown room or no duration, apart from those that have ended. It lists a minute as cold only if the slots now show no heat then, which for a past minute may not be what happened.
+- Until a booking begins, the list also has every minute of its warm-up that day, past or not, that's in a frost period or an override that's off.
 - A run exits with 0 only if no day failed and that list is empty, so that all that's still to come of every booking on those days is heated, or in a dry run would be. It exits with 1 only if no day failed and the list isn't empty, and with 2 only if it has written nothing.
-- Each minute of booked heat that's still to come on a programmed day is counted exactly once: for the first booking that asks for it, or else as a joined gap. An override that's on is counted only where a booking asks for it.
+- Each minute of booked heat that's still to come on a programmed day is counted exactly once: for the first booking that asks for it, or else as a joined gap. An override that's on is counted only where a booking asks for it, and no minute with the heat off is counted.
 
 Only tested:
 - Reporting a warm-up that started late, and the cause that's given for each cold spell.

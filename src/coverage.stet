@@ -55,6 +55,10 @@ pub fn uncovered(hall: Hall, bookings: [Booking], results: [DayResult]) -> List<
       every demand in each.day.demands { accounts_for(found, each, demand) }
     }
 
+    invariant every each in results[..at] {
+      every demand in each.day.demands { lists_time_off(found, each, demand) }
+    }
+
     found.append(uncovered_on(next))
   }
 
@@ -64,6 +68,7 @@ pub fn uncovered(hall: Hall, bookings: [Booking], results: [DayResult]) -> List<
 
 fn uncovered_on(each: DayResult) -> List<Uncovered> {
   claim every demand in each.day.demands { accounts_for(result, each, demand) }
+  claim every demand in each.day.demands { lists_time_off(result, each, demand) }
   claim every entry in result { shows(each, entry) }
 
   DayResult { day, outcome } = each
@@ -90,6 +95,10 @@ fn cold_spells(demand: Demand, timetable: Timetable, day: RoomDay) -> List<Cold>
     lists(result, minute) == (demand.period.has(minute) and not timetable.heats(minute))
   }
 
+  claim every minute in demand.period.start..demand.period.end {
+    if timetable.is_off_at(minute) and not demand.has_begun { lists(result, minute) }
+  }
+
   // A minute that's over isn't listed without cause either.
   claim every cold in result {
     every minute in cold.period.start..cold.period.end {
@@ -97,16 +106,17 @@ fn cold_spells(demand: Demand, timetable: Timetable, day: RoomDay) -> List<Cold>
     }
   }
 
-  // A late warm-up matters until the booking begins. Slots that are over get reused, so nothing is
-  // known about the time before the last protected period. But a shortened warm-up gets no benefit
-  // of the doubt, since its day keeps past heat in the slots.
+  // A late warm-up matters until the booking begins. Slots that are over get reused, so all that's
+  // known of the time before the last protected period is when the heat was off. But a shortened
+  // warm-up gets no benefit of the doubt, since its day keeps past heat in the slots.
   known_from = if demand.is_shortened { 0 } else { timetable.last_interruption(day.now) }
-  judged_from = if demand.has_begun { day.now } else { known_from }
+  judged_from = if demand.has_begun { day.now } else { 0 }
   judged =
     period.within_day(max(demand.period.start, judged_from), demand.period.end) else return []
   var spells = List<Cold>()
   for minute in judged.start..judged.end {
-    if not timetable.heats(minute) {
+    is_known = minute >= known_from or timetable.is_off_within(minute, minute + 1)
+    if is_known and not timetable.heats(minute) {
       add_minute(edit spells, minute, cause_at(minute, timetable, day))
     }
   }

@@ -9,15 +9,11 @@ pub spec fn Warmth.chill_at(self, coldest: Int, minute: Minute) -> Int {
 
   if minute == 0 { return coldest }
   before = @chill_at(coldest, minute - 1)
-  if @is_on(minute - 1) {
+  if @timetable.heats(minute - 1) {
     max(before - @rates.heating.units, 0)
   } else {
     min(before + @rates.cooling.units, coldest)
   }
-}
-
-spec fn Warmth.is_on(self, minute: Minute) -> Bool {
-  @timetable.heats(minute) and not @timetable.is_off_at(minute)
 }
 
 // An update has finished, a full warm-up is enough, and each booking ends after it starts.
@@ -101,7 +97,7 @@ proof fn a_warm_booking_stays_at_target(
 proof fn rewarming_wins_back_the_loss(warmth: Warmth, coldest: Int, demand: Demand, own: Period) {
   require coldest >= 0, warmth.is_warm_to_the_end(coldest, own.start), demand.own_time == own
   require warmth.start_of(demand) > demand.period.start
-  require every minute in warmth.start_of(demand)..own.start { warmth.is_on(minute) }
+  require every minute in warmth.start_of(demand)..own.start { warmth.timetable.heats(minute) }
   claim warmth.chill_at(coldest, own.start) == 0
 
   some(left_at) = warmth.warm_end_at(own.start) else return
@@ -112,7 +108,7 @@ proof fn rewarming_wins_back_the_loss(warmth: Warmth, coldest: Int, demand: Dema
 }
 
 proof fn heat_warms(warmth: Warmth, coldest: Int, start: Minute, end: Minute) {
-  require coldest >= 0, start <= end, every minute in start..end { warmth.is_on(minute) }
+  require coldest >= 0, start <= end, every minute in start..end { warmth.timetable.heats(minute) }
   claim warmth.chill_at(coldest, end)
     <= max(warmth.chill_at(coldest, start) - (end - start) * warmth.rates.heating.units, 0)
 

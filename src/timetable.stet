@@ -88,11 +88,15 @@ pub fn Timetable.capacity(self) -> Size {
   @slots.count(slot => not slot.is_protected())
 }
 
-// A frost period keeps the pipes from freezing, but doesn't make the room fit to use.
+// A frost period keeps the pipes from freezing, but doesn't make the room fit to use. The slots
+// can't say which of two overlapping periods wins, so the one that has the heat off is taken to.
 pub fn Timetable.heats(self, minute: Int) -> Bool {
-  claim result == (@is_booked_at(minute) or @is_switched_on_at(minute))
+  claim result == ((@is_booked_at(minute) or @is_switched_on_at(minute)) and not @is_off_at(minute))
 
   @slots.any(slot => slot is :booked(period) | :override_on(period) and period.has(minute))
+    and not @slots.any(
+      slot => slot is :frost(period) | :override_off(period) and period.has(minute)
+    )
 }
 
 pub spec fn Timetable.is_booked_at(self, minute: Int) -> Bool {

@@ -102,7 +102,8 @@ pub fn WarmDay.chill_at(self, end: Int, rise: Int) -> Int {
 }
 
 fn WarmDay.shows_heat(self, minute: Int) -> Bool {
-  @slots.any(slot => slot is :booked(held) | :override_on(held) and held.has(minute))
+  not @is_off(minute)
+    and @slots.any(slot => slot is :booked(held) | :override_on(held) and held.has(minute))
 }
 
 fn WarmDay.is_off(self, minute: Int) -> Bool {
