@@ -4,13 +4,14 @@ import json
 import os
 import pathlib
 import sys
+import time
 
 sys.path.insert(0, str(pathlib.Path(__file__).resolve().parent.parent / "demo"))
-from services import booking, sample_bookings, serving
+from services import Handler, booking, sample_bookings, serving
 
 
 def heat(services, rooms, days, exit_code=0, closed_dates=None, **settings):
-    """Programs rooms that take 90 minutes to warm up, and returns the report's total."""
+    """Programs rooms that by default take 90 minutes to warm up, and returns the report's total."""
     room = {"target_celsius": 18, "degrees_per_hour": 10, **settings}
     described = [{"name": name, **room} for name in rooms]
     hall = {"time_zone": "UTC", "rooms": described}
@@ -39,6 +40,27 @@ def test_a_cancellation_frees_a_slot():
         services.bookings[3]["canceled"] = True
         assert heat(services, rooms, 7) == "10h 00m"
         assert booked_periods(services, "Main Hall") == ["06:30-09:00", "09:30-12:00", "13:30-16:00"]
+
+
+class HangsUp(Handler):
+    """Answers in HTTP/1.1 with no `Connection: close`, and closes the connection a little later."""
+    protocol_version = "HTTP/1.1"
+
+    def handle(self):
+        self.handle_one_request()
+        time.sleep(self.server.linger_ms / 1000)
+
+
+def test_a_controller_that_hangs_up_after_each_reply():
+    bookings = [booking(1, "Yoga", "Main", 2, 9, 10), booking(2, "Choir", "Main", 2, 18, 21)]
+    for linger_ms in (1, 20, 50):
+        with serving(bookings) as services:
+            services.RequestHandlerClass, services.linger_ms = HangsUp, linger_ms
+            services.day("Main", bookings[0]["start"][:10])["slots"] = [{"kind": "empty"}] * 3
+            for _ in range(2):
+                assert heat(services, ["Main"], 8, degrees_per_hour=3) == "14h 00m"
+                assert booked_periods(services, "Main") == ["04:00-10:00", "13:00-21:00"]
+                assert services.writes == 2
 
 
 def test_a_full_year():
@@ -102,6 +124,7 @@ def test_a_full_year_with_every_other_day_closed():
 
 
 test_a_cancellation_frees_a_slot()
+test_a_controller_that_hangs_up_after_each_reply()
 test_a_full_year()
 test_a_full_year_of_short_days()
 test_a_full_year_of_warm_rooms()
