@@ -100,7 +100,7 @@ Only tested:
 - That each write of a split or a join is the one that loses least heat, and that on a day that keeps warmth, sparing past heat comes first.
 - The services' JSON, the addresses, the slot numbers and `If-Match`.
 - That a held-up run undoes nothing of a later run's. For days after tomorrow, that relies on the run starting over before they begin.
-- Recovery from errors, lost replies, late writes, kills and signals, a busy controller, two runs at once, and a caretaker who acts during an update. A fake controller checks the slot rules at every write.
+- Recovery from errors, lost replies, late writes, kills and signals, a busy controller, one that hangs up after each reply, two runs at once, and a caretaker who acts during an update. A fake controller checks the slot rules at every write.
 
 Checked at run time: after each write, the controller's reply has to show exactly that change.
 

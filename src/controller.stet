@@ -45,7 +45,16 @@ pub fn Controller.write(self, seen: Snapshot, write: Write) -> Snapshot {
 
   version = "\"{seen.version}\""
   body = json.encode(slot_json(write.slot))
-  call = web.Request { method: "PUT", headers: [("if-match", version)], body: :json(body) }
+
+  // Some controllers hang up after each reply without saying so. A write that meets such a closed
+  // connection is only sent on a new one if it's marked as repeatable.
+  call = web.Request {
+    method: "PUT",
+    headers: [("if-match", version)],
+    body: :json(body),
+    effect: :repeatable,
+  }
+
   reply = @api.request("/rooms/{seen.room}/days/{seen.date}/slots/{write.index + 1}", call)
   written = reply.parse_json<DayJson>().snapshot(seen.room, seen.date)
 
