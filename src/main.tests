@@ -1127,6 +1127,73 @@ test "a booking that's partly on a closed day is heated on the open ones, and li
   })
 }
 
+fn in_march(hirer: Str, start: Str, end: Str) -> Booking {
+  Booking {
+    id: hirer.lower_ascii(),
+    room: "Main",
+    hirer,
+    start: utc("2027-03-{start}"),
+    end: utc("2027-03-{end}"),
+  }
+}
+
+// Lists the slots that are in use from the 1st to the 8th, each after its day of the month.
+fn march_slots() -> List<Text> {
+  List
+    .filled_by(8, ahead => ahead + 1)
+    .flat_map(day => Peers.slots("Main 2027-03-0{day}").map(held => "{day} {held}"))
+}
+
+test "a booking that starts on a closed day gets no warm-up the evening before" {
+  with_hall(() => {
+    close_on(["2027-03-07"], cooling: each(none, 1))
+    Peers.set_bookings([in_march("Scouts", "07 02:00", "08 12:00")])
+    expect summary(run_command("hall.json --outdoor 3 --days 6")) == nothing_to_report
+    expect Peers.writes == 0
+
+    expect summary(run_command(plan_eight_days)) == Summary {
+      booked: [],
+      hours: ["Scouts 12h 00m"],
+      cold: ["scouts 00:00-24:00 on Sun 7 Mar: the hall is closed"],
+      exit_code: 1,
+    }
+
+    expect march_slots() == ["8 booked 00:00-12:00"]
+  })
+}
+
+test "a warm-up that crosses a closed day begins after it" {
+  with_hall(() => {
+    room = Room { name: "Main", target_celsius: 18, degrees_per_hour: 0.5 }
+    closed_dates = ["2027-03-07"].map(text => helpers.date(text))
+    write_file("hall.json", json.encode(Hall { time_zone: "UTC", rooms: [room], closed_dates }))
+    Peers.set_bookings([in_march("Market", "08 03:00", "08 05:00")])
+    expect summary(run_command(plan_eight_days)) == Summary {
+      booked: [],
+      hours: ["Market 5h 00m"],
+      cold: ["market 00:00-24:00 on Sun 7 Mar: the hall is closed"],
+      exit_code: 1,
+    }
+
+    expect march_slots() == ["8 booked 00:00-05:00"]
+  })
+}
+
+test "a booking that starts before a closed day keeps its warm-up" {
+  with_hall(() => {
+    close_on(["2027-03-07"])
+    Peers.set_bookings([in_march("Party", "06 20:00", "07 01:00")])
+    expect summary(run_command(plan_eight_days)) == Summary {
+      booked: [],
+      hours: ["Party 9h 00m"],
+      cold: ["party 00:00-01:00 on Sun 7 Mar: the hall is closed"],
+      exit_code: 1,
+    }
+
+    expect march_slots() == ["6 booked 15:00-24:00"]
+  })
+}
+
 test "no booking leaves the room warm for another on a closed day" {
   bookings = [
     in_december("Party", "25 20:00", "26 01:00"),
