@@ -34,3 +34,21 @@ pub proof fn a_booking_on_closed_days_asks_for_nothing(
   )
   claim every demand in day.demands + day.ended { demand.booking != booking }
 }
+
+// **No warm-up comes before a closed day that cuts it off from its booking.** A booking that asks
+// anything of an earlier day has some of its own time before the closed one.
+pub proof fn no_warm_up_is_cut_off(
+  hall: Hall,
+  outdoor: Celsius,
+  run: Run,
+  day: RoomDay,
+  closed: Date,
+) {
+  require from_bookings(hall, run.bookings, outdoor, run.dates, run.now).has(day)
+  require hall.closed_dates.has(closed), day.date < closed
+  claim every demand in day.demands + day.ended {
+    demand.booking.start < demand.booking.end
+      and wall_clock.span(hall.zone(), demand.booking.start, demand.booking.end)
+        .starts_before(closed)
+  }
+}

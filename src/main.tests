@@ -1244,7 +1244,7 @@ test "closed dates that aren't a list of real dates are refused, and nothing is 
 type StartHour = Int where 24 <= it < 96
 type LongHours = Int where 1 <= it <= 48
 
-test "closed days lose all their heat, open ones only that of bookings that won't take place" (
+test "closed days lose all their heat, open ones only what a closed day makes useless" (
   drawn: [(StartHour, LongHours); 3],
   is_closed: [Bool; 6],
   cooling: DegreesPerHour?,
@@ -1260,7 +1260,10 @@ test "closed days lose all their heat, open ones only that of bookings that won'
 
       last_day = (first + count - 1) / 24
       if not is_closed[first / 24..last_day + 1].has(false) { continue }
-      taking_place.push(held)
+
+      // One that starts on a closed day has no warm-up before that day.
+      earliest = if is_closed[first / 24] { midnight + 24h * (first / 24) + 5h } else { start }
+      taking_place.push(Booking { ..held, start: max(start, earliest) })
       if is_closed[(first - 5) / 24..last_day + 1].has(true) { chilled.push(held) }
     }
 
@@ -1284,7 +1287,7 @@ test "closed days lose all their heat, open ones only that of bookings that won'
     }
 
     for held in bookings {
-      expect run.stdout.contains(held.hirer) == taking_place.has(held)
+      expect run.stdout.contains(held.hirer) == taking_place.any(each => each.id == held.id)
       is_listed = uncovered_lines(run).any(line => line.contains("({held.id}) no heat"))
       expect is_listed == chilled.has(held)
     }

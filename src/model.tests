@@ -30,7 +30,12 @@ fn ModelDay.is_short(self) -> Bool {
 
 fn ModelDay.asked_hours(self, booking: Booking) -> List<Int> {
   if @is_closed_at(@midnight) or not @takes_place(booking) { return [] }
-  @hours_in(booking.start - @warm_up, booking.end).filter(hour => hour >= @now)
+  @hours_in(booking.start - @warm_up, booking.end)
+    .filter(hour => hour >= @now and not @closes_between(@midnight + 1h * hour, booking.start))
+}
+
+fn ModelDay.closes_between(self, first: Moment, last: Moment) -> Bool {
+  @closed_dates.any(date => first < date.start_of_day() <= last)
 }
 
 fn ModelDay.takes_place(self, booking: Booking) -> Bool {

@@ -105,6 +105,7 @@ type FewSlots = Int where 0 <= it <= 3
 test "a day is planned from just the hours that the model keeps" (
   today: [Hours; 3],
   next_day: Hours,
+  runs_on: Bool,
   caretaker: [Hours; 3],
   warm_up: WarmUpHours,
   capacity: FewSlots,
@@ -113,10 +114,11 @@ test "a day is planned from just the hours that the model keeps" (
   closed_dates: List<Date> = each([], [date("2027-03-01")], [date("2027-03-02")])
   midnight = utc("2027-03-01 00:00")
   now = midnight + 1h * hour
-  bookings = (
-    today.map(times => booking("Class", "{times.period()}"))
-      + [booking("Vigil", "{next_day.period()}", days_ahead: 1)]
-  ).filter(held => held.end > now)
+  var vigil = booking("Vigil", "{next_day.period()}", days_ahead: 1)
+  if runs_on { vigil.end += 24h }
+  bookings = (today.map(times => booking("Class", "{times.period()}")) + [vigil]).filter(
+    held => held.end > now
+  )
   protected: List<Period> = caretaker.map(times => times.period())
   expected = ModelDay {
     midnight,

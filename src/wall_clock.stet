@@ -10,6 +10,8 @@ pub type Span { start: Int, end: Int }
 
 pub spec fn Span.has(self, minute: Int) -> Bool { @start <= minute < @end }
 
+pub spec fn Span.starts_before(self, date: Date) -> Bool { @start < reading_of(date, 0) }
+
 // What the clock shows at a moment.
 pub spec fn reading_at(hall_zone: Zone, moment: Moment) -> Int {
   (moment.micros() + hall_zone.offset_at(moment).seconds * 1_000_000).floor_div(60_000_000)
