@@ -1,15 +1,14 @@
 # Notes
 
 ## Open questions
-- **Should a booking that loses heat to a closed day be listed?** For now it is, by rule 5, so the run exits with 1. That's one that lies partly on a closed day, or an early one on the day after, whose warm-up would begin before midnight. Like any late warm-up, that lost time is no longer listed once midnight has passed.
-- **Should a booking that starts early on a closed day, and runs on into an open one, be warmed up the evening before?** For now it is, since it doesn't lie wholly on closed days, though that heat is wasted.
+- **If a warm-up would fall on two closed days, should both be listed?** For now only the later is, since the earlier comes before a closed day that cuts it off. So with Saturday and Sunday closed, a booking from 02:00 on Sunday until Monday is listed for Sunday alone.
 
 ## Rules that must always hold
 1. A day never uses more slots than the controller has.
 2. Slots never overlap, even partway through an update.
 3. Canceling one booking never removes another's heat, from one finished run to a later one. It can lengthen another's warm-up, and never shortens one. Warm-up that a booking has given up on a short day isn't its heat.
 4. The frost setting and the caretaker's overrides are always left in place, even on a closed day.
-5. Every booking is heated from the start of its warm-up to its end, or the report says that it isn't. A booking that lies wholly on closed days doesn't count, since it won't take place.
+5. Every booking is heated from the start of its warm-up to its end, or the report says that it isn't. A booking that lies wholly on closed days doesn't count, since it won't take place, and nor does warm-up that a closed day cuts off.
 6. An empty room is heated only to warm it up or to save a slot, and then across the shortest gaps.
 7. Partway through an update, only a period that's being split or joined loses planned heat. An update that's cut off there exits with 3, and lists that day's bookings.
 8. Each minute of booked heat that's still to come is counted exactly once, for a hirer or as a joined gap.
@@ -20,6 +19,7 @@
 13. A hall with no closed dates is programmed and reported as if there were no such setting.
 14. With the same hall and temperature, a held-up run that exits with 0 or 1 has undone nothing of a later run's that a fresh run would keep.
 15. No minute in a frost period or an override that's off ever counts as heat for a booking, whatever overlaps it.
+16. No warm-up is heated before a closed day that cuts it off from its booking.
 
 ## Other rules
 - The caretaker's periods cut a room's day into stretches, and each stretch that needs heat takes a slot. The day is *short* if more of them need heat, for bookings and their whole warm-ups, than it has slots for bookings.
@@ -50,7 +50,8 @@
 
 ### Closed days
 - A booking lies wholly on closed days if its own time does, whether or not those days are being programmed. Its warm-up doesn't count, and nor does a day that begins just as it ends.
-- Any other booking is heated as usual on open days. What it lacks on a closed day is listed with `the hall is closed`, even during a frost period or an override that's off.
+- A closed day *cuts off* all of a booking's warm-up that's before it, if the booking's own time starts on that day or later. That holds whether or not the closed day is being programmed.
+- Otherwise a booking is heated as usual on open days. What it lacks on a closed day is listed with `the hall is closed`, even during a frost period or an override that's off.
 - An override that's on still heats a closed day, and counts as heat for such a booking.
 - A closed day is named on the `Closed:` line even if it couldn't be cleared, which exits with 3.
 

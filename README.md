@@ -45,6 +45,7 @@ Each is a whole day on the hall's clock, for every room. They may come in any or
 - No heat is booked on a closed day, and a run that programs it clears what was booked, past or to come. The caretaker's periods stay, so frost protection and an override that's on still work.
 - A booking that lies wholly on closed days won't take place. It gets no warm-up, even on the day before, and isn't in the report, unless it has an unknown room or no duration.
 - **A booking that's partly on a closed day, or whose warm-up is, loses that heat.** It's listed with `the hall is closed`, and the run exits with 1. So a market at 03:00 on the day after is only warmed from midnight. Once that midnight has passed, the lost warm-up is no longer listed.
+- A booking gets no warm-up before a closed day on which it starts, or which its warm-up crosses, since the room would only cool again. That time isn't counted in the hours or listed.
 - If any of the days being programmed are closed, the report names them first, as in `Closed: Sat 25 Dec, Sun 26 Dec`.
 
 ## Rooms that keep their warmth
@@ -108,7 +109,7 @@ Checked at run time: after each write, the controller's reply has to show exactl
 Proved:
 - A full warm-up is the fewest minutes that reach the target at the room's rate.
 - The calendar is read past the last day by the longest warm-up. No booking that it lists in that time is dropped, unless it's canceled.
-- Every room is planned for every day that was asked for. On those days, a booking that hasn't ended, and isn't wholly on closed days, asks for each minute that the hall's clock shows from the start of its full warm-up to its end, across midnights and clock changes, and whatever the other bookings are. Only a day that keeps warmth shortens that.
+- Every room is planned for every day that was asked for. On those days, a booking that hasn't ended, and isn't wholly on closed days, asks for each minute that the hall's clock shows from the start of its full warm-up to its end, across midnights and clock changes, and whatever the other bookings are. Only a day that keeps warmth, or a closed day that cuts off some of the warm-up, shortens that.
 
 Proved of an open day that doesn't keep warmth:
 - If a day has more slots for bookings than the caretaker is using, a finished update heats all that's still to come of its bookings and warm-ups, outside the caretaker's periods.
@@ -146,10 +147,11 @@ Proved:
 - Every write to a date that the hall's file names as closed empties a slot, even in a run that fails. Only those dates are taken as closed. A run that began before a date was added can still book it.
 - A finished update leaves a closed day with no booked slot, and with the caretaker's periods as they were.
 - A booking whose own time lies wholly on closed days asks for no heat on any day. That its own time is no longer than from its start to its end is only tested.
+- A booking asks for no heat before a closed day, unless some of its own time is before that day too.
 
 Only tested:
 - Reading the dates, and the `Closed:` line.
-- That open days get the periods that they would if the bookings that won't take place were canceled.
+- That open days get the periods that they would if the bookings that won't take place were canceled, and the warm-up that's cut off were left out.
 - That a hall with no closed dates is programmed and reported just as it was before the setting existed.
 
 ### The report

@@ -140,8 +140,19 @@ fn for_room(
     span = heated_span(booking, room, hall_zone, outdoor) else continue
     own_span = wall_clock.span(hall_zone, booking.start, booking.end)
     if closed_days.has_all_of(own_span) { continue }  // It won't take place.
-    for edit day in days {
+    for done, edit day in days {
+      invariant every index, each in days { each.date == dates[index] }
+      invariant every index in 0..done {
+        is_made_from(days[index], bookings[..at + 1], room, hall_zone, closed, outdoor, now)
+      }
+
+      invariant every index in done..days.size {
+        is_made_from(days[index], bookings[..at], room, hall_zone, closed, outdoor, now)
+      }
+
+      proof one_more_booking(day, bookings, at, room, hall_zone, closed, outdoor, now)
       part = span.on(day.date) else continue
+      if closed_days.cuts_off(day.date, own_span) { continue }
       own_time = own_span.on(day.date)
       demand = Demand { booking, period: part, own_time, has_begun: booking.start <= now }
       if booking.has_ended(now) { day.ended.push(demand) } else { day.demands.push(demand) }
@@ -149,6 +160,32 @@ fn for_room(
   }
 
   days
+}
+
+// A day that takes in what the next booking asks is made from the bookings up to that one.
+proof fn one_more_booking(
+  day: RoomDay,
+  bookings: [Booking],
+  at: Size,
+  room: Room,
+  hall_zone: Zone,
+  closed: [Date],
+  outdoor: Celsius,
+  now: Moment,
+) {
+  require at < bookings.size,
+    is_made_from(day, bookings[..at], room, hall_zone, closed, outdoor, now)
+  claim every next: RoomDay {
+    if next == RoomDay { ..day, demands: next.demands, ended: next.ended }
+        and match demand_on(day.date, bookings[at], room, hall_zone, closed, outdoor, now) {
+          none => next == day
+          some(demand) if bookings[at].has_ended(now) =>
+            next.demands == day.demands and next.ended == day.ended + [demand]
+          some(demand) => next.demands == day.demands + [demand] and next.ended == day.ended
+        } {
+      is_made_from(next, bookings[..at + 1], room, hall_zone, closed, outdoor, now)
+    }
+  }
 }
 
 fn rates_on(date: Date, room: Room, hall_zone: Zone, outdoor: Celsius) -> Rates? {
@@ -203,12 +240,14 @@ pub spec fn demand_on(
   span = try heated_span(booking, room, hall_zone, outdoor)
   own_span = wall_clock.span(hall_zone, booking.start, booking.end)
   if closure.lies_wholly_on(own_span, closed) { return none }
+  if closure.is_cut_off(date, own_span, closed) { return none }
   own_time = own_span.on(date)
   Demand { booking, period: try span.on(date), own_time, has_begun: booking.start <= now }
 }
 
 // **A booking asks for all of its time,** from the start of its warm-up, on whichever day it falls.
-// From the booking's start, that's its own time. It has to have some moment on an open day.
+// From the booking's start, that's its own time. It has to have some moment on an open day, and
+// asks for no warm-up before a closed day that has begun by the time that it starts.
 pub proof fn a_booking_asks_for_every_moment(
   hall: Hall,
   outdoor: Celsius,
@@ -228,6 +267,12 @@ pub proof fn a_booking_asks_for_every_moment(
       and not closure.falls_on(wall_clock.reading_at(hall.zone(), open), hall.closed_dates)
   }
 
+  require booking.start <= moment
+    or (wall_clock.is_ordinary(booking.start) and every closed in hall.closed_dates {
+      closed <= day.date
+        or wall_clock.reading_at(hall.zone(), booking.start) < wall_clock.reading_of(closed, 0)
+    })
+
   require from_bookings(hall, run.bookings, outdoor, run.dates, run.now).has(day)
   require day.room == room.name, 0 <= minute < minutes_per_day
   require wall_clock.reading_of(day.date, minute) == wall_clock.reading_at(hall.zone(), moment)
@@ -238,6 +283,11 @@ pub proof fn a_booking_asks_for_every_moment(
   }
 
   prove not closure.lies_wholly_on(
+    wall_clock.span(hall.zone(), booking.start, booking.end),
+    hall.closed_dates,
+  )
+  prove not closure.is_cut_off(
+    day.date,
     wall_clock.span(hall.zone(), booking.start, booking.end),
     hall.closed_dates,
   )

@@ -68,6 +68,12 @@ pub fn Span.on(self, date: Date) -> Period? {
   period.within_day(@start - midnight, @end - midnight)
 }
 
+pub fn Span.first_day_number(self) -> Int {
+  claim every date: Date { @starts_before(date) == (result < date.day_number()) }
+
+  @start.floor_div(minutes_per_day)
+}
+
 // Returns the numbers of the first day that the span falls on, and of the day after its last.
 pub fn Span.day_numbers(self) -> (Int, Int) {
   claim every number: Int {
@@ -77,7 +83,7 @@ pub fn Span.day_numbers(self) -> (Int, Int) {
   }
 
   if @end <= @start { return (0, 0) }
-  (first, beyond) = (@start.floor_div(minutes_per_day), @end.ceil_div(minutes_per_day))
+  (first, beyond) = (@first_day_number(), @end.ceil_div(minutes_per_day))
 
   // Each of those days has the span's start, or else its midnight is in the span.
   prove every number in first..beyond { @has(max(@start, number * minutes_per_day)) }
