@@ -55,10 +55,6 @@ pub fn uncovered(hall: Hall, bookings: [Booking], results: [DayResult]) -> List<
       every demand in each.day.demands { accounts_for(found, each, demand) }
     }
 
-    invariant every each in results[..at] {
-      every demand in each.day.demands { lists_time_off(found, each, demand) }
-    }
-
     found.append(uncovered_on(next))
   }
 

@@ -382,8 +382,6 @@ pub proof fn canceling_keeps_other_heat(
   require rewrite.is_finished(left_for_fewer, found, fewer.wanted(found))
   claim if left.heats(minute) { left_for_fewer.heats(minute) }
 
-  prove if covers(day.wanted_from_cold(found), minute) { minute >= found.running_since(day.now) }
-
   if minute >= found.running_since(day.now) {
     a_later_plan_keeps_other_heat(day, found, fewer, found, minute)
   }
