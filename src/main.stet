@@ -210,7 +210,7 @@ fn follow_calendar(
     }
 
     days = room_day.from_bookings(hall, bookings, options.outdoor, dates, now)
-    var plans = Planner { hall, outdoor: options.outdoor, calendar: diary, since, bookings }
+    var plans = Planner(hall, options.outdoor, diary, since, bookings)
     (results, was_signaled_late) = sockets.receive_signals([:int, :term, :hup], signals => {
       made = update.program_days(
         heating,

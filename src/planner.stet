@@ -1,20 +1,41 @@
 // Keeps a day's plan up to date. A run can be held up for minutes, and would then undo a later
 // run's work if it went by what it knew when it began.
 import time { Date }
+import zone { Zone }
 import ./calendar { Booking, Calendar }
 import ./hall { Celsius, Hall }
 import ./room_day { RoomDay }
 import ./wall_clock { days_after }
 
 // `bookings` are the calendar's from `since` on, as they were last read.
-pub data Planner {
-  hall: Hall,
-  outdoor: Celsius,
+pub type Planner {
+  pub readonly hall: Hall,
+  zone: Zone,  // Loading it for each day would be slow.
+  pub readonly outdoor: Celsius,
   calendar: read Calendar,
   since: Moment,
-  bookings: List<Booking>,
-  has_seen_change: Bool = false,
-  has_missed_read: Bool = false,
+  pub readonly bookings: List<Booking>,
+  pub readonly has_seen_change: Bool = false,
+  pub readonly has_missed_read: Bool = false,
+}
+  claim identical(@zone, @hall.zone())
+
+pub fn Planner.new(
+  hall: Hall,
+  outdoor: Celsius,
+  calendar: Calendar,
+  since: Moment,
+  bookings: [Booking],
+) -> Planner {
+  Planner { hall, zone: hall.zone(), outdoor, calendar, since, bookings }
+}
+
+pub fn Planner.is_over(self, day: RoomDay) -> Bool {
+  claim last Clock.now() returned now
+    and wall_clock.earliest_to_come(@hall.zone(), now) is (today, _)
+    and result == (day.date < today)
+
+  day.date < @today(Clock.now())
 }
 
 // Whether it's today or tomorrow. Old bookings can do a later day no lasting harm, since the run
@@ -24,8 +45,7 @@ pub fn Planner.is_near(self, day: RoomDay) -> Bool {
     and wall_clock.earliest_to_come(@hall.zone(), now) is (today, _)
     and result == (day.date.day_number() <= today.day_number() + 1)
 
-  (today, _) = wall_clock.earliest_to_come(@hall.zone(), Clock.now())
-  day.date <= days_after(today, 1)
+  day.date <= days_after(@today(Clock.now()), 1)
 }
 
 // Reads the bookings that can reach this day again. A calendar that fails mustn't leave the day
@@ -68,7 +88,7 @@ pub fn Planner.current(self, day: RoomDay) -> RoomDay? {
   }
 
   now = Clock.now()
-  (today, _) = wall_clock.earliest_to_come(@hall.zone(), now)
+  today = @today(now)
   if day.date < today { return none }
   if day.date > days_after(today, 1) { return day }
   until = @reach(day.date)
@@ -81,6 +101,8 @@ spec fn Planner.gives(self, day: RoomDay, now: Moment) -> Bool {
   near = @bookings.filter(booking => booking.start < until)
   if room_day.from_bookings(@hall, near, @outdoor, [day.date], now) returns days { days.has(day) }
 }
+
+fn Planner.today(self, now: Moment) -> Date { wall_clock.earliest_to_come(@zone, now).0 }
 
 fn Planner.reach(self, date: Date) -> Moment { horizon(@hall, @outdoor, days_after(date, 1)) }
 

@@ -93,7 +93,7 @@ pub fn program_days(
 // day is over.
 spec fn is_result_for(day: RoomDay, each: DayResult) -> Bool {
   if each.outcome is :over {
-    any Planner.current(_, given) returned none { given == day }
+    Planner.is_over(_, day) returned true or Planner.current(_, day) returned none
   } else {
     each.day == day
       or any Planner.current(_, given) returned made { given == day and made == each.day }
@@ -198,27 +198,24 @@ fn program_day(
   }
 
   over = DayResult { day, outcome: :over }
-  if planner.current(day) is none { return over }
+  if planner.is_over(day) { return over }
   var seen = controller.read(day.room, day.date)
-  var planned = planner.current(day) else return over
   loop {
     invariant seen.date == day.date
-    invariant planned == day or planned.is_closed == planner.hall.closed_dates.has(day.date)
 
-    if planner.is_near(day) and needs_write(planned, seen.timetable) {
+    var planned = planner.current(day) else return over
+    may_undo = planner.is_near(day) and needs_write(planned, seen.timetable)
+    if may_undo {
       planner.refresh(day)
       planned = planner.current(day) else return over
     }
 
     seen = rewrite_day(controller, seen, planned, edit retries)
 
-    // A booking may have ended while a write was on its way.
-    latest = planner.current(day) else return over
-    if latest == planned {
+    // A booking may have ended while a write was on its way, and then the day is planned again.
+    if not may_undo or planner.current(day) == planned {
       return DayResult { day: planned, outcome: :programmed(seen.timetable) }
     }
-
-    planned = latest
   }
 }
 
