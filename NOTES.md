@@ -37,7 +37,7 @@
 - Rooms and hirers are matched without regard to case or outer spaces.
 - A booking for an unknown room, or one that doesn't end after it starts, is reported, and the others are still heated.
 - If any of the calendar's reply can't be read, nothing is changed. If one of a day's slots can't be read, that day is left alone.
-- A day is tried six times, or once after a 401, 403 or 404. A `Retry-After` is obeyed, but one that would take the day past two minutes fails it. Both limits start again after each confirmed write, up to two writes for each slot.
+- A day is tried six times, or once after a 401, 403 or 404. A `Retry-After` is obeyed, but one that would take the day past two minutes fails it. Time spent on the calendar doesn't count. Both limits start again after each confirmed write, up to two writes for each slot.
 - A day that fails doesn't stop the others, except that a room's remaining days are left untried once two of them in a row have had no answer.
 - Ctrl-C, SIGTERM and SIGHUP wait for the day that's being written to be finished.
 - The *present minute* is the one in which a day is planned, which is after its slots have been read. If time passes during its writes, the day is planned again. That never fails a run.

@@ -1509,6 +1509,16 @@ test "a run that can't check its bookings goes on, and succeeds only if they hav
   })
 }
 
+test "a slow calendar doesn't use up the time that a busy controller is given" {
+  with_hall(() => {
+    close_on([])
+    Peers.set_bookings([yoga()])
+    Peers.refuse_writes([5], retry_after_seconds: 20)
+    set_peer("calendar", :slow(9s))
+    expect run_command(plan_eight_days).exit_code == 0 and booked_tomorrow() == ["04:00-10:00"]
+  })
+}
+
 test "the calendar is read again only for a write to today or tomorrow" {
   with_hall(() => {
     close_on([])

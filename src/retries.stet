@@ -20,6 +20,9 @@ pub fn Retries.note_write(edit self, slot_count: Size) {
   if @writes < 2 * slot_count { self = Retries { ..Retries.new(), writes: @writes + 1 } }
 }
 
+// Time that's spent on the calendar isn't held against the controller.
+pub fn Retries.leave_out(edit self, spent: Duration) { @give_up_at += spent }
+
 // Waits for the next attempt, or returns false if there shouldn't be one.
 pub fn Retries.wait_after(edit self, failure: error.Error) -> Bool {
   may_pass(failure)

@@ -206,7 +206,9 @@ fn program_day(
     var planned = planner.current(day) else return over
     may_undo = planner.is_near(day) and needs_write(planned, seen.timetable)
     if may_undo {
+      asked_at = Clock.monotonic()
       planner.refresh(day)
+      retries.leave_out(Clock.monotonic() - asked_at)
       planned = planner.current(day) else return over
     }
 
