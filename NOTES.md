@@ -31,22 +31,22 @@
 - An override that's on counts as heat for a booking. A frost period or an override that's off doesn't, and the booking is heated around it and reported.
 - Every `booked` slot on the days being programmed belongs to this program, and is emptied if no booking asks for it and it holds no past heat that's kept.
 - A booking that has ended isn't reported, and gives up its slot unless the day keeps warmth. Hours are a forecast from now on, and aren't a bill, so a booking that's under way has only what's left of its heat.
-- No new heat is asked for in the past. A warm-up that started late is reported until its booking begins, looking back no further than midnight or the start of the caretaker's latest period. Its minutes in today's frost periods and overrides that are off are listed however early they were. That holds for a full one even on a day that keeps warmth, but a shortened one is judged from its start, for rule 10.
+- No new heat is asked for in the past. A warm-up that started late is reported until its booking begins, looking back no further than midnight or the start of the caretaker's latest period. That holds for a full one even on a day that keeps warmth, but a shortened one is judged from its start, for rule 10. Until the booking begins, any of its warm-up in today's frost periods or overrides that are off is listed, however early that was, for rule 15.
 - A hirer's hours are the heated minutes of their bookings and warm-ups, counted for each room. A minute that several bookings ask for goes to the one that starts first, and then to the lower id. Joined gaps are listed apart, and go to no hirer.
 - Warm-ups are measured in real time, but hours are counted on the controller's clock, so heat that runs through a clock change can be counted up to an hour out. A booking's own time runs from the earliest reading that the clock shows during it to the latest.
 - Rooms and hirers are matched without regard to case or outer spaces.
 - A booking for an unknown room, or one that doesn't end after it starts, is reported, and the others are still heated.
-- If any of the calendar's reply can't be read, nothing is changed. If one of a day's slots can't be read, that day is left alone.
+- If any of the calendar's first reply can't be read, nothing is changed. If one of a day's slots can't be read, that day is left alone.
 - A day is tried six times, or once after a 401, 403 or 404. A `Retry-After` is obeyed, but one that would take the day past two minutes fails it. Time spent on the calendar doesn't count. Both limits start again after each confirmed write, up to two writes for each slot.
 - A day that fails doesn't stop the others, except that a room's remaining days are left untried once two of them in a row have had no answer.
 - Ctrl-C, SIGTERM and SIGHUP wait for the day that's being written to be finished.
-- The *present minute* is the one in which a day is planned, which is after its slots have been read. If time passes during its writes, the day is planned again. That never fails a run.
+- The *present minute* is the one in which a day is planned, which in a real run is after its slots have been read. If time passes during its writes, the day is planned again. That never fails a run.
 - A day that ends during a run is left alone from then on, and has no periods, hours or bookings in the report. The run doesn't take on another in its place.
 - Before it writes to today or tomorrow, a run reads the calendar again as far as that day, and plans by that. Any change counts as the calendar having changed. Later days are put right when the run starts over.
 - If that read fails, the run goes on with the bookings that it has. If they then turn out to have changed, it starts over, but prints no report and exits with 3.
 - Rule 14 is about what a later run wrote. If that run wrote nothing to a day, it can't stop writes that were already planned. They're put right afterward, apart from heat that's past by then.
 - If two runs overlap with different temperatures or closed dates, the one that writes last decides, until the next run.
-- A run in which a day failed doesn't read the calendar again. One that can't read it again, or finds it changed for the third time, prints no report. All of these exit with 3.
+- A run in which a day failed doesn't read the calendar after its writes. One that can't read it then, or finds it changed for the third time, prints no report. All of these exit with 3.
 
 ### Closed days
 - A booking lies wholly on closed days if its own time does, whether or not those days are being programmed. Its warm-up doesn't count, and nor does a day that begins just as it ends.

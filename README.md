@@ -93,14 +93,14 @@ Proved:
 - When a day's update succeeds, its booked slots hold just the planned periods. No plan takes more writes than twice the day's slots.
 - Partway through a plan's writes, planned heat is taken out only to split a period or to join periods (see [NOTES.md](NOTES.md)). A period that's already right is never touched, one that only changes its times goes straight from the old ones to the new, and no heat is added that isn't planned.
 - A dry run writes nothing, and judges each day by the slots that an update would end with.
-- Today and tomorrow are planned by the clock as it was after their slots were read. Before writing to them, the run reads the calendar after the slots too, unless such a read has failed.
+- In a real run, today and tomorrow are planned by the clock as it was after their slots were read. Before writing to them, the run reads the calendar after the slots too, unless such a read has failed.
 - A day is skipped only if it's over, the run says that it was interrupted, or another day of the same room has failed. That this takes a real signal, or two days running with no answer, is only tested.
 - A real run exits with 0 or 1 only if it read the calendar after its last write, and found the bookings that it had planned for.
 
 Only tested:
 - That each write of a split or a join is the one that loses least heat, and that on a day that keeps warmth, sparing past heat comes first.
 - The services' JSON, the addresses, the slot numbers and `If-Match`.
-- That a held-up run undoes nothing of a later run's. For days after tomorrow, that relies on the run starting over before they begin.
+- That a held-up run undoes nothing of a later run's (see [NOTES.md](NOTES.md)). For days after tomorrow, that relies on the run starting over before they begin.
 - Recovery from errors, lost replies, late writes, kills and signals, a busy controller, one that hangs up after each reply, two runs at once, and a caretaker who acts during an update. A fake controller checks the slot rules at every write.
 
 Checked at run time: after each write, the controller's reply has to show exactly that change.

@@ -1,5 +1,7 @@
 # Reviews
 
+These have since been fixed: bug 1 of the first review, and bugs 1 to 3 of the second. So have the first review's warning that disappears after a frost period, and its evening before a closed day. The second's booking that loses its heat unlisted now needs to be after tomorrow.
+
 ## 2027-01-08, at ead6f92
 
 Three bugs, all in rare cases. None is in the closed dates.

@@ -27,6 +27,8 @@ pub fn Planner.new(
   since: Moment,
   bookings: [Booking],
 ) -> Planner {
+  claim not result.has_missed_read
+
   Planner { hall, zone: hall.zone(), outdoor, calendar, since, bookings }
 }
 
@@ -58,7 +60,7 @@ pub fn Planner.refresh(edit self, day: RoomDay) {
       and latest == @bookings
       and from == @since
       and to == @reach(day.date))
-  claim if old @has_missed_read { @has_missed_read }
+  claim @has_missed_read == (old @has_missed_read or Calendar.refreshed failed)
 
   if @has_missed_read { return }
   latest = @calendar.refreshed(@bookings, @since, @reach(day.date)) catch _ {
