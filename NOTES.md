@@ -1,14 +1,11 @@
 # Notes
 
-## Open questions
-- **If a warm-up would fall on two closed days, should both be listed?** For now only the later is, since the earlier comes before a closed day that cuts it off. So with Saturday and Sunday closed, a booking from 02:00 on Sunday until Monday is listed for Sunday alone.
-
 ## Rules that must always hold
 1. A day never uses more slots than the controller has.
 2. Slots never overlap, even partway through an update.
 3. Canceling one booking never removes another's heat, from one finished run to a later one. It can lengthen another's warm-up, and never shortens one. Warm-up that a booking has given up on a short day isn't its heat.
 4. The frost setting and the caretaker's overrides are always left in place, even on a closed day.
-5. Every booking is heated from the start of its warm-up to its end, or the report says that it isn't. A booking that lies wholly on closed days doesn't count, since it won't take place, and nor does warm-up that a closed day cuts off.
+5. Every booking is heated from the start of its warm-up to its end, or the report says that it isn't. Heat that rule 13 rules out doesn't count.
 6. An empty room is heated only to warm it up or to save a slot, and then across the shortest gaps.
 7. Partway through an update, only a period that's being split or joined loses planned heat. An update that's cut off there exits with 3, and lists that day's bookings.
 8. Each minute of booked heat that's still to come is counted exactly once, for a hirer or as a joined gap.
@@ -16,10 +13,9 @@
 10. A shortened warm-up never leaves anyone cold: a room that warms and cools at its two rates is at its target when that booking starts, or the booking is listed.
 11. Once the update of a day that keeps warmth has finished, a later run writes nothing to that day if only the time has changed.
 12. The command never books heat on a closed day.
-13. A hall with no closed dates is programmed and reported as if there were no such setting.
+13. A booking that lies wholly on closed days gets no heat. Nor does warm-up that a closed day *cuts off*, which is all that comes before that day, if the booking's own time starts on it or later. So if a warm-up would fall on two closed days, only the later is listed.
 14. With the same hall and temperature, a held-up run that exits with 0 or 1 has undone nothing of a later run's that a fresh run would keep.
-15. No minute in a frost period or an override that's off ever counts as heat for a booking, whatever overlaps it.
-16. No warm-up is heated before a closed day that cuts it off from its booking.
+15. No minute in a frost period or an override that's off ever counts as heat for a booking, whatever overlaps it. The booking is heated around that time, and listed. Elsewhere an override that's on does count, even on a closed day.
 
 ## Other rules
 - The caretaker's periods cut a room's day into stretches, and each stretch that needs heat takes a slot. The day is *short* if more of them need heat, for bookings and their whole warm-ups, than it has slots for bookings.
@@ -28,7 +24,6 @@
 - A room is taken to start each full warm-up at the outdoor temperature, and one temperature serves for all the days. There's no warm-up if it's at or above the target, but the booking itself is still heated.
 - Temperatures are from -60 to 55 °C, and rates from 0.01 to 100 degrees an hour, with at most two decimal places.
 - Of two equal gaps, the earlier is joined. A joined period is split again when a slot comes free.
-- An override that's on counts as heat for a booking. A frost period or an override that's off doesn't, and the booking is heated around it and reported.
 - Every `booked` slot on the days being programmed belongs to this program, and is emptied if no booking asks for it and it holds no past heat that's kept.
 - A booking that has ended isn't reported, and gives up its slot unless the day keeps warmth. Hours are a forecast from now on, and aren't a bill, so a booking that's under way has only what's left of its heat.
 - No new heat is asked for in the past. A warm-up that started late is reported until its booking begins, looking back no further than midnight or the start of the caretaker's latest period. That holds for a full one even on a day that keeps warmth, but a shortened one is judged from its start, for rule 10. Until the booking begins, any of its warm-up in today's frost periods or overrides that are off is listed, however early that was, for rule 15.
@@ -49,10 +44,8 @@
 - A run in which a day failed doesn't read the calendar after its writes. One that can't read it then, or finds it changed for the third time, prints no report. All of these exit with 3.
 
 ### Closed days
-- A booking lies wholly on closed days if its own time does, whether or not those days are being programmed. Its warm-up doesn't count, and nor does a day that begins just as it ends.
-- A closed day *cuts off* all of a booking's warm-up that's before it, if the booking's own time starts on that day or later. That holds whether or not the closed day is being programmed.
-- Otherwise a booking is heated as usual on open days. What it lacks on a closed day is listed with `the hall is closed`, even during a frost period or an override that's off.
-- An override that's on still heats a closed day, and counts as heat for such a booking.
+- Rule 13 holds whether or not the closed days are being programmed. A booking lies wholly on them if its own time does, so its warm-up doesn't count, and nor does a day that begins just as it ends.
+- What a booking lacks on a closed day is listed with `the hall is closed`, even during a frost period or an override that's off.
 - A closed day is named on the `Closed:` line even if it couldn't be cleared, which exits with 3.
 
 ### Days that keep warmth
