@@ -32,6 +32,25 @@ fn with_hall(story: fn()) {
   )
 }
 
+// Replaces the hall with one that has only Main. At 3 °C outdoors it has 15 degrees to gain, which
+// takes five hours at the usual rate.
+fn use_one_room(
+  heating: DegreesPerHour = 3,
+  closed: [Str] = [],
+  cooling: DegreesPerHour? = none,
+  time_zone: Str = "UTC",
+) {
+  room = Room {
+    name: "Main",
+    target_celsius: 18,
+    degrees_per_hour: heating,
+    cooling_degrees_per_hour: cooling,
+  }
+
+  closed_dates = closed.map(text => helpers.date(text))
+  write_file("hall.json", json.encode(Hall { time_zone, rooms: [room], closed_dates }))
+}
+
 // Programs today, with an hour's warm-up for Main.
 fn heat() -> CommandResult { run_command("hall.json --outdoor 12 --days 1") }
 
@@ -413,12 +432,9 @@ const three_slots: List<Text> = ["frost 00:00-05:00", "override_on 17:00-18:00",
 const plan_two_days = "hall.json --outdoor 3 --days 2"
 
 fn tomorrow(hirer: Str, times: Str) -> Booking { booking(hirer, times, days_ahead: 1) }
-fn choir() -> Booking { tomorrow("Choir", "19:30-21:00") }
+fn choir_at(start: Str) -> Booking { tomorrow("Choir", "{start}-21:00") }
 
-// The hall has one room, which `plan_two_days` gives three hours to warm up.
 fn set_up_tomorrow(slots: [Str], bookings: [Booking]) {
-  room = Room { name: "Main", target_celsius: 18, degrees_per_hour: 5 }
-  write_file("hall.json", json.encode(Hall { time_zone: "UTC", rooms: [room] }))
   Peers.set_slots(slots, main_tomorrow)
   Peers.set_bookings(bookings)
 }
@@ -469,7 +485,8 @@ const choir_in_full = Summary {
 
 test "the last slot goes to the class, and not to its warm-up before an override" {
   with_hall(() => {
-    set_up_tomorrow(three_slots, [choir()])
+    use_one_room(heating: 5)
+    set_up_tomorrow(three_slots, [choir_at("19:30")])
     preview = run_command("{plan_two_days} --dry-run")
     expect preview.exit_code == 1 and Peers.writes == 0
 
@@ -482,14 +499,16 @@ test "the last slot goes to the class, and not to its warm-up before an override
 
 test "with one more slot, the day isn't short, and the whole warm-up is heated" {
   with_hall(() => {
-    set_up_tomorrow(three_slots + ["empty"], [choir()])
+    use_one_room(heating: 5)
+    set_up_tomorrow(three_slots + ["empty"], [choir_at("19:30")])
     expect summary(run_command(plan_two_days)) == choir_in_full
   })
 }
 
 test "a warm-up that's under way gives its slot to the class" {
   with_hall(() => {
-    set_up_tomorrow(three_slots[..2] + ["booked 16:30-17:00"], [choir()])
+    use_one_room(heating: 5)
+    set_up_tomorrow(three_slots[..2] + ["booked 16:30-17:00"], [choir_at("19:30")])
     wait_until_tomorrow("16:45")
     expect summary(run_command(plan_two_days)) == Summary {
       ..choir_alone,
@@ -500,7 +519,8 @@ test "a warm-up that's under way gives its slot to the class" {
 
 test "an earlier class has the last slot until it's over, and heats nobody else's warm-up" {
   with_hall(() => {
-    set_up_tomorrow(three_slots, [tomorrow("Yoga", "09:00-10:00"), choir()])
+    use_one_room(heating: 5)
+    set_up_tomorrow(three_slots, [tomorrow("Yoga", "09:00-10:00"), choir_at("19:30")])
     expect summary(run_command(plan_two_days)) == Summary {
       booked: ["06:00-10:00"],
       hours: ["Choir 1h 00m", "Yoga 4h 00m"],
@@ -516,7 +536,8 @@ test "an earlier class has the last slot until it's over, and heats nobody else'
 test "two classes each give up some warm-up, until a cancellation leaves enough slots" {
   with_hall(() => {
     slots: [Str] = ["override_off 12:00-13:00", "override_on 17:00-18:00", "empty", "empty"]
-    set_up_tomorrow(slots, [tomorrow("Tea dance", "14:00-15:00"), choir()])
+    use_one_room(heating: 5)
+    set_up_tomorrow(slots, [tomorrow("Tea dance", "14:00-15:00"), choir_at("19:30")])
     expect summary(run_command(plan_two_days)) == Summary {
       booked: ["13:00-15:00", "18:00-21:00"],
       hours: ["Choir 4h 00m", "Tea dance 2h 00m"],
@@ -528,13 +549,14 @@ test "two classes each give up some warm-up, until a cancellation leaves enough 
       exit_code: 1,
     }
 
-    Peers.set_bookings([choir()])
+    Peers.set_bookings([choir_at("19:30")])
     expect summary(run_command(plan_two_days)) == choir_in_full
   })
 }
 
 test "a booking with its own time in two stretches is heated in the earlier" {
   with_hall(() => {
+    use_one_room(heating: 5)
     set_up_tomorrow(three_slots, [tomorrow("Fair", "15:00-20:00")])
     expect summary(run_command(plan_two_days)) == Summary {
       booked: ["12:00-17:00"],
@@ -547,6 +569,7 @@ test "a booking with its own time in two stretches is heated in the earlier" {
 
 test "the warm-up before a frost period is given up too" {
   with_hall(() => {
+    use_one_room(heating: 5)
     set_up_tomorrow(["frost 03:00-05:00", "empty"], [tomorrow("Yoga", "05:30-06:30")])
     expect summary(run_command(plan_two_days)) == Summary {
       booked: ["05:00-06:30"],
@@ -571,6 +594,7 @@ test "no slot goes on warm-up alone while a booking goes cold for want of one" (
 
     var slots: List<Text> = ["frost {frost.period()}", "override_on {on.period()}"]
     slots.grow_by(each(1, 2), "empty")
+    use_one_room(heating: 5)
     set_up_tomorrow(slots, bookings)
     expect run_command(plan_two_days).stderr == ""
 
@@ -598,6 +622,7 @@ test "neither a cancellation nor the passing of time takes heat that a booking h
     capacity = each(1, 2)
     var slots: List<Text> = ["frost {frost.period()}", "override_off {off.period()}"]
     slots.grow_by(capacity, "empty")
+    use_one_room(heating: 5)
     set_up_tomorrow(slots, bookings)
     expect run_command(plan_two_days).exit_code <= 1
 
@@ -624,16 +649,10 @@ test "neither a cancellation nor the passing of time takes heat that a booking h
 
 // ## A room that keeps its warmth
 
-// The hall has one room, whose full warm-up under `plan_two_days` takes five hours.
-fn set_up_warm_room(slots: [Str], bookings: [Booking]) {
-  set_up_tomorrow(slots, bookings)
-  write_file("hall.json", json.encode(Hall { time_zone: "UTC", rooms: [helpers.warm_room()] }))
-}
-
 fn yoga() -> Booking { tomorrow("Yoga", "09:00-10:00") }
 fn toddlers() -> Booking { tomorrow("Toddlers", "11:00-12:00") }
 fn tea_dance() -> Booking { tomorrow("Tea dance", "15:00-16:00") }
-fn all_four() -> List<Booking> { [yoga(), toddlers(), tea_dance(), choir()] }
+fn all_four() -> List<Booking> { [yoga(), toddlers(), tea_dance(), choir_at("19:30")] }
 
 const four_periods = Summary {
   booked: ["04:00-10:00", "10:45-12:00", "14:15-16:00", "18:37-21:00"],
@@ -643,7 +662,8 @@ const four_periods = Summary {
 
 test "a room that's still warm gets a shorter warm-up, but only if it has a cooling rate" {
   with_hall(() => {
-    set_up_warm_room(["empty"; 4], all_four())
+    use_one_room(cooling: 1)
+    set_up_tomorrow(["empty"; 4], all_four())
     preview = run_command("{plan_two_days} --dry-run")
     expect preview.exit_code == 0 and Peers.writes == 0
 
@@ -651,15 +671,15 @@ test "a room that's still warm gets a shorter warm-up, but only if it has a cool
     expect summary(run) == four_periods and charged_minutes(run, "Total") == 11 * 60 + 23
     expect preview.stdout == "This is a dry run. Nothing was changed.\n\n{run.stdout}"
 
-    room = Room { ..helpers.warm_room(), cooling_degrees_per_hour: none }
-    write_file("hall.json", json.encode(Hall { time_zone: "UTC", rooms: [room] }))
+    use_one_room()
     expect summary(run_command(plan_two_days)).booked == ["04:00-21:00"]
   })
 }
 
 test "an override that's off between two bookings changes nothing" {
   with_hall(() => {
-    set_up_warm_room(["override_off 12:00-13:00", "empty", "empty", "empty"], [yoga(), tea_dance()])
+    use_one_room(cooling: 1)
+    set_up_tomorrow(["override_off 12:00-13:00", "empty", "empty", "empty"], [yoga(), tea_dance()])
     expect summary(run_command(plan_two_days)) == Summary {
       booked: ["04:00-10:00", "13:45-16:00"],
       hours: ["Tea dance 2h 15m", "Yoga 6h 00m"],
@@ -670,7 +690,8 @@ test "an override that's off between two bookings changes nothing" {
 
 test "a warm-up isn't shortened if the heat would be off during it" {
   with_hall(() => {
-    set_up_warm_room(["override_off 14:00-14:30", "empty", "empty", "empty"], [yoga(), tea_dance()])
+    use_one_room(cooling: 1)
+    set_up_tomorrow(["override_off 14:00-14:30", "empty", "empty", "empty"], [yoga(), tea_dance()])
     expect summary(run_command(plan_two_days)) == Summary {
       booked: ["04:00-14:00", "14:30-16:00"],
       hours: ["Tea dance 5h 30m", "Yoga 6h 00m"],
@@ -682,7 +703,8 @@ test "a warm-up isn't shortened if the heat would be off during it" {
 
 test "a booking that loses warm-up to a frost period doesn't leave the room warm" {
   with_hall(() => {
-    set_up_warm_room(["frost 00:00-05:00", "empty", "empty", "empty"], [yoga(), tea_dance()])
+    use_one_room(cooling: 1)
+    set_up_tomorrow(["frost 00:00-05:00", "empty", "empty", "empty"], [yoga(), tea_dance()])
     expect summary(run_command(plan_two_days)) == Summary {
       booked: ["05:00-16:00"],
       hours: ["Tea dance 6h 00m", "Yoga 5h 00m"],
@@ -696,7 +718,8 @@ test "a day keeps warmth only if it has a slot for every stretch, needed or not"
   with_hall(() => {
     (on, hours, gaps) =
       each(("22:00-23:00", "2h 00m", "0h 00m"), ("22:00-24:00", "1h 15m", "0h 45m"))
-    set_up_warm_room(["override_on {on}", "empty"], [yoga(), toddlers()])
+    use_one_room(cooling: 1)
+    set_up_tomorrow(["override_on {on}", "empty"], [yoga(), toddlers()])
     expect summary(run_command(plan_two_days)) == Summary {
       booked: ["04:00-12:00"],
       hours: ["Toddlers {hours}", "Yoga 6h 00m"],
@@ -709,7 +732,8 @@ test "a day keeps warmth only if it has a slot for every stretch, needed or not"
 test "a booking whose warm-up begins the day before doesn't leave the room warm" {
   with_hall(() => {
     (market, lunch) = (tomorrow("Market", "04:00-06:00"), tomorrow("Lunch", "12:00-13:00"))
-    set_up_warm_room(["empty"; 3], [market, toddlers(), lunch, tea_dance()])
+    use_one_room(cooling: 1)
+    set_up_tomorrow(["empty"; 3], [market, toddlers(), lunch, tea_dance()])
     expect summary(run_command(plan_two_days)) == Summary {
       booked: ["00:00-13:00", "14:30-16:00"],
       hours: ["Lunch 1h 00m", "Market 7h 00m", "Tea dance 1h 30m", "Toddlers 6h 00m"],
@@ -722,7 +746,8 @@ test "a booking whose warm-up begins the day before doesn't leave the room warm"
 
 test "past heat stays in its slots, so that runs through the day write nothing" {
   with_hall(() => {
-    set_up_warm_room(["empty"; 3], all_four())
+    use_one_room(cooling: 1)
+    set_up_tomorrow(["empty"; 3], all_four())
     booked: List<Text> = ["04:00-12:00", "14:15-16:00", "18:37-21:00"]
     expect summary(run_command(plan_two_days)) == Summary { ..four_periods, booked, gaps: "0h 45m" }
 
@@ -738,7 +763,8 @@ test "past heat stays in its slots, so that runs through the day write nothing" 
 
 test "canceling the first booking gives the next its full warm-up" {
   with_hall(() => {
-    set_up_warm_room(["empty"; 4], all_four())
+    use_one_room(cooling: 1)
+    set_up_tomorrow(["empty"; 4], all_four())
     _ = run_command(plan_two_days)
     Peers.set_bookings([Booking { ..yoga(), canceled: true }] + all_four()[1..])
     if each(false, true) { wait_until_tomorrow("05:00") }
@@ -754,9 +780,10 @@ test "canceling the first booking gives the next its full warm-up" {
 
 test "after a cancellation, the gap runs from a booking that has ended" {
   with_hall(() => {
-    set_up_warm_room(["empty"; 4], all_four())
+    use_one_room(cooling: 1)
+    set_up_tomorrow(["empty"; 4], all_four())
     _ = run_command(plan_two_days)
-    Peers.set_bookings([yoga(), toddlers(), choir()])
+    Peers.set_bookings([yoga(), toddlers(), choir_at("19:30")])
     wait_until_tomorrow("13:00")
     expect summary(run_command(plan_two_days)) == choir_after_toddlers
   })
@@ -770,7 +797,8 @@ const choir_after_toddlers = Summary {
 
 test "a booking that warmed up late doesn't leave the room warm" {
   with_hall(() => {
-    set_up_warm_room(["booked 10:00-16:00", "empty", "empty"], [yoga(), tea_dance()])
+    use_one_room(cooling: 1)
+    set_up_tomorrow(["booked 10:00-16:00", "empty", "empty"], [yoga(), tea_dance()])
     wait_until_tomorrow("08:30")
     expect summary(run_command(plan_two_days)) == Summary {
       booked: ["08:30-16:00"],
@@ -788,7 +816,8 @@ test "a booking that warmed up late doesn't leave the room warm" {
 
 test "a booking that was never heated doesn't leave the room warm" {
   with_hall(() => {
-    set_up_warm_room(["empty"; 3], [yoga(), tea_dance()])
+    use_one_room(cooling: 1)
+    set_up_tomorrow(["empty"; 3], [yoga(), tea_dance()])
     wait_until_tomorrow("12:00")
     expect summary(run_command(plan_two_days)) == Summary {
       booked: ["12:00-16:00"],
@@ -802,7 +831,8 @@ test "a booking that was never heated doesn't leave the room warm" {
 test "periods that have ended are emptied only if what's to come wouldn't fit" {
   with_hall(() => {
     slots: List<Text> = ["booked 04:00-10:00", "booked 10:45-12:00"]
-    set_up_warm_room(slots, [yoga(), toddlers(), choir()])
+    use_one_room(cooling: 1)
+    set_up_tomorrow(slots, [yoga(), toddlers(), choir_at("19:30")])
     wait_until_tomorrow("13:00")
     for _ in 0..2 {
       expect summary(run_command(plan_two_days))
@@ -818,7 +848,8 @@ test "periods that have ended are emptied only if what's to come wouldn't fit" {
 test "a gap can be joined in the minute that it begins, and no later" {
   with_hall(() => {
     (clock, booked, exit_code) = each(("10:00", "04:00-12:00", 0), ("10:01", "10:01-12:00", 1))
-    set_up_warm_room(["booked 04:00-10:00"], [yoga(), toddlers()])
+    use_one_room(cooling: 1)
+    set_up_tomorrow(["booked 04:00-10:00"], [yoga(), toddlers()])
     wait_until_tomorrow(clock)
     expect run_command(plan_two_days).exit_code == exit_code
     expect booked_tomorrow() == [booked]
@@ -827,7 +858,8 @@ test "a gap can be joined in the minute that it begins, and no later" {
 
 test "a run just after a booking has ended, within the same minute, writes nothing" {
   with_hall(() => {
-    set_up_warm_room(["empty"; 2], [Booking { ..yoga(), end: yoga().end + 20s }, toddlers()])
+    use_one_room(cooling: 1)
+    set_up_tomorrow(["empty"; 2], [Booking { ..yoga(), end: yoga().end + 20s }, toddlers()])
     _ = run_command(plan_two_days)
     wait_until_tomorrow("10:00")
     wait(30s)
@@ -845,7 +877,8 @@ test "a run just after a booking has ended, within the same minute, writes nothi
 test "past heat gives way to an override that was set across it, and doesn't count there" {
   with_hall(() => {
     slots: [Str] = ["booked 04:00-10:00", "override_off 07:00-08:00", "empty", "empty"]
-    set_up_warm_room(slots, [yoga(), choir()])
+    use_one_room(cooling: 1)
+    set_up_tomorrow(slots, [yoga(), choir_at("19:30")])
     wait_until_tomorrow("12:00")
     expect summary(run_command(plan_two_days)) == Summary {
       booked: ["04:00-07:00", "08:00-10:00", "14:30-21:00"],
@@ -858,7 +891,8 @@ test "past heat gives way to an override that was set across it, and doesn't cou
 test "a shortened warm-up that was missed is listed, even if an override has begun since" {
   with_hall(() => {
     slots: [Str] = ["booked 04:00-10:00", "override_on 14:40-15:00", "empty"]
-    set_up_warm_room(slots, [yoga(), tea_dance()])
+    use_one_room(cooling: 1)
+    set_up_tomorrow(slots, [yoga(), tea_dance()])
     wait_until_tomorrow("14:50")
     expect summary(run_command(plan_two_days)) == Summary {
       booked: ["04:00-10:00", "15:00-16:00"],
@@ -877,7 +911,8 @@ test "a busy controller costs no past heat in a split or a join, even if that's 
     (before, after) = each((apart, joined), (joined, apart))
     quiz = Booking { ..tomorrow("Quiz", "22:00-23:00"), canceled: after == apart }
     slots: List<Text> = before.map(times => "booked {times}")
-    set_up_warm_room(slots, [yoga(), fair, quiz])
+    use_one_room(cooling: 1)
+    set_up_tomorrow(slots, [yoga(), fair, quiz])
     wait_until_tomorrow("08:00")
     Peers.refuse_writes([1, 1, 1], retry_after_seconds: 1)
     expect run_command(plan_two_days).exit_code == 0
@@ -888,7 +923,8 @@ test "a busy controller costs no past heat in a split or a join, even if that's 
 test "a booking that has ended isn't reported, even if it's mistaken or its day fails" {
   with_hall(() => {
     backward = Booking { ..yoga(), start: yoga().end, end: yoga().start }
-    set_up_warm_room(["empty"], [yoga(), backward, Booking { ..yoga(), room: "Attic" }])
+    use_one_room(cooling: 1)
+    set_up_tomorrow(["empty"], [yoga(), backward, Booking { ..yoga(), room: "Attic" }])
     wait_until_tomorrow("10:00")
     expect summary(run_command(plan_two_days)) == Summary { booked: [], hours: [], exit_code: 0 }
 
@@ -899,7 +935,7 @@ test "a booking that has ended isn't reported, even if it's mistaken or its day 
 
 test "a wrong cooling rate is refused, and nothing is changed" {
   with_hall(() => {
-    set_up_warm_room(["empty"], [yoga()])
+    set_up_tomorrow(["empty"], [yoga()])
     room = `{"name": "Main", "target_celsius": 18, "degrees_per_hour": 3, `
       + `"cooling_degrees_per_hour": `
       + each("0", "100.01", "1.005")
@@ -913,13 +949,6 @@ test "a wrong cooling rate is refused, and nothing is changed" {
 // ## Closed days
 
 const plan_a_week = "hall.json --outdoor 3"
-
-// The hall has one room, whose full warm-up under `plan_a_week` takes five hours.
-fn close_on(dates: [Str], time_zone: Str = "UTC", cooling: DegreesPerHour? = none) {
-  room = Room { ..helpers.warm_room(), cooling_degrees_per_hour: cooling }
-  closed_dates = dates.map(text => helpers.date(text))
-  write_file("hall.json", json.encode(Hall { time_zone, rooms: [room], closed_dates }))
-}
 
 // Reads a day of the month and a time in UTC, such as "25 09:00".
 fn december(time: Str) -> Moment { utc("2027-12-{time}") }
@@ -971,7 +1000,7 @@ const christmas_report = """
 
 test "the report names each closed day once, in order, and a second run writes nothing" {
   at_christmas(daily_yoga(), () => {
-    close_on(untidy_dates)
+    use_one_room(closed: untidy_dates)
     for _ in 0..2 {
       expect run_command(plan_a_week) == CommandResult { stdout: christmas_report }
       expect christmas_slots() == ["24 booked 04:00-10:00", "27 booked 04:00-10:00"]
@@ -983,19 +1012,19 @@ test "the report names each closed day once, in order, and a second run writes n
 test "days that were programmed can be closed, and opened again" {
   at_christmas(daily_yoga(), () => {
     every_day = [24, 25, 26, 27].map(day => "{day} booked 04:00-10:00")
-    close_on([])
+    use_one_room()
     open = run_command(plan_a_week)
     expect christmas_slots() == every_day and open.stdout.starts_with("Heating periods")
     expect summary(open) == Summary { ..nothing_to_report, hours: ["Yoga 24h 00m"] }
 
-    close_on(untidy_dates)
+    use_one_room(closed: untidy_dates)
     expect run_command("{plan_a_week} --dry-run")
       == CommandResult { stdout: "This is a dry run. Nothing was changed.\n\n{christmas_report}" }
     expect Peers.writes == 4
     expect run_command(plan_a_week) == CommandResult { stdout: christmas_report }
     expect Peers.writes == 6 and christmas_slots() == [every_day[0], every_day[3]]
 
-    close_on([])
+    use_one_room()
     expect run_command(plan_a_week) == open and christmas_slots() == every_day
   })
 }
@@ -1024,13 +1053,13 @@ test "closing a day clears its heat, past and to come, even in a room that keeps
     in_december("Choir", "25 19:30", "25 21:00"),
   ]
   at_christmas(bookings, () => {
-    close_on([], cooling: 1)
+    use_one_room(cooling: 1)
     _ = run_command(plan_a_week)
     expect christmas_slots()
       == ["25 booked 04:00-10:00", "25 booked 10:45-12:00", "25 booked 17:37-21:00"]
 
     wait(december("25 11:30") - Clock.now())
-    close_on(["2027-12-25"], cooling: 1)
+    use_one_room(closed: ["2027-12-25"], cooling: 1)
     run = run_command(plan_a_week)
     expect christmas_slots().is_empty() and charged_minutes(run, "Total") == 0
     expect summary(run) == nothing_to_report
@@ -1042,18 +1071,18 @@ const nothing_to_report = Summary { booked: [], hours: [], exit_code: 0 }
 test "a booking on a closed day gets no warm-up the day before, even if that's the last day" {
   at_christmas([in_december("Market", "25 03:00", "25 05:00")], () => {
     days = each(7, 2)
-    close_on(["2027-12-25"])
+    use_one_room(closed: ["2027-12-25"])
     run = run_command("{plan_a_week} --days {days}")
     expect christmas_slots().is_empty() and charged_minutes(run, "Total") == 0
     expect summary(run) == nothing_to_report
     expect run.stdout.contains("Closed:") == (days == 7)
 
-    close_on([])
+    use_one_room()
     expect run_command(plan_a_week).exit_code == 0
     expect christmas_slots() == ["24 booked 22:00-24:00", "25 booked 00:00-05:00"]
 
     // Only the days being programmed are cleared.
-    close_on(["2027-12-25"])
+    use_one_room(closed: ["2027-12-25"])
     expect run_command("{plan_a_week} --days {days}") == run
     expect christmas_slots() == if days == 2 { ["25 booked 00:00-05:00"] } else { [] }
   })
@@ -1065,7 +1094,7 @@ test "a closed day runs from midnight to midnight on the hall's clock" {
     in_december("Choir", "25 20:00", "25 21:00"),
   ]
   at_christmas(bookings, () => {
-    close_on(["2027-12-25"], time_zone: "Pacific/Auckland")
+    use_one_room(closed: ["2027-12-25"], time_zone: "Pacific/Auckland")
     run = run_command(plan_a_week)
     expect christmas_slots() == ["26 booked 04:00-10:00"]
     expect summary(run) == Summary { ..nothing_to_report, hours: ["Choir 6h 00m"] }
@@ -1078,7 +1107,7 @@ test "a booking that ends at midnight has none of the next day, open or closed" 
     in_december("Scouts", "25 18:00", "27 00:00"),
   ]
   at_christmas(bookings, () => {
-    close_on(["2027-12-25", "2027-12-26"])
+    use_one_room(closed: ["2027-12-25", "2027-12-26"])
     run = run_command(plan_a_week)
     expect christmas_slots() == ["24 booked 17:00-24:00"]
     expect summary(run) == Summary { ..nothing_to_report, hours: ["Carols 7h 00m"] }
@@ -1091,7 +1120,7 @@ test "a mistake in the calendar is listed even on a closed day" {
     (in_december("Darts", "25 09:00", "25 09:00"), "it doesn't end after it starts"),
   )
   at_christmas([held], () => {
-    close_on(["2027-12-25"])
+    use_one_room(closed: ["2027-12-25"])
     run = run_command(plan_a_week)
     expect run.exit_code == 1 and Peers.writes == 0
     expect uncovered_lines(run) == ["Sat 25 Dec 09:00 {held.room} Darts (darts) no heat: {problem}"]
@@ -1100,7 +1129,7 @@ test "a mistake in the calendar is listed even on a closed day" {
 
 test "a booking whose warm-up would begin on a closed day is listed" {
   at_christmas([in_december("Market", "26 03:00", "26 05:00")], () => {
-    close_on(["2027-12-25"], cooling: each(none, 1))
+    use_one_room(closed: ["2027-12-25"], cooling: each(none, 1))
     run = run_command(plan_a_week)
     expect run.exit_code == 1 and christmas_slots() == ["26 booked 00:00-05:00"]
     expect summary(run).hours == ["Market 5h 00m"]
@@ -1116,7 +1145,7 @@ test "a booking that's partly on a closed day is heated on the open ones, and li
     in_december("Vigil", "25 23:00", "26 02:00"),
   ]
   at_christmas(bookings, () => {
-    close_on(["2027-12-25"], cooling: each(none, 1))
+    use_one_room(closed: ["2027-12-25"], cooling: each(none, 1))
     run = run_command(plan_a_week)
     expect christmas_slots() == ["24 booked 15:00-24:00", "26 booked 00:00-02:00"]
     expect run.exit_code == 1 and summary(run).hours == ["Party 9h 00m", "Vigil 2h 00m"]
@@ -1146,7 +1175,7 @@ fn march_slots() -> List<Text> {
 
 test "a booking that starts on a closed day gets no warm-up the evening before" {
   with_hall(() => {
-    close_on(["2027-03-07"], cooling: each(none, 1))
+    use_one_room(closed: ["2027-03-07"], cooling: each(none, 1))
     Peers.set_bookings([in_march("Scouts", "07 02:00", "08 12:00")])
     expect summary(run_command("hall.json --outdoor 3 --days 6")) == nothing_to_report
     expect Peers.writes == 0
@@ -1164,9 +1193,7 @@ test "a booking that starts on a closed day gets no warm-up the evening before" 
 
 test "a warm-up that crosses a closed day begins after it" {
   with_hall(() => {
-    room = Room { name: "Main", target_celsius: 18, degrees_per_hour: 0.5 }
-    closed_dates = ["2027-03-07"].map(text => helpers.date(text))
-    write_file("hall.json", json.encode(Hall { time_zone: "UTC", rooms: [room], closed_dates }))
+    use_one_room(heating: 0.5, closed: ["2027-03-07"])
     Peers.set_bookings([in_march("Market", "08 03:00", "08 05:00")])
     expect summary(run_command(plan_eight_days)) == Summary {
       booked: [],
@@ -1181,7 +1208,7 @@ test "a warm-up that crosses a closed day begins after it" {
 
 test "a booking that starts before a closed day keeps its warm-up" {
   with_hall(() => {
-    close_on(["2027-03-07"])
+    use_one_room(closed: ["2027-03-07"])
     Peers.set_bookings([in_march("Party", "06 20:00", "07 01:00")])
     expect summary(run_command(plan_eight_days)) == Summary {
       booked: [],
@@ -1200,7 +1227,7 @@ test "no booking leaves the room warm for another on a closed day" {
     in_december("Vigil", "25 23:00", "26 02:00"),
   ]
   at_christmas(bookings, () => {
-    close_on(["2027-12-25"], cooling: 1)
+    use_one_room(closed: ["2027-12-25"], cooling: 1)
     expect summary(run_command(plan_a_week)).cold == [
       "party 15:00-24:00 on Sat 25 Dec: the hall is closed",
       "vigil 18:00-24:00 on Sat 25 Dec: the hall is closed",
@@ -1212,7 +1239,7 @@ test "the caretaker's periods stay on a closed day, and an override that's on st
   at_christmas([in_december("Party", "24 20:00", "25 02:00")], () => {
     slots: [Str] = ["override_on 00:00-01:00", "frost 01:30-05:00", "booked 01:00-01:30"]
     Peers.set_slots(slots, "Main 2027-12-25")
-    close_on(["2027-12-25"])
+    use_one_room(closed: ["2027-12-25"])
     run = summary(run_command(plan_a_week))
     expect christmas_slots()
       == ["24 booked 15:00-24:00", "25 override_on 00:00-01:00", "25 frost 01:30-05:00"]
@@ -1267,7 +1294,7 @@ test "closed days lose all their heat, open ones only what a closed day makes us
       if is_closed[(first - 5) / 24..last_day + 1].has(true) { chilled.push(held) }
     }
 
-    close_on([], cooling: cooling)
+    use_one_room(cooling: cooling)
     Peers.set_bookings(taking_place)
     expect run_command(command).exit_code == 0
     if_open = dates.map(date => Peers.slots("Main {date}"))
@@ -1279,7 +1306,7 @@ test "closed days lose all their heat, open ones only what a closed day makes us
       if is_closed[ahead] { closed_dates.push(date) }
     }
 
-    close_on(closed_dates, cooling: cooling)
+    use_one_room(closed: closed_dates, cooling: cooling)
     run = run_command(command)
     expect run.exit_code == if chilled.is_empty() { 0 } else { 1 }
     for ahead, date in dates {
@@ -1302,9 +1329,8 @@ test "a booking with the heat switched off is listed, even under an override tha
       ("override_off 08:00-12:00", "4h 00m", "08:00-10:00: the caretaker's override"),
       ("frost 00:00-05:00", "5h 00m", "04:00-05:00: a frost period"),
     )
-    close_on([], cooling: each(none, 1))
-    Peers.set_slots(["override_on 00:00-24:00", off, "empty", "empty"], main_tomorrow)
-    Peers.set_bookings([yoga()])
+    use_one_room(cooling: each(none, 1))
+    set_up_tomorrow(["override_on 00:00-24:00", off, "empty", "empty"], [yoga()])
     expect summary(run_command(plan_eight_days))
       == Summary { booked: [], hours: ["Yoga {hours}"], cold: ["yoga {cold}"], exit_code: 1 }
     expect Peers.writes == 0
@@ -1313,9 +1339,8 @@ test "a booking with the heat switched off is listed, even under an override tha
 
 test "warm-up that was lost to a frost period stays listed once an override has begun" {
   with_hall(() => {
-    close_on([], cooling: each(none, 1))
-    Peers.set_slots(["frost 00:00-08:00", "override_on 08:00-12:00", "empty"], main_tomorrow)
-    Peers.set_bookings([yoga()])
+    use_one_room(cooling: each(none, 1))
+    set_up_tomorrow(["frost 00:00-08:00", "override_on 08:00-12:00", "empty"], [yoga()])
     wait_until_tomorrow("08:06")
     expect summary(run_command(plan_eight_days)) == Summary {
       booked: [],
@@ -1329,8 +1354,6 @@ test "warm-up that was lost to a frost period stays listed once an override has 
 // ## Runs that are held up
 
 const plan_eight_days = "hall.json --outdoor 3 --days 8"
-
-fn evening_choir() -> Booking { tomorrow("Choir", "18:00-21:00") }
 
 // The first call to this path is refused, or is handled late. Either way it costs the same time.
 table HoldUp       | peer: Str    | path: Str                           | is_refused: Bool {
@@ -1369,9 +1392,8 @@ test "a run that's held up as a booking ends leaves the next hirer's heat" {
       (:refused_read, ["booked 04:00-10:00", "override_off 11:00-12:00"]),
       (:slow_read, ["booked 04:00-21:00"]),
     )
-    close_on([])
-    Peers.set_slots(slots, main_tomorrow)
-    Peers.set_bookings([yoga(), evening_choir()])
+    use_one_room()
+    set_up_tomorrow(slots, [yoga(), choir_at("18:00")])
     wait_until_tomorrow("09:59")
     wait(58s)
     held_up = start_held_up(hold_up, seconds: 5)
@@ -1388,9 +1410,8 @@ test "a run that's held up as a booking ends leaves the next hirer's heat" {
 test "a write that lands after its booking has ended is put right" {
   with_hall(() => {
     slots: List<Text> = ["override_off 11:00-12:00", "booked 13:00-21:00"]
-    close_on([])
-    Peers.set_slots(slots, main_tomorrow)
-    Peers.set_bookings([yoga(), evening_choir()])
+    use_one_room()
+    set_up_tomorrow(slots, [yoga(), choir_at("18:00")])
     wait_until_tomorrow("09:59")
     wait(58s)
     expect summary(finish(start_held_up(:slow_write, seconds: 5))).exit_code == 0
@@ -1400,9 +1421,11 @@ test "a write that lands after its booking has ended is put right" {
 
 test "a day that ends while a run is held up is left alone, and isn't reported" {
   with_hall(() => {
-    close_on([])
-    Peers.set_slots(["booked 04:00-10:00", "empty"], main_tomorrow)
-    Peers.set_bookings([booking("Market", "03:00-05:00", days_ahead: 2)])
+    use_one_room()
+    set_up_tomorrow(
+      ["booked 04:00-10:00", "empty"],
+      [booking("Market", "03:00-05:00", days_ahead: 2)],
+    )
     wait_until_tomorrow("23:59")
     wait(58s)
     run = finish(start_held_up(each(:refused_read, :slow_read), seconds: 5))
@@ -1414,12 +1437,12 @@ test "a day that ends while a run is held up is left alone, and isn't reported" 
 
 test "a controller that takes nine seconds over every call is programmed, as bookings end" {
   with_hall(() => {
-    close_on([], cooling: each(none, 1))
+    use_one_room(cooling: each(none, 1))
     Peers.set_slots(["booked 04:00-21:00", "empty"], main_tomorrow)
     talks = List.filled_by(9, n => tomorrow("Talk{n}", "09:00-10:0{n}"))
     Peers.set_bookings(
       talks
-        + [evening_choir()]
+        + [choir_at("18:00")]
         + List.filled_by(7, ahead => booking("Art", "09:00-10:00", days_ahead: ahead + 2))
     )
     wait_until_tomorrow("09:59")
@@ -1433,11 +1456,12 @@ test "a controller that takes nine seconds over every call is programmed, as boo
 
 test "a run that's held up keeps the past heat of a booking that was made meanwhile" {
   with_hall(() => {
-    set_up_warm_room(["booked 13:00-21:00", "empty", "empty"], [evening_choir()])
+    use_one_room(cooling: 1)
+    set_up_tomorrow(["booked 13:00-21:00", "empty", "empty"], [choir_at("18:00")])
     wait_until_tomorrow("04:00")
     wait(55s)
     held_up = start_held_up(:refused_read, seconds: 8)
-    Peers.set_bookings([yoga(), evening_choir()])
+    Peers.set_bookings([yoga(), choir_at("18:00")])
     later = run_command(plan_eight_days)
 
     first = finish(held_up)
@@ -1456,7 +1480,7 @@ test "a run that's held up keeps the past heat of a booking that was made meanwh
 
 test "a run that's held up twice keeps a new booking's heat that begins at midnight" {
   with_hall(() => {
-    close_on([])
+    use_one_room()
     wait(utc("2027-03-01 23:59") + 50s - Clock.now())
     held_up = start_held_up(:slow_read, seconds: 5)
     Peers.set_bookings([tomorrow("Market", "05:00-06:00")])
@@ -1470,10 +1494,10 @@ test "a run that's held up twice keeps a new booking's heat that begins at midni
 
 test "a booking that comes and goes during a run is left with no heat" {
   with_hall(() => {
-    close_on([])
-    Peers.set_bookings([evening_choir()])
+    use_one_room()
+    Peers.set_bookings([choir_at("18:00")])
     held_up = start_held_up(:slow_read, seconds: 5)
-    Peers.set_bookings([yoga(), evening_choir()])
+    Peers.set_bookings([yoga(), choir_at("18:00")])
     set_peer_behavior("controller", Behavior {
       path: "/rooms/Main/days/2027-03-03",
       response: :slow(5s),
@@ -1482,15 +1506,15 @@ test "a booking that comes and goes during a run is left with no heat" {
     wait(6s)
     expect booked_tomorrow() == ["04:00-10:00", "13:00-21:00"]
 
-    Peers.set_bookings([evening_choir()])
+    Peers.set_bookings([choir_at("18:00")])
     expect finish(held_up).exit_code == 0 and booked_tomorrow() == ["13:00-21:00"]
   })
 }
 
 test "a run that can't check its bookings goes on, and succeeds only if they haven't changed" {
   with_hall(() => {
-    close_on([])
-    Peers.set_bookings([evening_choir()])
+    use_one_room()
+    Peers.set_bookings([choir_at("18:00")])
     held_up = start_held_up(:slow_read, seconds: 5)
     set_peer("calendar", :status(404))
     set_peer_behavior("controller", Behavior {
@@ -1511,7 +1535,7 @@ test "a run that can't check its bookings goes on, and succeeds only if they hav
 
 test "a slow calendar doesn't use up the time that a busy controller is given" {
   with_hall(() => {
-    close_on([])
+    use_one_room()
     Peers.set_bookings([yoga()])
     Peers.refuse_writes([5], retry_after_seconds: 20)
     set_peer("calendar", :slow(9s))
@@ -1521,7 +1545,7 @@ test "a slow calendar doesn't use up the time that a busy controller is given" {
 
 test "the calendar is read again only for a write to today or tomorrow" {
   with_hall(() => {
-    close_on([])
+    use_one_room()
     Peers.set_bookings(List.filled_by(8, ahead => booking("Art", "18:00-19:00", days_ahead: ahead)))
     for reads in [4, 2] {
       since = checkpoint()
@@ -1541,7 +1565,7 @@ type FreeSlots = Int where 1 <= it <= 3
 data Tuesday { classes: [(Hours, Bool); 3], off: Hours?, free: FreeSlots, keeps_warmth: Bool }
 
 fn Tuesday.set_up(self) -> List<Booking> {
-  close_on([], cooling: if @keeps_warmth { 1 } else { none })
+  use_one_room(cooling: if @keeps_warmth { 1 } else { none })
   var slots = List<Text>()
   slots.grow_by(@free, "empty")
   if @off is some(held) { slots.push("override_off {held.period()}") }
@@ -1638,7 +1662,8 @@ test "whatever fails, success is true, and the next run finishes the job" {
 
 test "whatever fails, and with two runs at once, a join loses no past heat" {
   with_hall(() => {
-    set_up_warm_room(
+    use_one_room(cooling: 1)
+    set_up_tomorrow(
       ["booked 04:00-10:00", "booked 10:45-19:00"],
       [yoga(), tomorrow("Fair", "11:00-19:00"), tomorrow("Quiz", "22:00-23:00")],
     )
@@ -1657,7 +1682,7 @@ test "whatever fails, and with two runs at once, a closed day only loses heat" {
     old_slots: List<Text> = ["frost 00:00-04:00", "booked 04:00-10:00", "booked 14:30-21:00"]
     Peers.set_slots(old_slots)
     Peers.set_bookings([booking("Choir", "19:30-21:00"), tomorrow("Market", "03:00-05:00")])
-    close_on(["2027-03-01"], cooling: 1)
+    use_one_room(closed: ["2027-03-01"], cooling: 1)
     command = "hall.json --outdoor 3 --days 1"
     _ = simulate(() => tasks.map_index(2, _ => run_command(command)))
     expect Peers.slots().all(held => old_slots.has(held))
