@@ -2,6 +2,7 @@
 // begins on Monday 2027-03-01 at 09:00, when London's clocks show UTC.
 import json
 import tasks
+import zone
 import server/scenarios {
   Behavior, CommandResult, HostProcess, Peers, checkpoint, peer_address, run_command, set_peer,
   set_peer_behavior, start_command, wait, write_file,
@@ -439,13 +440,33 @@ fn set_up_tomorrow(slots: [Str], bookings: [Booking]) {
   Peers.set_bookings(bookings)
 }
 
-fn wait_until_tomorrow(clock: Str) { wait(utc("2027-03-02 {clock}") - Clock.now()) }
+// Reads a month, a day and a time in UTC, such as "12-25 09:00".
+fn in_2027(time: Str) -> Moment { utc("2027-{time}") }
 
-fn booked_tomorrow() -> List<Text> {
-  Peers.slots(main_tomorrow).filter_map(text => "{try text.strip_prefix("booked ")}")
+fn booking_between(hirer: Str, start: Str, end: Str, room: Str = "Main") -> Booking {
+  Booking { id: hirer.lower_ascii(), room, hirer, start: in_2027(start), end: in_2027(end) }
 }
 
-// What a run left in tomorrow's slots, and what it said.
+fn wait_until(time: Str) { wait(in_2027(time) - Clock.now()) }
+fn wait_until_tomorrow(clock: Str) { wait_until("03-02 {clock}") }
+
+// Lists Main's slots that are in use on any day, as in "booked 04:00-10:00 on Fri 24 Dec".
+fn all_slots() -> List<Text> {
+  Peers.dates("Main").flat_map(day => {
+    name = zone.format("%a %-d %b", helpers.date(day).start_of_day())
+    Peers.slots("Main {day}").map(held => "{held} on {name}")
+  })
+}
+
+fn all_booked() -> List<Text> { booked_among(all_slots()) }
+fn booked_tomorrow() -> List<Text> { booked_among(Peers.slots(main_tomorrow)) }
+
+fn booked_among(slots: [Text]) -> List<Text> {
+  slots.filter_map(text => "{try text.strip_prefix("booked ")}")
+}
+
+// What a run left booked in Main on any day, and what it said. Times that name no date are on
+// Tuesday 2 March.
 data Summary {
   booked: List<Text>,
   hours: List<Text>,
@@ -460,7 +481,7 @@ fn summary(run: CommandResult) -> Summary {
   heading = lines.find("Heating hours to come") else panic("there's a report")
   gaps = lines.find_where(line => line.starts_with("Joined gaps ")) else panic("gaps have a row")
   Summary {
-    booked: booked_tomorrow(),
+    booked: all_booked().map(held => held.replace(" on Tue 2 Mar", "")),
     hours: lines[heading + 2..gaps],
     gaps: lines[gaps].trim_prefix("Joined gaps "),
     cold: uncovered_lines(run).filter_map(line => {
@@ -735,12 +756,10 @@ test "a booking whose warm-up begins the day before doesn't leave the room warm"
     use_one_room(cooling: 1)
     set_up_tomorrow(["empty"; 3], [market, toddlers(), lunch, tea_dance()])
     expect summary(run_command(plan_two_days)) == Summary {
-      booked: ["00:00-13:00", "14:30-16:00"],
+      booked: ["23:00-24:00 on Mon 1 Mar", "00:00-13:00", "14:30-16:00"],
       hours: ["Lunch 1h 00m", "Market 7h 00m", "Tea dance 1h 30m", "Toddlers 6h 00m"],
       exit_code: 0,
     }
-
-    expect Peers.slots() == ["booked 23:00-24:00"]
   })
 }
 
@@ -950,30 +969,16 @@ test "a wrong cooling rate is refused, and nothing is changed" {
 
 const plan_a_week = "hall.json --outdoor 3"
 
-// Reads a day of the month and a time in UTC, such as "25 09:00".
-fn december(time: Str) -> Moment { utc("2027-12-{time}") }
-
-fn in_december(hirer: Str, start: Str, end: Str, room: Str = "Main") -> Booking {
-  Booking { id: hirer.lower_ascii(), room, hirer, start: december(start), end: december(end) }
-}
-
 fn at_christmas(bookings: [Booking], story: fn()) {
   with_hall(() => {
-    wait(december("23 08:00") - Clock.now())
+    wait_until("12-23 08:00")
     Peers.set_bookings(bookings)
     story()
   })
 }
 
-// Lists the slots that are in use from the 23rd to the 29th, each after its day of the month.
-fn christmas_slots() -> List<Text> {
-  List
-    .filled_by(7, ahead => 23 + ahead)
-    .flat_map(day => Peers.slots("Main 2027-12-{day}").map(held => "{day} {held}"))
-}
-
 fn daily_yoga() -> List<Booking> {
-  [24, 25, 26, 27].map(day => in_december("Yoga", "{day} 09:00", "{day} 10:00"))
+  [24, 25, 26, 27].map(day => booking_between("Yoga", "12-{day} 09:00", "12-{day} 10:00"))
 }
 
 const untidy_dates: List<Text> = ["2027-12-26", "2027-12-25", "2027-12-25", "2026-12-25"]
@@ -1003,7 +1008,7 @@ test "the report names each closed day once, in order, and a second run writes n
     use_one_room(closed: untidy_dates)
     for _ in 0..2 {
       expect run_command(plan_a_week) == CommandResult { stdout: christmas_report }
-      expect christmas_slots() == ["24 booked 04:00-10:00", "27 booked 04:00-10:00"]
+      expect all_booked() == ["04:00-10:00 on Fri 24 Dec", "04:00-10:00 on Mon 27 Dec"]
       expect Peers.writes == 2
     }
   })
@@ -1011,26 +1016,26 @@ test "the report names each closed day once, in order, and a second run writes n
 
 test "days that were programmed can be closed, and opened again" {
   at_christmas(daily_yoga(), () => {
-    every_day = [24, 25, 26, 27].map(day => "{day} booked 04:00-10:00")
+    every_day = ["Fri 24", "Sat 25", "Sun 26", "Mon 27"].map(day => "04:00-10:00 on {day} Dec")
     use_one_room()
     open = run_command(plan_a_week)
-    expect christmas_slots() == every_day and open.stdout.starts_with("Heating periods")
-    expect summary(open) == Summary { ..nothing_to_report, hours: ["Yoga 24h 00m"] }
+    expect open.stdout.starts_with("Heating periods")
+    expect summary(open) == Summary { booked: every_day, hours: ["Yoga 24h 00m"], exit_code: 0 }
 
     use_one_room(closed: untidy_dates)
     expect run_command("{plan_a_week} --dry-run")
       == CommandResult { stdout: "This is a dry run. Nothing was changed.\n\n{christmas_report}" }
     expect Peers.writes == 4
     expect run_command(plan_a_week) == CommandResult { stdout: christmas_report }
-    expect Peers.writes == 6 and christmas_slots() == [every_day[0], every_day[3]]
+    expect Peers.writes == 6 and all_booked() == [every_day[0], every_day[3]]
 
     use_one_room()
-    expect run_command(plan_a_week) == open and christmas_slots() == every_day
+    expect run_command(plan_a_week) == open and all_booked() == every_day
   })
 }
 
 test "a closed day is named once for all the rooms, even if one couldn't be cleared" {
-  at_christmas([in_december("Yoga", "25 09:00", "25 10:00")], () => {
+  at_christmas([booking_between("Yoga", "12-25 09:00", "12-25 10:00")], () => {
     described = Hall { ..sample_hall(), closed_dates: [helpers.date("2027-12-25")] }
     write_file("hall.json", json.encode(described))
     Peers.set_slots(["booked 08:00-10:00"], "Annex 2027-12-25")
@@ -1048,20 +1053,20 @@ test "a closed day is named once for all the rooms, even if one couldn't be clea
 
 test "closing a day clears its heat, past and to come, even in a room that keeps its warmth" {
   bookings = [
-    in_december("Yoga", "25 09:00", "25 10:00"),
-    in_december("Toddlers", "25 11:00", "25 12:00"),
-    in_december("Choir", "25 19:30", "25 21:00"),
+    booking_between("Yoga", "12-25 09:00", "12-25 10:00"),
+    booking_between("Toddlers", "12-25 11:00", "12-25 12:00"),
+    booking_between("Choir", "12-25 19:30", "12-25 21:00"),
   ]
   at_christmas(bookings, () => {
     use_one_room(cooling: 1)
     _ = run_command(plan_a_week)
-    expect christmas_slots()
-      == ["25 booked 04:00-10:00", "25 booked 10:45-12:00", "25 booked 17:37-21:00"]
+    expect all_booked()
+      == ["04:00-10:00 on Sat 25 Dec", "10:45-12:00 on Sat 25 Dec", "17:37-21:00 on Sat 25 Dec"]
 
-    wait(december("25 11:30") - Clock.now())
+    wait_until("12-25 11:30")
     use_one_room(closed: ["2027-12-25"], cooling: 1)
     run = run_command(plan_a_week)
-    expect christmas_slots().is_empty() and charged_minutes(run, "Total") == 0
+    expect charged_minutes(run, "Total") == 0
     expect summary(run) == nothing_to_report
   })
 }
@@ -1069,55 +1074,56 @@ test "closing a day clears its heat, past and to come, even in a room that keeps
 const nothing_to_report = Summary { booked: [], hours: [], exit_code: 0 }
 
 test "a booking on a closed day gets no warm-up the day before, even if that's the last day" {
-  at_christmas([in_december("Market", "25 03:00", "25 05:00")], () => {
+  at_christmas([booking_between("Market", "12-25 03:00", "12-25 05:00")], () => {
     days = each(7, 2)
     use_one_room(closed: ["2027-12-25"])
     run = run_command("{plan_a_week} --days {days}")
-    expect christmas_slots().is_empty() and charged_minutes(run, "Total") == 0
+    expect charged_minutes(run, "Total") == 0
     expect summary(run) == nothing_to_report
     expect run.stdout.contains("Closed:") == (days == 7)
 
     use_one_room()
     expect run_command(plan_a_week).exit_code == 0
-    expect christmas_slots() == ["24 booked 22:00-24:00", "25 booked 00:00-05:00"]
+    expect all_booked() == ["22:00-24:00 on Fri 24 Dec", "00:00-05:00 on Sat 25 Dec"]
 
     // Only the days being programmed are cleared.
     use_one_room(closed: ["2027-12-25"])
     expect run_command("{plan_a_week} --days {days}") == run
-    expect christmas_slots() == if days == 2 { ["25 booked 00:00-05:00"] } else { [] }
+    expect all_booked() == if days == 2 { ["00:00-05:00 on Sat 25 Dec"] } else { [] }
   })
 }
 
 test "a closed day runs from midnight to midnight on the hall's clock" {
   bookings = [
-    in_december("Yoga", "24 20:00", "24 21:00"),
-    in_december("Choir", "25 20:00", "25 21:00"),
+    booking_between("Yoga", "12-24 20:00", "12-24 21:00"),
+    booking_between("Choir", "12-25 20:00", "12-25 21:00"),
   ]
   at_christmas(bookings, () => {
     use_one_room(closed: ["2027-12-25"], time_zone: "Pacific/Auckland")
-    run = run_command(plan_a_week)
-    expect christmas_slots() == ["26 booked 04:00-10:00"]
-    expect summary(run) == Summary { ..nothing_to_report, hours: ["Choir 6h 00m"] }
+    expect summary(run_command(plan_a_week))
+      == Summary { booked: ["04:00-10:00 on Sun 26 Dec"], hours: ["Choir 6h 00m"], exit_code: 0 }
   })
 }
 
 test "a booking that ends at midnight has none of the next day, open or closed" {
   bookings = [
-    in_december("Carols", "24 22:00", "25 00:00"),
-    in_december("Scouts", "25 18:00", "27 00:00"),
+    booking_between("Carols", "12-24 22:00", "12-25 00:00"),
+    booking_between("Scouts", "12-25 18:00", "12-27 00:00"),
   ]
   at_christmas(bookings, () => {
     use_one_room(closed: ["2027-12-25", "2027-12-26"])
-    run = run_command(plan_a_week)
-    expect christmas_slots() == ["24 booked 17:00-24:00"]
-    expect summary(run) == Summary { ..nothing_to_report, hours: ["Carols 7h 00m"] }
+    expect summary(run_command(plan_a_week))
+      == Summary { booked: ["17:00-24:00 on Fri 24 Dec"], hours: ["Carols 7h 00m"], exit_code: 0 }
   })
 }
 
 test "a mistake in the calendar is listed even on a closed day" {
   (held, problem) = each(
-    (in_december("Darts", "25 09:00", "25 10:00", room: "Shed"), "the hall has no such room"),
-    (in_december("Darts", "25 09:00", "25 09:00"), "it doesn't end after it starts"),
+    (
+      booking_between("Darts", "12-25 09:00", "12-25 10:00", room: "Shed"),
+      "the hall has no such room",
+    ),
+    (booking_between("Darts", "12-25 09:00", "12-25 09:00"), "it doesn't end after it starts"),
   )
   at_christmas([held], () => {
     use_one_room(closed: ["2027-12-25"])
@@ -1128,10 +1134,10 @@ test "a mistake in the calendar is listed even on a closed day" {
 }
 
 test "a booking whose warm-up would begin on a closed day is listed" {
-  at_christmas([in_december("Market", "26 03:00", "26 05:00")], () => {
+  at_christmas([booking_between("Market", "12-26 03:00", "12-26 05:00")], () => {
     use_one_room(closed: ["2027-12-25"], cooling: each(none, 1))
     run = run_command(plan_a_week)
-    expect run.exit_code == 1 and christmas_slots() == ["26 booked 00:00-05:00"]
+    expect run.exit_code == 1 and all_booked() == ["00:00-05:00 on Sun 26 Dec"]
     expect summary(run).hours == ["Market 5h 00m"]
     expect uncovered_lines(run) == [
       "Sun 26 Dec 03:00 Main Market (market) no heat 22:00-24:00 on Sat 25 Dec: the hall is closed",
@@ -1141,13 +1147,13 @@ test "a booking whose warm-up would begin on a closed day is listed" {
 
 test "a booking that's partly on a closed day is heated on the open ones, and listed" {
   bookings = [
-    in_december("Party", "24 20:00", "25 01:00"),
-    in_december("Vigil", "25 23:00", "26 02:00"),
+    booking_between("Party", "12-24 20:00", "12-25 01:00"),
+    booking_between("Vigil", "12-25 23:00", "12-26 02:00"),
   ]
   at_christmas(bookings, () => {
     use_one_room(closed: ["2027-12-25"], cooling: each(none, 1))
     run = run_command(plan_a_week)
-    expect christmas_slots() == ["24 booked 15:00-24:00", "26 booked 00:00-02:00"]
+    expect all_booked() == ["15:00-24:00 on Fri 24 Dec", "00:00-02:00 on Sun 26 Dec"]
     expect run.exit_code == 1 and summary(run).hours == ["Party 9h 00m", "Vigil 2h 00m"]
     expect uncovered_lines(run) == [
       "Fri 24 Dec 20:00 Main Party (party) no heat 00:00-01:00 on Sat 25 Dec: the hall is closed",
@@ -1156,75 +1162,52 @@ test "a booking that's partly on a closed day is heated on the open ones, and li
   })
 }
 
-fn in_march(hirer: Str, start: Str, end: Str) -> Booking {
-  Booking {
-    id: hirer.lower_ascii(),
-    room: "Main",
-    hirer,
-    start: utc("2027-03-{start}"),
-    end: utc("2027-03-{end}"),
-  }
-}
-
-// Lists the slots that are in use from the 1st to the 8th, each after its day of the month.
-fn march_slots() -> List<Text> {
-  List
-    .filled_by(8, ahead => ahead + 1)
-    .flat_map(day => Peers.slots("Main 2027-03-0{day}").map(held => "{day} {held}"))
-}
-
 test "a booking that starts on a closed day gets no warm-up the evening before" {
   with_hall(() => {
     use_one_room(closed: ["2027-03-07"], cooling: each(none, 1))
-    Peers.set_bookings([in_march("Scouts", "07 02:00", "08 12:00")])
+    Peers.set_bookings([booking_between("Scouts", "03-07 02:00", "03-08 12:00")])
     expect summary(run_command("hall.json --outdoor 3 --days 6")) == nothing_to_report
     expect Peers.writes == 0
 
     expect summary(run_command(plan_eight_days)) == Summary {
-      booked: [],
+      booked: ["00:00-12:00 on Mon 8 Mar"],
       hours: ["Scouts 12h 00m"],
       cold: ["scouts 00:00-24:00 on Sun 7 Mar: the hall is closed"],
       exit_code: 1,
     }
-
-    expect march_slots() == ["8 booked 00:00-12:00"]
   })
 }
 
 test "a warm-up that crosses a closed day begins after it" {
   with_hall(() => {
     use_one_room(heating: 0.5, closed: ["2027-03-07"])
-    Peers.set_bookings([in_march("Market", "08 03:00", "08 05:00")])
+    Peers.set_bookings([booking_between("Market", "03-08 03:00", "03-08 05:00")])
     expect summary(run_command(plan_eight_days)) == Summary {
-      booked: [],
+      booked: ["00:00-05:00 on Mon 8 Mar"],
       hours: ["Market 5h 00m"],
       cold: ["market 00:00-24:00 on Sun 7 Mar: the hall is closed"],
       exit_code: 1,
     }
-
-    expect march_slots() == ["8 booked 00:00-05:00"]
   })
 }
 
 test "a booking that starts before a closed day keeps its warm-up" {
   with_hall(() => {
     use_one_room(closed: ["2027-03-07"])
-    Peers.set_bookings([in_march("Party", "06 20:00", "07 01:00")])
+    Peers.set_bookings([booking_between("Party", "03-06 20:00", "03-07 01:00")])
     expect summary(run_command(plan_eight_days)) == Summary {
-      booked: [],
+      booked: ["15:00-24:00 on Sat 6 Mar"],
       hours: ["Party 9h 00m"],
       cold: ["party 00:00-01:00 on Sun 7 Mar: the hall is closed"],
       exit_code: 1,
     }
-
-    expect march_slots() == ["6 booked 15:00-24:00"]
   })
 }
 
 test "no booking leaves the room warm for another on a closed day" {
   bookings = [
-    in_december("Party", "25 20:00", "26 01:00"),
-    in_december("Vigil", "25 23:00", "26 02:00"),
+    booking_between("Party", "12-25 20:00", "12-26 01:00"),
+    booking_between("Vigil", "12-25 23:00", "12-26 02:00"),
   ]
   at_christmas(bookings, () => {
     use_one_room(closed: ["2027-12-25"], cooling: 1)
@@ -1236,13 +1219,16 @@ test "no booking leaves the room warm for another on a closed day" {
 }
 
 test "the caretaker's periods stay on a closed day, and an override that's on still heats" {
-  at_christmas([in_december("Party", "24 20:00", "25 02:00")], () => {
+  at_christmas([booking_between("Party", "12-24 20:00", "12-25 02:00")], () => {
     slots: [Str] = ["override_on 00:00-01:00", "frost 01:30-05:00", "booked 01:00-01:30"]
     Peers.set_slots(slots, "Main 2027-12-25")
     use_one_room(closed: ["2027-12-25"])
     run = summary(run_command(plan_a_week))
-    expect christmas_slots()
-      == ["24 booked 15:00-24:00", "25 override_on 00:00-01:00", "25 frost 01:30-05:00"]
+    expect all_slots() == [
+      "booked 15:00-24:00 on Fri 24 Dec",
+      "override_on 00:00-01:00 on Sat 25 Dec",
+      "frost 01:30-05:00 on Sat 25 Dec",
+    ]
     expect run.hours == ["Party 10h 00m"]
     expect run.cold == ["party 01:00-02:00 on Sat 25 Dec: the hall is closed"]
   })
@@ -1429,8 +1415,12 @@ test "a day that ends while a run is held up is left alone, and isn't reported" 
     wait_until_tomorrow("23:59")
     wait(58s)
     run = finish(start_held_up(each(:refused_read, :slow_read), seconds: 5))
-    expect summary(run)
-      == Summary { booked: ["04:00-10:00"], hours: ["Market 5h 00m"], exit_code: 0 }
+    expect summary(run) == Summary {
+      booked: ["04:00-10:00", "00:00-05:00 on Wed 3 Mar"],
+      hours: ["Market 5h 00m"],
+      exit_code: 0,
+    }
+
     expect not run.stdout.contains("Tue 2 Mar")
   })
 }

@@ -70,6 +70,11 @@ pub fn Services.slots(self, room_and_date: Str = main_today) -> List<Text> {
     .filter_map(each => "{each.kind} {try each.start}-{try each.end}")
 }
 
+// Lists the dates for which the room has slots, in order.
+pub fn Services.dates(self, room: Str) -> List<Text> {
+  @days.keys().filter_map(key => "{try key.strip_prefix("{room} ")}").sorted()
+}
+
 pub Services is Peers {
   fn respond(edit self, request: PeerRequest) -> FakeResponse {
     if request.peer == "calendar" { return list_bookings(@bookings, request) }
