@@ -2,17 +2,25 @@
 // begins on Monday 2027-03-01 at 09:00, when London's clocks show UTC.
 import json
 import tasks
-import zone
 import server/scenarios {
   Behavior, CommandResult, HostProcess, Peers, checkpoint, peer_address, run_command, set_peer,
   set_peer_behavior, start_command, wait, write_file,
 }
 import ./calendar { Booking }
-import ./hall { DegreesPerHour, Room }
+import ./hall { DegreesPerHour, Hall }
 import ./helpers { Hours, at, booking, sample_hall, utc }
 import ./model { ModelDay }
-import ./services { Intervention, Services, main_today, slot }
 import ./period
+import ./services { Intervention, Services, slot }
+import ./command/fixtures {
+  BusySeconds, booking_between, busy_day, busy_slots, choir_at, has_finished_the_hard_update, heat,
+  main_tomorrow, plan_a_week, plan_eight_days, plan_two_days, set_up_a_hard_update, set_up_tomorrow,
+  tomorrow, use_one_room, wait_until, wait_until_tomorrow, yoga,
+}
+import ./command/readings {
+  Summary, all_booked, all_slots, booked_tomorrow, charged_minutes, is_heated_at, summary,
+  uncovered_lines,
+}
 
 with scenarios
 with Peers = Services.new()
@@ -32,40 +40,6 @@ fn with_hall(story: fn()) {
     story,
   )
 }
-
-// Replaces the hall with one that has only Main. At 3 °C outdoors it has 15 degrees to gain, which
-// takes five hours at the usual rate.
-fn use_one_room(
-  heating: DegreesPerHour = 3,
-  closed: [Str] = [],
-  cooling: DegreesPerHour? = none,
-  time_zone: Str = "UTC",
-) {
-  room = Room {
-    name: "Main",
-    target_celsius: 18,
-    degrees_per_hour: heating,
-    cooling_degrees_per_hour: cooling,
-  }
-
-  closed_dates = closed.map(text => helpers.date(text))
-  write_file("hall.json", json.encode(Hall { time_zone, rooms: [room], closed_dates }))
-}
-
-// Programs today, with an hour's warm-up for Main.
-fn heat() -> CommandResult { run_command("hall.json --outdoor 12 --days 1") }
-
-// Four bookings, for three slots. The shortest gap is between the first two.
-fn busy_day() -> List<Booking> {
-  [
-    booking("Yoga", "11:00-12:00"),
-    booking("Lunch club", "13:15-14:00"),
-    booking("Scouts", "17:00-18:00"),
-    booking("Choir", "20:00-22:00"),
-  ]
-}
-
-const busy_slots: List<Text> = ["booked 10:00-14:00", "booked 16:00-18:00", "booked 19:00-22:00"]
 
 // ## Programming
 
@@ -88,15 +62,6 @@ test "canceling one of two joined bookings leaves the other its heat" {
     Peers.set_bookings(busy_day().map(each => Booking { ..each, canceled: each.hirer == "Yoga" }))
     expect heat().exit_code == 0
     expect Peers.slots() == ["booked 12:15-14:00", "booked 16:00-18:00", "booked 19:00-22:00"]
-  })
-}
-
-fn is_heated_at(hour: Int, room_and_date: Str = main_today, minute: Int = 0) -> Bool {
-  clock = "{hour.zero_pad(2)}:{minute.zero_pad(2)}"
-  Peers.slots(room_and_date).map(text => slot(text)).any(held => {
-    held.kind == "booked"
-      and (held.start, held.end) is (some(start), some(end))
-      and start <= clock < end
   })
 }
 
@@ -236,13 +201,6 @@ test "the report has the periods, each hirer's hours and what's uncovered" {
   })
 }
 
-fn charged_minutes(run: CommandResult, hirer: Str) -> Int {
-  line = run.stdout.lines().first_where(each => each.starts_with("{hirer} ")) else return 0
-  [hours, minutes] = line.words().filter_map(word => word.trim_chars(ascii_set("hm")).to_int())
-    else panic("a hirer's line has hours and minutes")
-  hours * 60 + minutes
-}
-
 test "a hirer isn't charged for the heat of a booking that has just ended" {
   with_hall(() => {
     Peers.set_bookings([booking("Yoga", "10:00-12:00"), booking("Art", "12:00-13:00")])
@@ -296,11 +254,6 @@ test "a hirer's name can't add lines or escape codes to the report" {
     expect run.stdout.contains("Forged")
     expect not run.stdout.contains("\nForged") and not run.stdout.contains("\u{1b}")
   })
-}
-
-fn uncovered_lines(run: CommandResult) -> List<Text> {
-  (_, some(section)) = run.stdout.cut_text("Uncovered bookings\n") else panic("there's a report")
-  section.lines()[1..].map(line => line.words().list().join(" "))
 }
 
 test "a booking is reported with each stretch of heat that it lacks, and why" {
@@ -428,68 +381,7 @@ fn expect_heated_or_listed(held: Booking, now: Int, lines: [Text]) {
 
 // ## Short days
 
-const main_tomorrow = "Main 2027-03-02"
 const three_slots: List<Text> = ["frost 00:00-05:00", "override_on 17:00-18:00", "empty"]
-const plan_two_days = "hall.json --outdoor 3 --days 2"
-
-fn tomorrow(hirer: Str, times: Str) -> Booking { booking(hirer, times, days_ahead: 1) }
-fn choir_at(start: Str) -> Booking { tomorrow("Choir", "{start}-21:00") }
-
-fn set_up_tomorrow(slots: [Str], bookings: [Booking]) {
-  Peers.set_slots(slots, main_tomorrow)
-  Peers.set_bookings(bookings)
-}
-
-// Reads a month, a day and a time in UTC, such as "12-25 09:00".
-fn in_2027(time: Str) -> Moment { utc("2027-{time}") }
-
-fn booking_between(hirer: Str, start: Str, end: Str, room: Str = "Main") -> Booking {
-  Booking { id: hirer.lower_ascii(), room, hirer, start: in_2027(start), end: in_2027(end) }
-}
-
-fn wait_until(time: Str) { wait(in_2027(time) - Clock.now()) }
-fn wait_until_tomorrow(clock: Str) { wait_until("03-02 {clock}") }
-
-// Lists Main's slots that are in use on any day, as in "booked 04:00-10:00 on Fri 24 Dec".
-fn all_slots() -> List<Text> {
-  Peers.dates("Main").flat_map(day => {
-    name = zone.format("%a %-d %b", helpers.date(day).start_of_day())
-    Peers.slots("Main {day}").map(held => "{held} on {name}")
-  })
-}
-
-fn all_booked() -> List<Text> { booked_among(all_slots()) }
-fn booked_tomorrow() -> List<Text> { booked_among(Peers.slots(main_tomorrow)) }
-
-fn booked_among(slots: [Text]) -> List<Text> {
-  slots.filter_map(text => "{try text.strip_prefix("booked ")}")
-}
-
-// What a run left booked in Main on any day, and what it said. Times that name no date are on
-// Tuesday 2 March.
-data Summary {
-  booked: List<Text>,
-  hours: List<Text>,
-  gaps: Text = "0h 00m",
-  cold: List<Text> = [],
-  exit_code: Int,
-}
-
-// Leaves the total out of the hours.
-fn summary(run: CommandResult) -> Summary {
-  lines = run.stdout.lines().map(line => line.words().list().join(" "))
-  heading = lines.find("Heating hours to come") else panic("there's a report")
-  gaps = lines.find_where(line => line.starts_with("Joined gaps ")) else panic("gaps have a row")
-  Summary {
-    booked: all_booked().map(held => held.replace(" on Tue 2 Mar", "")),
-    hours: lines[heading + 2..gaps],
-    gaps: lines[gaps].trim_prefix("Joined gaps "),
-    cold: uncovered_lines(run).filter_map(line => {
-      "{try line.cut('(').1}".replace(") no heat", "").replace(" on Tue 2 Mar", "")
-    }),
-    exit_code: run.exit_code,
-  }
-}
 
 const choir_alone = Summary {
   booked: ["18:00-21:00"],
@@ -670,7 +562,6 @@ test "neither a cancellation nor the passing of time takes heat that a booking h
 
 // ## A room that keeps its warmth
 
-fn yoga() -> Booking { tomorrow("Yoga", "09:00-10:00") }
 fn toddlers() -> Booking { tomorrow("Toddlers", "11:00-12:00") }
 fn tea_dance() -> Booking { tomorrow("Tea dance", "15:00-16:00") }
 fn all_four() -> List<Booking> { [yoga(), toddlers(), tea_dance(), choir_at("19:30")] }
@@ -966,8 +857,6 @@ test "a wrong cooling rate is refused, and nothing is changed" {
 }
 
 // ## Closed days
-
-const plan_a_week = "hall.json --outdoor 3"
 
 fn at_christmas(bookings: [Booking], story: fn()) {
   with_hall(() => {
@@ -1339,8 +1228,6 @@ test "warm-up that was lost to a frost period stays listed once an override has 
 
 // ## Runs that are held up
 
-const plan_eight_days = "hall.json --outdoor 3 --days 8"
-
 // The first call to this path is refused, or is handled late. Either way it costs the same time.
 table HoldUp       | peer: Str    | path: Str                           | is_refused: Bool {
   refused_calendar | "calendar"   | "/bookings"                         | true
@@ -1631,14 +1518,6 @@ test "whatever is booked or canceled meanwhile, a held-up run undoes nothing of 
 
 // ## Failures and races
 
-// Leaves the controller three writes from `busy_slots`, with both a split and a join to make.
-fn set_up_a_hard_update() {
-  Peers.set_slots(["booked 12:15-18:00", "frost 00:00-05:00", "booked 10:00-12:00", "empty"])
-  Peers.set_bookings(busy_day())
-}
-
-fn has_finished_the_hard_update() -> Bool { Peers.slots() == ["frost 00:00-05:00"] + busy_slots }
-
 test "whatever fails, success is true, and the next run finishes the job" {
   with_hall(() => {
     set_up_a_hard_update()
@@ -1720,7 +1599,6 @@ test "a controller that takes one write a second loses no heat to a cancellation
 }
 
 type Refusals = Int where 0 <= it <= 5
-type BusySeconds = Int where 0 <= it <= 20
 
 test "a day is always finished, as long as each write gets through within six tries" (
   earlier: [Hours; 6],
