@@ -5,6 +5,7 @@ import json
 import server/scenarios { Peers, checkpoint, peer_address, run_command }
 import ./helpers { sample_hall }
 import ./services { Services }
+import ./command/fixtures { plan_a_week, use_one_room, yoga }
 
 with scenarios
 with Peers = Services.new()
@@ -40,5 +41,26 @@ test "a wrong option, file or setting is refused before any call" {
     refused = run_command(arguments)
     expect refused.exit_code == 2 and refused.stderr.contains(message)
     expect since.outgoing_calls("GET").is_empty()
+  })
+}
+
+test "each token goes to its own service, even if both are at one address" {
+  (calendar_peer, controller_peer) = each(("calendar", "controller"), ("both", "both"))
+  variables = "CALENDAR_URL={peer_address(calendar_peer)} CALENDAR_TOKEN=calendar-token "
+    + "CONTROLLER_URL={peer_address(controller_peer)}"
+  with_hall(() => {
+    use_one_room()
+    Peers.set_bookings([yoga()])
+    since = checkpoint()
+    expect run_command("{variables} {plan_a_week}").exit_code == 0
+    for (request, token) in [
+      ("GET /bookings", "calendar-token"),
+      ("GET /rooms", "placeholder-token"),
+      ("PUT /rooms", "placeholder-token"),
+    ] {
+      calls = since.outgoing_calls(request)
+      expect not calls.is_empty()
+      for call in calls { expect call.header("authorization") == "Bearer {token}" }
+    }
   })
 }

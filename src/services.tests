@@ -77,7 +77,7 @@ pub fn Services.dates(self, room: Str) -> List<Text> {
 
 pub Services is Peers {
   fn respond(edit self, request: PeerRequest) -> FakeResponse {
-    if request.peer == "calendar" { return list_bookings(@bookings, request) }
+    if is_for_calendar(request) { return list_bookings(@bookings, request) }
     if request.header("authorization") != "Bearer placeholder-token" {
       return FakeResponse { status: 401 }
     }
@@ -104,6 +104,11 @@ pub Services is Peers {
       else => panic("the program asks nothing else of the controller")
     }
   }
+}
+
+// The peer "both" has the two services at one address.
+fn is_for_calendar(request: PeerRequest) -> Bool {
+  request.peer == "calendar" or (request.peer == "both" and request.route == ["GET", "bookings"])
 }
 
 fn list_bookings(bookings: [Booking], request: PeerRequest) -> FakeResponse {

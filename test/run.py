@@ -3,6 +3,7 @@
 import json
 import os
 import pathlib
+import subprocess
 import sys
 import time
 
@@ -10,15 +11,20 @@ sys.path.insert(0, str(pathlib.Path(__file__).resolve().parent.parent / "demo"))
 from services import Handler, booking, sample_bookings, serving
 
 
-def heat(services, rooms, days, exit_code=0, closed_dates=None, **settings):
-    """Programs rooms that by default take 90 minutes to warm up, and returns the report's total."""
+def command_for(rooms, days, closed_dates=None, **settings):
+    """Writes a hall whose rooms by default take 90 minutes to warm up, and returns the command."""
     room = {"target_celsius": 18, "degrees_per_hour": 10, **settings}
     described = [{"name": name, **room} for name in rooms]
     hall = {"time_zone": "UTC", "rooms": described}
     if closed_dates:
         hall["closed_dates"] = closed_dates
     pathlib.Path("hall.json").write_text(json.dumps(hall))
-    command = [os.environ["PROGRAM"], "hall.json", "--outdoor", "3", "--days", str(days)]
+    return [os.environ["PROGRAM"], "hall.json", "--outdoor", "3", "--days", str(days)]
+
+
+def heat(services, rooms, days, exit_code=0, **settings):
+    """Programs the rooms, and returns the report's total."""
+    command = command_for(rooms, days, **settings)
     run = services.run(command, capture_output=True, text=True)
     assert (run.returncode, run.stderr) == (exit_code, ""), run
     [total] = [line for line in run.stdout.splitlines() if line.startswith("Total")]
@@ -61,6 +67,13 @@ def test_a_controller_that_hangs_up_after_each_reply():
                 assert heat(services, ["Main"], 8, degrees_per_hour=3) == "14h 00m"
                 assert booked_periods(services, "Main") == ["04:00-10:00", "13:00-21:00"]
                 assert services.writes == 2
+
+
+def test_a_report_to_a_full_disk():
+    with serving([booking(1, "Yoga", "Main", 2, 9, 10)]) as services, open("/dev/full", "w") as full:
+        run = services.run(command_for(["Main"], 7), stdout=full, stderr=subprocess.PIPE, text=True)
+        assert run.returncode == 3 and "the report was lost" in run.stderr, run
+        assert booked_periods(services, "Main") == ["07:30-10:00"]
 
 
 def test_a_full_year():
@@ -125,6 +138,8 @@ def test_a_full_year_with_every_other_day_closed():
 
 test_a_cancellation_frees_a_slot()
 test_a_controller_that_hangs_up_after_each_reply()
+if os.path.exists("/dev/full"):
+    test_a_report_to_a_full_disk()
 test_a_full_year()
 test_a_full_year_of_short_days()
 test_a_full_year_of_warm_rooms()

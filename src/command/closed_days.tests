@@ -225,6 +225,19 @@ test "a booking that starts on a closed day gets no warm-up the evening before" 
   })
 }
 
+test "if a warm-up would fall on two closed days, only the later is listed" {
+  with_hall(() => {
+    use_one_room(closed: ["2027-03-06", "2027-03-07"])
+    Peers.set_bookings([booking_between("Scouts", "03-07 02:00", "03-08 12:00")])
+    expect summary(run_command(plan_eight_days)) == Summary {
+      booked: ["00:00-12:00 on Mon 8 Mar"],
+      hours: ["Scouts 12h 00m"],
+      cold: ["scouts 00:00-24:00 on Sun 7 Mar: the hall is closed"],
+      exit_code: 1,
+    }
+  })
+}
+
 test "a warm-up that crosses a closed day begins after it" {
   with_hall(() => {
     use_one_room(heating: 0.5, closed: ["2027-03-07"])

@@ -8,10 +8,12 @@ import ../helpers { Hours, booking, utc }
 import ../main { with_hall }
 import ../services { Intervention, Services, slot }
 import ./fixtures {
-  BusySeconds, busy_day, has_finished_the_hard_update, heat, set_up_a_hard_update, set_up_tomorrow,
-  tomorrow, use_one_room, wait_until_tomorrow, yoga,
+  BusySeconds, busy_day, choir_at, finish, has_finished_the_hard_update, heat, plan_a_week,
+  set_up_a_hard_update, set_up_tomorrow, tomorrow, use_one_room, wait_until_tomorrow, yoga,
 }
-import ./readings { booked_tomorrow, is_heated_at, uncovered_lines }
+import ./readings {
+  Summary, booked_tomorrow, charged_minutes, is_heated_at, report_lines, summary, uncovered_lines,
+}
 
 with scenarios
 with Peers = Services.new()
@@ -178,6 +180,34 @@ test "an interrupted run finishes the day that it has begun" {
   })
 }
 
+test "after a hang-up during a write, the later days are reported as not tried" {
+  with_hall(() => {
+    use_one_room()
+    Peers.set_bookings([yoga(), choir_at("18:00"), booking("Art", "09:00-10:00", days_ahead: 2)])
+    set_peer_behavior("controller", Behavior {
+      path: "/rooms/Main/days/2027-03-02/slots",
+      response: :slow(1s),
+    })
+
+    process = start_command(plan_a_week)
+    wait(500ms)
+    process.signal(:hup)
+    run = finish(process)
+    expect summary(run) == Summary {
+      booked: ["04:00-10:00", "13:00-21:00"],
+      hours: ["Choir 8h 00m", "Yoga 6h 00m"],
+      cold: ["art heat not confirmed on Wed 3 Mar"],
+      exit_code: 3,
+    }
+
+    expect Peers.writes == 2
+    for day in ["Wed 3", "Thu 4", "Fri 5", "Sat 6", "Sun 7"] {
+      expect report_lines(run)
+        .has("{day} Mar Main FAILED: not tried, since the run was interrupted")
+    }
+  })
+}
+
 // Gives this reply to each call whose path begins with `path`.
 fn ask_to_wait(peer: Str, path: Str, seconds: Int, status: Int = 429) {
   set_peer_behavior(peer, Behavior {
@@ -222,6 +252,40 @@ test "a calendar that fails takes no heat away" {
     failed = heat()
     expect failed.exit_code == 3 and failed.stderr.contains("nothing was changed")
     expect Peers.writes == 0
+  })
+}
+
+test "a day with a slot that crosses midnight is left alone, and the next is programmed" {
+  with_hall(() => {
+    use_one_room()
+    set_up_tomorrow(
+      ["frost 22:00-06:00", "booked 13:00-21:00", "empty"],
+      [yoga(), booking("Choir", "18:00-21:00", days_ahead: 2)],
+    )
+    run = run_command(plan_a_week)
+    expect summary(run) == Summary {
+      booked: ["13:00-21:00", "13:00-21:00 on Wed 3 Mar"],
+      hours: ["Choir 8h 00m"],
+      cold: ["yoga heat not confirmed"],
+      exit_code: 3,
+    }
+
+    expect Peers.writes == 1 and charged_minutes(run, "Total") == 8 * 60
+    expect report_lines(run)
+      .has("Tue 2 Mar Main FAILED: a slot's times aren't a period within one day")
+  })
+}
+
+test "a report that can't be written fails the run, but the heat is booked" {
+  with_hall(() => {
+    use_one_room()
+    Peers.set_bookings([yoga()])
+    set_peer("calendar", :slow(1s))
+    process = start_command(plan_a_week)
+    process.close_output()
+    run = finish(process)
+    expect run.exit_code == 3 and run.stderr.contains("the report was lost")
+    expect booked_tomorrow() == ["04:00-10:00"]
   })
 }
 

@@ -1,6 +1,6 @@
 // The halls, bookings and command lines that the tests in this folder share.
 import json
-import server/scenarios { CommandResult, Peers, run_command, wait, write_file }
+import server/scenarios { CommandResult, HostProcess, Peers, run_command, wait, write_file }
 import ../calendar { Booking }
 import ../hall { DegreesPerHour, Hall, Room }
 import ../helpers { booking, utc }
@@ -36,6 +36,11 @@ pub fn heat() -> CommandResult { run_command("hall.json --outdoor 12 --days 1") 
 pub const plan_two_days = "hall.json --outdoor 3 --days 2"
 pub const plan_a_week = "hall.json --outdoor 3"
 pub const plan_eight_days = "hall.json --outdoor 3 --days 8"
+
+pub fn finish(process: HostProcess) -> CommandResult {
+  exit_code = process.wait_for_exit(10m) else panic("a run ends")
+  CommandResult { exit_code, stdout: process.stdout(), stderr: process.stderr() }
+}
 
 // ## Time
 

@@ -9,8 +9,8 @@ import ../main { with_hall }
 import ../period
 import ../services { Services }
 import ./fixtures {
-  BusySeconds, choir_at, heat, main_tomorrow, plan_eight_days, plan_two_days, set_up_tomorrow,
-  tomorrow, use_one_room, wait_until_tomorrow, yoga,
+  BusySeconds, choir_at, finish, heat, main_tomorrow, plan_eight_days, plan_two_days,
+  set_up_tomorrow, tomorrow, use_one_room, wait_until_tomorrow, yoga,
 }
 import ./readings { Summary, booked_tomorrow, is_heated_at, summary }
 
@@ -41,11 +41,6 @@ fn start_held_up(hold_up: HoldUp, seconds: Int) -> HostProcess {
   wait(1s)
   set_peer_behavior(peer, Behavior { path }, optional: true)
   process
-}
-
-fn finish(process: HostProcess) -> CommandResult {
-  exit_code = process.wait_for_exit(10m) else panic("a run ends")
-  CommandResult { exit_code, stdout: process.stdout(), stderr: process.stderr() }
 }
 
 // ## Time passes
@@ -124,6 +119,11 @@ test "a controller that takes nine seconds over every call is programmed, as boo
 
 // ## The calendar changes
 
+const gave_up = CommandResult {
+  exit_code: 3,
+  stderr: "hall-heating: the calendar changed during the run, so run it again\n",
+}
+
 test "a run that's held up keeps the past heat of a booking that was made meanwhile" {
   with_hall(() => {
     use_one_room(cooling: 1)
@@ -198,7 +198,8 @@ test "a run that can't check its bookings goes on, and succeeds only if they hav
     set_peer("calendar", :ok)
     has_changed = each(false, true)
     if has_changed { Peers.set_bookings([yoga()]) }
-    expect finish(held_up).exit_code == if has_changed { 3 } else { 0 }
+    run = finish(held_up)
+    if has_changed { expect run == gave_up } else { expect run.exit_code == 0 }
     expect booked_tomorrow() == if has_changed { ["04:00-10:00"] } else { ["13:00-21:00"] }
   })
 }
@@ -281,6 +282,11 @@ test "a run doesn't succeed unless it has seen that its bookings are still the l
 
     expect process.wait_for_exit(5m) == 3
     expect Peers.writes == if trouble == "more changes" { 3 } else { 1 }  // One for each pass.
+    if trouble == "outage" {
+      expect process.stdout() == "" and process.stderr().contains("can't read the calendar again")
+    } else {
+      expect finish(process) == gave_up
+    }
   })
 }
 

@@ -36,6 +36,11 @@ pub fn is_heated_at(hour: Int, room_and_date: Str = main_today, minute: Int = 0)
 
 // ## The report
 
+// Returns what was printed, with one space between columns.
+pub fn report_lines(run: CommandResult) -> List<Text> {
+  run.stdout.lines().map(line => line.words().list().join(" "))
+}
+
 pub fn charged_minutes(run: CommandResult, hirer: Str) -> Int {
   line = run.stdout.lines().first_where(each => each.starts_with("{hirer} ")) else return 0
   [hours, minutes] = line.words().filter_map(word => word.trim_chars(ascii_set("hm")).to_int())
@@ -44,8 +49,9 @@ pub fn charged_minutes(run: CommandResult, hirer: Str) -> Int {
 }
 
 pub fn uncovered_lines(run: CommandResult) -> List<Text> {
-  (_, some(section)) = run.stdout.cut_text("Uncovered bookings\n") else panic("there's a report")
-  section.lines()[1..].map(line => line.words().list().join(" "))
+  lines = report_lines(run)
+  heading = lines.find("Uncovered bookings") else panic("there's a report")
+  lines[heading + 2..]
 }
 
 // ## Both at once
@@ -62,7 +68,7 @@ pub data Summary {
 
 // Leaves the total out of the hours.
 pub fn summary(run: CommandResult) -> Summary {
-  lines = run.stdout.lines().map(line => line.words().list().join(" "))
+  lines = report_lines(run)
   heading = lines.find("Heating hours to come") else panic("there's a report")
   gaps = lines.find_where(line => line.starts_with("Joined gaps ")) else panic("gaps have a row")
   Summary {
@@ -70,7 +76,7 @@ pub fn summary(run: CommandResult) -> Summary {
     hours: lines[heading + 2..gaps],
     gaps: lines[gaps].trim_prefix("Joined gaps "),
     cold: uncovered_lines(run).filter_map(line => {
-      "{try line.cut('(').1}".replace(") no heat", "").replace(" on Tue 2 Mar", "")
+      "{try line.cut('(').1}".replace(") no heat", "").replace(")", "").replace(" on Tue 2 Mar", "")
     }),
     exit_code: run.exit_code,
   }

@@ -5,8 +5,8 @@ import ../helpers { Hours, at, booking, utc }
 import ../main { with_hall }
 import ../services { Services }
 import ./fixtures {
-  busy_day, busy_slots, heat, plan_eight_days, set_up_a_hard_update, set_up_tomorrow, use_one_room,
-  wait_until_tomorrow, yoga,
+  busy_day, busy_slots, heat, plan_a_week, plan_eight_days, set_up_a_hard_update, set_up_tomorrow,
+  tomorrow, use_one_room, wait_until_tomorrow, yoga,
 }
 import ./readings { Summary, charged_minutes, summary, uncovered_lines }
 
@@ -47,6 +47,18 @@ test "a hirer isn't charged for the heat of a booking that has just ended" {
     expect charged_minutes(heat(), "Art") == 60
     wait(3h)
     expect charged_minutes(heat(), "Art") == 60
+  })
+}
+
+test "of two bookings that start together, the lower id has the heat that they share" {
+  with_hall(() => {
+    (yoga_id, art_id, hours): (Text, Text, List<Text>) =
+      each(("b1", "b2", ["Art 1h 00m", "Yoga 6h 00m"]), ("b2", "b1", ["Art 7h 00m", "Yoga 0h 00m"]))
+    use_one_room()
+    art = tomorrow("Art", "09:00-11:00")
+    Peers.set_bookings([Booking { ..yoga(), id: yoga_id }, Booking { ..art, id: art_id }])
+    expect summary(run_command(plan_a_week))
+      == Summary { booked: ["04:00-11:00"], hours, exit_code: 0 }
   })
 }
 
@@ -232,6 +244,24 @@ test "a booking with the heat switched off is listed, even under an override tha
     expect summary(run_command(plan_eight_days))
       == Summary { booked: [], hours: ["Yoga {hours}"], cold: ["yoga {cold}"], exit_code: 1 }
     expect Peers.writes == 0
+  })
+}
+
+test "where two periods have the heat off, the one in the earlier slot is given as the cause" {
+  with_hall(() => {
+    (frost, off) = ("frost 00:00-06:00", "override_off 05:00-07:00")
+    (first, second, change) = each((frost, off, "06:00"), (off, frost, "05:00"))
+    use_one_room()
+    set_up_tomorrow([first, second, "empty"], [yoga()])
+    expect summary(run_command(plan_a_week)) == Summary {
+      booked: ["07:00-10:00"],
+      hours: ["Yoga 3h 00m"],
+      cold: [
+        "yoga 04:00-{change}: a frost period",
+        "yoga {change}-07:00: the caretaker's override",
+      ],
+      exit_code: 1,
+    }
   })
 }
 

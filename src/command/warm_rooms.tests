@@ -5,7 +5,7 @@ import ../calendar { Booking }
 import ../main { with_hall }
 import ../services { Services }
 import ./fixtures {
-  choir_at, main_tomorrow, plan_two_days, set_up_tomorrow, tomorrow, use_one_room,
+  choir_at, main_tomorrow, plan_a_week, plan_two_days, set_up_tomorrow, tomorrow, use_one_room,
   wait_until_tomorrow, yoga,
 }
 import ./readings { Summary, booked_tomorrow, charged_minutes, summary, uncovered_lines }
@@ -172,6 +172,22 @@ test "a booking that warmed up late doesn't leave the room warm" {
     expect summary(run_command(plan_two_days))
       == Summary { booked: ["08:30-16:00"], hours: ["Tea dance 5h 30m"], exit_code: 0 }
     expect Peers.writes == 1
+  })
+}
+
+test "a colder figure later in the day gives the next booking its full warm-up" {
+  with_hall(() => {
+    use_one_room(cooling: 1)
+    Peers.set_bookings([yoga(), choir_at("18:00")])
+    expect summary(run_command(plan_a_week)) == Summary {
+      booked: ["04:00-10:00", "16:00-21:00"],
+      hours: ["Choir 5h 00m", "Yoga 6h 00m"],
+      exit_code: 0,
+    }
+
+    wait_until_tomorrow("12:00")
+    expect summary(run_command("hall.json --outdoor 2.9"))
+      == Summary { booked: ["04:00-10:00", "12:58-21:00"], hours: ["Choir 8h 02m"], exit_code: 0 }
   })
 }
 
