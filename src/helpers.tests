@@ -26,11 +26,13 @@ pub fn at(text: Str) -> Period {
 pub fn all_at(text: Str) -> List<Period> { text.words().map(word => at(word)) }
 
 // Generated periods are whole hours, so that they often touch, overlap and tie.
-pub data Hours { first: FirstHour, count: HourCount }
+pub data DrawnPeriod { first: FirstHour, count: HourCount }
 pub type FirstHour = Int where 0 <= it <= 21
 pub type HourCount = Int where 1 <= it <= 3
 
-pub fn Hours.period(self) -> Period { Period { start: @first * 60, end: (@first + @count) * 60 } }
+pub fn DrawnPeriod.period(self) -> Period {
+  Period { start: @first * 60, end: (@first + @count) * 60 }
+}
 
 // At 12 °C outdoors, Main takes an hour to warm up, and Annex takes half an hour.
 pub fn sample_hall() -> Hall {

@@ -55,7 +55,7 @@ table Spelling | text: Str | hirer: Size {
 }
 
 test "each hirer has the hours of their own bookings, over all the days that were programmed" (
-  days: [([(Spelling, helpers.Hours); 3], helpers.FirstHour, Bool); 3],
+  days: [([(Spelling, helpers.DrawnPeriod); 3], helpers.FirstHour, Bool); 3],
 ) {
   var results = List<DayResult>(), expected = [0, 0]
   for (booked, heated_from, has_failed) in days {

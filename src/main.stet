@@ -13,7 +13,7 @@ import ./controller { Controller }
 import ./coverage
 import ./hall { Celsius, Hall }
 import ./hours
-import ./planner { Planner }
+import ./tracker { Tracker }
 import ./report
 import ./room_day
 import ./update { DayResult }
@@ -203,14 +203,14 @@ fn follow_calendar(
     (today, _) = wall_clock.earliest_to_come(hall.zone(), now)
     dates = List.filled_by(options.days, ahead => days_after(today, ahead))
 
-    horizon = planner.horizon(hall, options.outdoor, days_after(today, options.days))
+    horizon = tracker.horizon(hall, options.outdoor, days_after(today, options.days))
     since = calendar_start(hall, now)
     bookings = diary.bookings(since, horizon) catch e {
       fail unread_calendar(e, is_first_read: pass == 0)
     }
 
     days = room_day.from_bookings(hall, bookings, options.outdoor, dates, now)
-    var plans = Planner(hall, options.outdoor, diary, since, bookings)
+    var plans = Tracker(hall, options.outdoor, diary, since, bookings)
     (results, was_signaled_late) = sockets.receive_signals([:int, :term, :hup], signals => {
       made = update.program_days(
         heating,

@@ -10,14 +10,14 @@ pub fn RoomDay.record_end(self, timetable: Timetable) -> Minute {
 // Forgets the periods that have ended, if they would leave too few slots for what's to come.
 fn Warmth.fitted(self) -> Warmth {
   claim result == self or result == @without_ended()
-  claim result == self or @is_short()
+  claim result == self or @is_overfull()
 
   // **What's to come always fits.**
-  claim if has_slot_for_every_stretch(@timetable) and result.is_short() returns is_short {
-    not is_short
+  claim if has_slot_for_every_stretch(@timetable) and result.is_overfull() returns is_overfull {
+    not is_overfull
   }
 
-  if not @is_short() { return self }
+  if not @is_overfull() { return self }
   fitted = @without_ended()
 
   // The past heat that's left runs on to the end of its stretch, or can be joined to what's to
@@ -31,7 +31,8 @@ pub fn Warmth.without_ended(self) -> Warmth {
   Warmth { ..self, timetable: @timetable.without_ended(@now) }
 }
 
-fn Warmth.is_short(self) -> Bool {
+// Whether the past heat that's kept and the heat to come need more slots than there are.
+fn Warmth.is_overfull(self) -> Bool {
   claim if result and has_slot_for_every_stretch(@timetable) {
     any booked in @timetable.booked_periods() { booked.end < @now }
   }
@@ -51,11 +52,11 @@ fn Warmth.is_short(self) -> Bool {
 
 fn Warmth.wanted(self) -> List<Period> {
   claim rewrite.fits(@timetable, result)
-  claim if not @is_short() { @is_met_by(result) }
+  claim if not @is_overfull() { @is_met_by(result) }
 
   // **The past is just what's kept of it,** so no heat is added there.
   claim every minute in 0..@now {
-    if not @is_short() { covers(result, minute) == covers(@past_heat(), minute) }
+    if not @is_overfull() { covers(result, minute) == covers(@past_heat(), minute) }
   }
 
   // From now on, an empty room is heated only to save a slot, and across the shortest gaps.
@@ -72,7 +73,7 @@ fn Warmth.wanted(self) -> List<Period> {
   (needs, barriers, capacity) = (@needs(), @barriers(), @timetable.capacity())
   periods = plan.periods(needs, barriers, capacity)
   prove every minute in 0..minutes_per_day {
-    if not @is_short() and covers(needs, minute) and not covers(barriers, minute) {
+    if not @is_overfull() and covers(needs, minute) and not covers(barriers, minute) {
       covers(periods, minute)
     }
   } by {
@@ -91,8 +92,8 @@ fn Warmth.needs(self) -> List<Period> {
   @past_heat() + @shorten_all(@standing).filter_map(demand => demand.period.since(@now))
 }
 
-// The past can't change, so the planner is kept out of each minute of it that isn't needed, just as
-// it is from the caretaker's periods. It then joins no gap that began in the past.
+// The past can't change, so `plan.periods` is kept out of each minute of it that isn't needed, just
+// as it is from the caretaker's periods. It then joins no gap that began in the past.
 fn Warmth.barriers(self) -> List<Period> {
   claim every minute in 0..minutes_per_day {
     covers(result, minute)

@@ -1,4 +1,4 @@
-// Stretches of one day, in minutes since midnight on the controller's clock.
+// Periods within one day, in minutes since midnight on the controller's clock.
 
 pub const minutes_per_day = 1440
 

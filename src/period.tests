@@ -15,7 +15,7 @@ test "periods that only touch don't overlap" {
   expect at("08:00-10:01").intersection(at("10:00-11:00")) == at("10:00-10:01")
 }
 
-test "a stretch is cut at both midnights" {
+test "a period is cut at both midnights" {
   expect within_day(-30, 2000) == at("00:00-24:00")
   expect within_day(-30, 0) is none
   expect within_day(1440, 1500) is none

@@ -6,8 +6,8 @@ import ./period { Minute, Period, minutes_per_day }
 
 part plan_rules
 
-// Unbroken heat. `can_join` is false for the first run of each stretch.
-data Run { period: Period, can_join: Bool }
+// Unbroken heat. `can_join` is false for the first block of each stretch.
+data Block { period: Period, can_join: Bool }
 
 // Returns the periods to heat, in order. `needs` may overlap, and may be in any order.
 pub fn periods(needs: [Period], protected: [Period], capacity: Size) -> List<Period> {
@@ -42,31 +42,31 @@ pub fn periods(needs: [Period], protected: [Period], capacity: Size) -> List<Per
   // **And then across the shortest gaps.**
   claim joins_shortest_gaps(result, needs, protected)
 
-  var runs = find_runs(needs, protected, capacity)
+  var blocks = find_blocks(needs, protected, capacity)
   spec var longest_joined = 0
-  while runs.size > capacity {
-    invariant is_sound(runs, needs, protected)
-    invariant runs.count(run => not run.can_join) <= capacity
-    invariant serves_earliest(runs, needs, protected, capacity, minutes_per_day)
-    invariant runs.size >= capacity or heats_only_needs(runs, needs)
-    invariant every run in runs {
-      every minute in run.period.start..run.period.end {
+  while blocks.size > capacity {
+    invariant is_sound(blocks, needs, protected)
+    invariant blocks.count(block => not block.can_join) <= capacity
+    invariant serves_earliest(blocks, needs, protected, capacity, minutes_per_day)
+    invariant blocks.size >= capacity or heats_only_needs(blocks, needs)
+    invariant every block in blocks {
+      every minute in block.period.start..block.period.end {
         minutes_since_need(needs, minute) <= longest_joined
       }
     }
 
-    invariant every open in 1..runs.size {
-      if runs[open].can_join {
-        longest_joined <= runs[open].period.start - runs[open - 1].period.end
+    invariant every open in 1..blocks.size {
+      if blocks[open].can_join {
+        longest_joined <= blocks[open].period.start - blocks[open - 1].period.end
       }
     }
 
-    at = cheapest_gap(runs) else panic("find_runs leaves a slot for each stretch")
-    spec longest_joined = runs[at].period.start - runs[at - 1].period.end
-    join(edit runs, at)
+    at = cheapest_gap(blocks) else panic("find_blocks leaves a slot for each stretch")
+    spec longest_joined = blocks[at].period.start - blocks[at - 1].period.end
+    join(edit blocks, at)
   }
 
-  runs.map(run => run.period)
+  blocks.map(block => block.period)
 }
 
 // Whether more stretches need heat than there are slots, so that no joining can reach them all.
@@ -76,7 +76,7 @@ pub fn is_short(needs: [Period], protected: [Period], capacity: Size) -> Bool {
   // Most days have a slot for every stretch, and needn't be searched.
   proof protected_periods_limit_stretches(needs, protected, minutes_per_day)
   if capacity > protected.size { return false }
-  find_runs(needs, protected, capacity + 1).count(run => not run.can_join) > capacity
+  find_blocks(needs, protected, capacity + 1).count(block => not block.can_join) > capacity
 }
 
 // Returns the unbroken parts of start..end that none of these periods has, in order.
@@ -106,79 +106,81 @@ pub fn gaps_between(periods: [Period], start: Minute, end: Minute) -> List<Perio
   gaps
 }
 
-// Returns the runs of the first `capacity` stretches that need heat. The choice mustn't depend on
+// Returns the blocks of the first `capacity` stretches that need heat. The choice mustn't depend on
 // how busy a stretch is, or canceling a booking could cost its neighbors their slot.
-fn find_runs(needs: [Period], protected: [Period], capacity: Size) -> List<Run> {
+fn find_blocks(needs: [Period], protected: [Period], capacity: Size) -> List<Block> {
   claim is_sound(result, needs, protected)
-  claim result.count(run => not run.can_join)
+  claim result.count(block => not block.can_join)
     == min(stretches_before(needs, protected, minutes_per_day), capacity)
   claim serves_earliest(result, needs, protected, capacity, minutes_per_day)
   claim heats_only_needs(result, needs)
 
-  var runs = List<Run>(), stretches = 0, is_stretch_heated = false
+  var blocks = List<Block>(), stretches = 0, is_stretch_heated = false
   for minute in 0..minutes_per_day {
     invariant stretches == stretches_before(needs, protected, minute)
     invariant is_stretch_heated == has_need_in_stretch(needs, protected, minute)
-    invariant runs.count(run => not run.can_join) == min(stretches, capacity)
-    invariant every run in runs { run.period.end <= minute }
+    invariant blocks.count(block => not block.can_join) == min(stretches, capacity)
+    invariant every block in blocks { block.period.end <= minute }
     invariant if is_stretch_heated and stretches <= capacity {
-      runs.size > 0 and is_idle(needs, protected, runs[runs.size - 1].period.end, minute)
+      blocks.size > 0 and is_idle(needs, protected, blocks[blocks.size - 1].period.end, minute)
     }
 
-    invariant if runs.size > 0 and not is_stretch_heated {
-      not is_clear(protected, runs[runs.size - 1].period.end, minute)
+    invariant if blocks.size > 0 and not is_stretch_heated {
+      not is_clear(protected, blocks[blocks.size - 1].period.end, minute)
     }
 
     if protected.any(period => period.has(minute)) {
       is_stretch_heated = false
     } else if needs.any(period => period.has(minute)) {
       if not is_stretch_heated { stretches += 1 }
-      if stretches <= capacity { add_minute(edit runs, minute, can_join: is_stretch_heated) }
+      if stretches <= capacity { add_minute(edit blocks, minute, can_join: is_stretch_heated) }
       is_stretch_heated = true
     }
   }
 
-  runs
+  blocks
 }
 
-fn add_minute(edit runs: List<Run>, minute: Int, can_join: Bool) {
+fn add_minute(edit blocks: List<Block>, minute: Int, can_join: Bool) {
   require 0 <= minute < minutes_per_day
   claim every other in 0..minutes_per_day {
-    heats(runs, other) == (other == minute or heats(old runs, other))
+    heats(blocks, other) == (other == minute or heats(old blocks, other))
   }
 
-  if can_join and runs.last() is some(last) and last.period.end == minute {
-    runs[runs.size - 1].period = Period { start: last.period.start, end: minute + 1 }
+  if can_join and blocks.last() is some(last) and last.period.end == minute {
+    blocks[blocks.size - 1].period = Period { start: last.period.start, end: minute + 1 }
   } else {
-    runs.push(Run { period: Period { start: minute, end: minute + 1 }, can_join })
+    blocks.push(Block { period: Period { start: minute, end: minute + 1 }, can_join })
   }
 }
 
-// Returns the run that has the shortest joinable gap before it. The earliest wins a tie.
-fn cheapest_gap(runs: [Run]) -> Size? {
-  claim if result is some(chosen) { 1 <= chosen < runs.size and runs[chosen].can_join }
-  claim every at in 1..runs.size {
-    if runs[at].can_join {
-      result is some(chosen) and gap_before(runs, chosen) <= gap_before(runs, at)
+// Returns the block that has the shortest joinable gap before it. The earliest wins a tie.
+fn cheapest_gap(blocks: [Block]) -> Size? {
+  claim if result is some(chosen) { 1 <= chosen < blocks.size and blocks[chosen].can_join }
+  claim every at in 1..blocks.size {
+    if blocks[at].can_join {
+      result is some(chosen) and gap_before(blocks, chosen) <= gap_before(blocks, at)
     }
   }
 
   var cheapest: Size? = none
-  for at in 1..runs.size {
-    if not runs[at].can_join { continue }
-    if cheapest is some(best) and gap_before(runs, best) <= gap_before(runs, at) { continue }
+  for at in 1..blocks.size {
+    if not blocks[at].can_join { continue }
+    if cheapest is some(best) and gap_before(blocks, best) <= gap_before(blocks, at) { continue }
     cheapest = at
   }
 
   cheapest
 }
 
-fn gap_before(runs: [Run], at: Int) -> Int { runs[at].period.start - runs[at - 1].period.end }
+fn gap_before(blocks: [Block], at: Int) -> Int {
+  blocks[at].period.start - blocks[at - 1].period.end
+}
 
-// Joins a run to the one before it.
-fn join(edit runs: List<Run>, at: Size) {
-  require 1 <= at < runs.size
+// Joins a block to the one before it.
+fn join(edit blocks: List<Block>, at: Size) {
+  require 1 <= at < blocks.size
 
-  runs[at - 1].period = Period { start: runs[at - 1].period.start, end: runs[at].period.end }
-  _ = runs.remove(at)
+  blocks[at - 1].period = Period { start: blocks[at - 1].period.start, end: blocks[at].period.end }
+  _ = blocks.remove(at)
 }

@@ -1,4 +1,4 @@
-import ./helpers { Hours, all_at }
+import ./helpers { DrawnPeriod, all_at }
 
 fn planned(needs: Str, capacity: Size, protected: Str = "") -> Text {
   periods(all_at(needs), all_at(protected), capacity).map(period => "{period}").join(" ")
@@ -60,8 +60,8 @@ fn fewest_hours(needs: [Period], protected: [Period], hour: Int, slots: Int) -> 
 }
 
 test "if any plan heats every need, this one does, and none heats for less time" (
-  booked: List<Hours>,
-  held: (Hours?, Hours?),
+  booked: List<DrawnPeriod>,
+  held: (DrawnPeriod?, DrawnPeriod?),
   capacity: FewSlots,
 ) {
   needs = booked.map(hours => hours.period())

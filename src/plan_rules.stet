@@ -1,4 +1,4 @@
-// The terms of the planner's claims, and the promises that follow from them.
+// The terms of the claims in plan.stet, and the promises that follow from them.
 part of plan
 
 pub spec fn covers(list: [Period], minute: Int) -> Bool {
@@ -122,43 +122,43 @@ pub spec fn is_clear(list: [Period], start: Int, end: Int) -> Bool {
   every minute in start..end { not covers(list, minute) }
 }
 
-spec fn heats_only_needs(runs: [Run], needs: [Period]) -> Bool {
-  every run in runs {
-    every minute in run.period.start..run.period.end { covers(needs, minute) }
+spec fn heats_only_needs(blocks: [Block], needs: [Period]) -> Bool {
+  every block in blocks {
+    every minute in block.period.start..block.period.end { covers(needs, minute) }
   }
 }
 
-spec fn heats(runs: [Run], minute: Int) -> Bool {
-  any run in runs { run.period.start <= minute < run.period.end }
+spec fn heats(blocks: [Block], minute: Int) -> Bool {
+  any block in blocks { block.period.start <= minute < block.period.end }
 }
 
 spec fn is_idle(needs: [Period], protected: [Period], start: Int, end: Int) -> Bool {
   every minute in start..end { not covers(needs, minute) and not covers(protected, minute) }
 }
 
-// The runs are in order, start and end with a need and keep clear of the protected periods.
+// The blocks are in order, start and end with a need and keep clear of the protected periods.
 // There's nothing in any gap that may be joined, and a protected period in each of the others.
-spec fn is_sound(runs: [Run], needs: [Period], protected: [Period]) -> Bool {
-  (every j in 0..runs.size {
-    every i in 0..j { runs[i].period.end < runs[j].period.start }
+spec fn is_sound(blocks: [Block], needs: [Period], protected: [Period]) -> Bool {
+  (every j in 0..blocks.size {
+    every i in 0..j { blocks[i].period.end < blocks[j].period.start }
   })
-    and (every run in runs {
-      covers(needs, run.period.start) and covers(needs, run.period.end - 1)
+    and (every block in blocks {
+      covers(needs, block.period.start) and covers(needs, block.period.end - 1)
     })
-    and (every run in runs {
-      every minute in run.period.start..run.period.end { not covers(protected, minute) }
+    and (every block in blocks {
+      every minute in block.period.start..block.period.end { not covers(protected, minute) }
     })
-    and (every at, run in runs {
-      if run.can_join {
-        at > 0 and is_idle(needs, protected, runs[at - 1].period.end, run.period.start)
+    and (every at, block in blocks {
+      if block.can_join {
+        at > 0 and is_idle(needs, protected, blocks[at - 1].period.end, block.period.start)
       } else {
-        at == 0 or not is_clear(protected, runs[at - 1].period.end, run.period.start)
+        at == 0 or not is_clear(protected, blocks[at - 1].period.end, block.period.start)
       }
     })
 }
 
 spec fn serves_earliest(
-  runs: [Run],
+  blocks: [Block],
   needs: [Period],
   protected: [Period],
   capacity: Int,
@@ -166,7 +166,7 @@ spec fn serves_earliest(
 ) -> Bool {
   every minute in 0..end {
     if covers(needs, minute) and not covers(protected, minute) {
-      heats(runs, minute) == (stretches_before(needs, protected, minute + 1) <= capacity)
+      heats(blocks, minute) == (stretches_before(needs, protected, minute + 1) <= capacity)
     }
   }
 }

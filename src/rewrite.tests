@@ -1,4 +1,4 @@
-import ./helpers { Hours, all_at, at }
+import ./helpers { DrawnPeriod, all_at, at }
 import ./plan
 
 fn booked(text: Str) -> Slot { :booked(at(text)) }
@@ -49,8 +49,8 @@ test "slots that were found overlapping are mended" {
 }
 
 test "from any timetable, the update ends, and writes no slot more than twice" (
-  found: List<(Hours, Bool)?>,
-  needed: List<Hours>,
+  found: List<(DrawnPeriod, Bool)?>,
+  needed: List<DrawnPeriod>,
 ) {
   var current = Timetable { slots: [] }
   for entry in found {
@@ -82,8 +82,8 @@ fn hours_lost(before: Timetable, wanted: [Period], write: Write) -> Int {
 }
 
 test "between any two plans, no write loses more heat than another safe step would" (
-  earlier: [Hours; 6],
-  later: [Hours; 6],
+  earlier: [DrawnPeriod; 6],
+  later: [DrawnPeriod; 6],
 ) {
   held = plan.periods(earlier.map(hours => hours.period()), [], 4)
   wanted = plan.periods(later.map(hours => hours.period()), [], 4)

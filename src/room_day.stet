@@ -325,7 +325,7 @@ pub fn RoomDay.wanted(self, timetable: Timetable) -> List<Period> {
 fn RoomDay.wanted_from_cold(self, timetable: Timetable) -> List<Period> {
   claim rewrite.fits(timetable, result)
 
-  // The planner gets all that's kept and all the slots, so its promises hold for the real day.
+  // `plan.periods` gets all that's kept and all the slots, so its promises hold for the real day.
   claim plan.joins_shortest_gaps(result, @kept_needs(timetable), timetable.protected_periods())
   claim every minute in 0..minutes_per_day {
     if covers(result, minute) and not is_kept(self, timetable, minute) {

@@ -1,4 +1,4 @@
-import ./helpers { Hours, at, booking, date, sample_hall, utc }
+import ./helpers { DrawnPeriod, at, booking, date, sample_hall, utc }
 import ./model { ModelDay }
 import ./timetable { Slot }
 
@@ -103,10 +103,10 @@ type WarmUpHours = Int where 0 <= it <= 5
 type FewSlots = Int where 0 <= it <= 3
 
 test "a day is planned from just the hours that the model keeps" (
-  today: [Hours; 3],
-  next_day: Hours,
+  today: [DrawnPeriod; 3],
+  next_day: DrawnPeriod,
   runs_on: Bool,
-  caretaker: [Hours; 3],
+  caretaker: [DrawnPeriod; 3],
   warm_up: WarmUpHours,
   capacity: FewSlots,
 ) {

@@ -14,7 +14,7 @@ fn sample() -> Timetable {
 
 fn allows(index: Size, slot: Slot) -> Bool { sample().allows(Write { index, slot }) }
 
-test "a free slot can be filled, and a booked one stretched or emptied" {
+test "a free slot can be filled, and a booked one lengthened or emptied" {
   expect allows(2, :booked(at("12:00-14:00")))
   expect allows(1, :booked(at("05:00-13:00")))
   expect allows(1, :empty)

@@ -1,7 +1,7 @@
 // Brings the controller into line with the bookings, one room's day at a time.
 import error
 import ./controller { Controller, Snapshot }
-import ./planner { Planner }
+import ./tracker { Tracker }
 import ./retries { Retries }
 import ./rewrite
 import ./room_day { RoomDay }
@@ -30,14 +30,14 @@ const max_silent_days = 2
 // `should_stop` is only asked between days, since a half-written day may be missing some heat.
 pub fn program_days(
   controller: Controller,
-  edit planner: Planner,
+  edit tracker: Tracker,
   days: [RoomDay],
   is_dry_run: Bool,
   should_stop: fn() -> Bool,
 ) -> List<DayResult> {
-  proved require every day in days { day.is_closed == planner.hall.closed_dates.has(day.date) }
+  proved require every day in days { day.is_closed == tracker.hall.closed_dates.has(day.date) }
 
-  claim planner.has_seen_change or planner.bookings == (old planner).bookings
+  claim tracker.has_seen_change or tracker.bookings == (old tracker).bookings
 
   // **Every day has a result,** whatever fails.
   claim result.size == days.size
@@ -57,7 +57,7 @@ pub fn program_days(
 
   // Heat is booked only on the date of an open day.
   claim before Controller.write(_, seen, write) {
-    write.slot is :empty or not (old planner).hall.closed_dates.has(seen.date)
+    write.slot is :empty or not (old tracker).hall.closed_dates.has(seen.date)
   }
 
   // **No room goes cold for another's failure.**
@@ -77,7 +77,7 @@ pub fn program_days(
       DayResult { day, outcome: unanswered }
     } else {
       silent_days_by_room[day.room] = 0
-      program_with_retries(controller, edit planner, day, is_dry_run) catch e {
+      program_with_retries(controller, edit tracker, day, is_dry_run) catch e {
         if got_no_answer(e) { silent_days_by_room[day.room] = silent_days + 1 }
         DayResult { day, outcome: :failed(e.operator_message()) }
       }
@@ -89,14 +89,14 @@ pub fn program_days(
   results
 }
 
-// The result has the day as it was given, or as it was planned afresh. Only the planner says that a
+// The result has the day as it was given, or as it was planned afresh. Only the tracker says that a
 // day is over.
 spec fn is_result_for(day: RoomDay, each: DayResult) -> Bool {
   if each.outcome is :over {
-    Planner.is_over(_, day) returned true or Planner.current(_, day) returned none
+    Tracker.is_over(_, day) returned true or Tracker.current(_, day) returned none
   } else {
     each.day == day
-      or any Planner.current(_, given) returned made { given == day and made == each.day }
+      or any Tracker.current(_, given) returned made { given == day and made == each.day }
   }
 }
 
@@ -118,7 +118,7 @@ spec fn was_programmed(day: RoomDay, timetable: Timetable) -> Bool {
 // or been refused because the caretaker had just changed the day.
 fn program_with_retries(
   controller: Controller,
-  edit planner: Planner,
+  edit tracker: Tracker,
   day: RoomDay,
   is_dry_run: Bool,
 ) -> DayResult {
@@ -131,7 +131,7 @@ fn program_with_retries(
   loop {
     {
       if is_dry_run { return preview_day(controller, day) }
-      return program_day(controller, edit planner, day, edit retries)
+      return program_day(controller, edit tracker, day, edit retries)
     } catch e {
       if not retries.wait_after(e) { fail e }
     }
@@ -161,24 +161,24 @@ fn preview_day(controller: Controller, day: RoomDay) -> DayResult {
 // another writes after that, the controller refuses this one.
 fn program_day(
   controller: Controller,
-  edit planner: Planner,
+  edit tracker: Tracker,
   day: RoomDay,
   edit retries: Retries,
 ) -> DayResult {
   // **Each plan goes by a time that's no earlier than the slots that it starts from.**
-  claim before Planner.current(_, given) { given == day }
+  claim before Tracker.current(_, given) { given == day }
   claim before rewrite_day(_, _, planned, _) {
-    last Planner.current(_, _) returned some(made)
+    last Tracker.current(_, _) returned some(made)
       and made == planned
-      and (after Controller.read(_, _, _) returned _ { Planner.current called })
+      and (after Controller.read(_, _, _) returned _ { Tracker.current called })
   }
 
   // **And by bookings that are no older either,** if it writes to today or tomorrow.
   claim before rewrite_day(_, given, planned, _) {
-    last Planner.is_near(_, _) returned false
+    last Tracker.is_near(_, _) returned false
       or not needs_write(planned, given.timetable)
-      or ((after Controller.read(_, _, _) returned _ { Planner.refresh(_, day) called })
-        and (after Planner.refresh(_, _) returned _ { Planner.current called }))
+      or ((after Controller.read(_, _, _) returned _ { Tracker.refresh(_, day) called })
+        and (after Tracker.refresh(_, _) returned _ { Tracker.current called }))
   }
 
   // The result is what the controller last showed of this very room and date.
@@ -194,28 +194,28 @@ fn program_day(
     latest.date == day.date
       and (next.slot is :empty
         or not day.is_closed
-        or not (old planner).hall.closed_dates.has(day.date))
+        or not (old tracker).hall.closed_dates.has(day.date))
   }
 
   over = DayResult { day, outcome: :over }
-  if planner.is_over(day) { return over }
+  if tracker.is_over(day) { return over }
   var seen = controller.read(day.room, day.date)
   loop {
     invariant seen.date == day.date
 
-    var planned = planner.current(day) else return over
-    may_undo = planner.is_near(day) and needs_write(planned, seen.timetable)
+    var planned = tracker.current(day) else return over
+    may_undo = tracker.is_near(day) and needs_write(planned, seen.timetable)
     if may_undo {
       asked_at = Clock.monotonic()
-      planner.refresh(day)
+      tracker.refresh(day)
       retries.leave_out(Clock.monotonic() - asked_at)
-      planned = planner.current(day) else return over
+      planned = tracker.current(day) else return over
     }
 
     seen = rewrite_day(controller, seen, planned, edit retries)
 
     // A booking may have ended while a write was on its way, and then the day is planned again.
-    if not may_undo or planner.current(day) == planned {
+    if not may_undo or tracker.current(day) == planned {
       return DayResult { day: planned, outcome: :programmed(seen.timetable) }
     }
   }

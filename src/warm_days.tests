@@ -2,7 +2,7 @@
 import ./calendar { Booking }
 import ./coverage
 import ./hall { Celsius, DegreesPerHour, Hall, Room }
-import ./helpers { Hours, booking, date, utc }
+import ./helpers { DrawnPeriod, booking, date, utc }
 import ./rewrite
 import ./room_day { RoomDay }
 import ./timetable { Slot, Timetable }
@@ -21,7 +21,7 @@ data Setup {
   cooling: Rate,
   rise: Rise,
   capacity: FewSlots,
-  held: [(Kind, Hours)?; 2],
+  held: [(Kind, DrawnPeriod)?; 2],
 }
 
 // A booking stands during just the runs whose flags are set.
@@ -179,7 +179,7 @@ test "whatever the slots held, a later run writes nothing if only the time has c
   setup: Setup,
   entries: [Entry; 8],
   waits: [Quarters; 3],
-  strays: [Hours?; 3],
+  strays: [DrawnPeriod?; 3],
 ) {
   var story = Story(setup)
   for run, wait in waits {

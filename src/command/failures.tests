@@ -4,7 +4,7 @@ import server/scenarios {
   Behavior, Peers, checkpoint, run_command, set_peer, set_peer_behavior, start_command, wait,
 }
 import ../calendar { Booking }
-import ../helpers { Hours, booking, utc }
+import ../helpers { DrawnPeriod, booking, utc }
 import ../main { with_hall }
 import ../services { Intervention, Services, slot }
 import ./fixtures {
@@ -101,8 +101,8 @@ test "a controller that takes one write a second loses no heat to a cancellation
 type Refusals = Int where 0 <= it <= 5
 
 test "a day is always finished, as long as each write gets through within six tries" (
-  earlier: [Hours; 6],
-  later: [Hours; 6],
+  earlier: [DrawnPeriod; 6],
+  later: [DrawnPeriod; 6],
   refusals: [Refusals; 8],
   seconds: BusySeconds,
 ) {

@@ -4,7 +4,7 @@ import server/scenarios {
   start_command, wait,
 }
 import ../calendar { Booking }
-import ../helpers { Hours, booking, utc }
+import ../helpers { DrawnPeriod, booking, utc }
 import ../main { with_hall }
 import ../period
 import ../services { Services }
@@ -241,7 +241,7 @@ test "a run that was held up doesn't undo a later one's work" {
 }
 
 test "however runs overlap, the slots end up following the latest calendar" (
-  changes: [(Hours, BusySeconds); 3],
+  changes: [(DrawnPeriod, BusySeconds); 3],
   held_up_writes: [Bool; 3],
   seconds: BusySeconds,
 ) {
@@ -299,7 +299,12 @@ fn tuesday_and_wednesday() -> List<List<Text>> {
 type FreeSlots = Int where 1 <= it <= 3
 
 // Tuesday, as a run on Monday left it. Only the classes whose flags are set were booked by then.
-data Tuesday { classes: [(Hours, Bool); 3], off: Hours?, free: FreeSlots, keeps_warmth: Bool }
+data Tuesday {
+  classes: [(DrawnPeriod, Bool); 3],
+  off: DrawnPeriod?,
+  free: FreeSlots,
+  keeps_warmth: Bool,
+}
 
 fn Tuesday.set_up(self) -> List<Booking> {
   use_one_room(cooling: if @keeps_warmth { 1 } else { none })

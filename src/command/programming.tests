@@ -1,7 +1,7 @@
 // An ordinary day: warming up, fitting the slots, and canceling.
 import server/scenarios { Peers, run_command, wait }
 import ../calendar { Booking }
-import ../helpers { Hours, booking, utc }
+import ../helpers { DrawnPeriod, booking, utc }
 import ../main { with_hall }
 import ../model { ModelDay }
 import ../services { Services }
@@ -34,10 +34,10 @@ test "canceling one of two joined bookings leaves the other its heat" {
 }
 
 test "canceling any booking takes no heat from the rest" (
-  canceled: Hours,
-  kept: [Hours; 4],
-  frost: Hours?,
-  off: Hours?,
+  canceled: DrawnPeriod,
+  kept: [DrawnPeriod; 4],
+  frost: DrawnPeriod?,
+  off: DrawnPeriod?,
 ) {
   with_hall(() => {
     Peers.set_slots([

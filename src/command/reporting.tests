@@ -1,7 +1,7 @@
 // What the report says of the periods, the hirers' hours and the bookings that lack heat.
 import server/scenarios { CommandResult, Peers, run_command, set_peer, wait }
 import ../calendar { Booking }
-import ../helpers { Hours, at, booking, utc }
+import ../helpers { DrawnPeriod, at, booking, utc }
 import ../main { with_hall }
 import ../services { Services }
 import ./fixtures {
@@ -63,7 +63,7 @@ test "of two bookings that start together, the lower id has the heat that they s
 }
 
 test "at any hour, a hirer has all their own heat that's to come, and nobody else's" (
-  drawn: [Hours; 3],
+  drawn: [DrawnPeriod; 3],
 ) {
   with_hall(() => {
     times = drawn.sorted_by(held => held.first)
@@ -108,7 +108,7 @@ test "a hirer's name can't add lines or escape codes to the report" {
   })
 }
 
-test "a booking is reported with each stretch of heat that it lacks, and why" {
+test "a booking is reported with each period of heat that it lacks, and why" {
   with_hall(() => {
     Peers.set_slots(["override_off 17:30-17:45", "frost 21:30-24:00", "empty"])
     Peers.set_bookings(busy_day())
@@ -176,11 +176,11 @@ test "a booking on a day that couldn't be programmed is reported" {
 
 // The proofs stop short of the calendar's query and the report's text, so this test judges a run
 // just by the bookings, the controller's slots and what was printed.
-type Event = book(Hours, is_annex: Bool, is_tomorrow: Bool) | cancel_oldest | two_hours_pass
+type Event = book(DrawnPeriod, is_annex: Bool, is_tomorrow: Bool) | cancel_oldest | two_hours_pass
 
 test "as bookings come and go, the report lists just the minutes that are cold" (
   events: [Event; 7],
-  off: Hours,
+  off: DrawnPeriod,
 ) {
   with_hall(() => {
     Peers.set_slots(["override_off {off.period()}", "empty"])

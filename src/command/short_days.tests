@@ -2,7 +2,7 @@
 // hour, so a warm-up takes three hours.
 import server/scenarios { Peers, run_command }
 import ../calendar { Booking }
-import ../helpers { Hours, at, booking, utc }
+import ../helpers { DrawnPeriod, at, booking, utc }
 import ../main { with_hall }
 import ../model { ModelDay }
 import ../services { Services }
@@ -128,9 +128,9 @@ test "the warm-up before a frost period is given up too" {
 }
 
 test "no slot goes on warm-up alone while a booking goes cold for want of one" (
-  drawn: [Hours; 2],
-  frost: Hours,
-  on: Hours,
+  drawn: [DrawnPeriod; 2],
+  frost: DrawnPeriod,
+  on: DrawnPeriod,
   has_vigil: Bool,
 ) {
   with_hall(() => {
@@ -159,9 +159,9 @@ test "no slot goes on warm-up alone while a booking goes cold for want of one" (
 type HoursPassed = Int where 0 <= it <= 20
 
 test "neither a cancellation nor the passing of time takes heat that a booking had kept" (
-  drawn: [Hours; 3],
-  frost: Hours,
-  off: Hours,
+  drawn: [DrawnPeriod; 3],
+  frost: DrawnPeriod,
+  off: DrawnPeriod,
   passed: HoursPassed,
 ) {
   with_hall(() => {

@@ -8,7 +8,7 @@ import ./room_day { RoomDay }
 import ./wall_clock { days_after }
 
 // `bookings` are the calendar's from `since` on, as they were last read.
-pub type Planner {
+pub type Tracker {
   pub readonly hall: Hall,
   zone: Zone,  // Loading it for each day would be slow.
   pub readonly outdoor: Celsius,
@@ -20,19 +20,19 @@ pub type Planner {
 }
   claim identical(@zone, @hall.zone())
 
-pub fn Planner.new(
+pub fn Tracker.new(
   hall: Hall,
   outdoor: Celsius,
   calendar: Calendar,
   since: Moment,
   bookings: [Booking],
-) -> Planner {
+) -> Tracker {
   claim not result.has_missed_read
 
-  Planner { hall, zone: hall.zone(), outdoor, calendar, since, bookings }
+  Tracker { hall, zone: hall.zone(), outdoor, calendar, since, bookings }
 }
 
-pub fn Planner.is_over(self, day: RoomDay) -> Bool {
+pub fn Tracker.is_over(self, day: RoomDay) -> Bool {
   claim last Clock.now() returned now
     and wall_clock.earliest_to_come(@hall.zone(), now) is (today, _)
     and result == (day.date < today)
@@ -42,7 +42,7 @@ pub fn Planner.is_over(self, day: RoomDay) -> Bool {
 
 // Whether it's today or tomorrow. Old bookings can do a later day no lasting harm, since the run
 // starts over before that day begins. But heat that's in the past by then can't be put back.
-pub fn Planner.is_near(self, day: RoomDay) -> Bool {
+pub fn Tracker.is_near(self, day: RoomDay) -> Bool {
   claim last Clock.now() returned now
     and wall_clock.earliest_to_come(@hall.zone(), now) is (today, _)
     and result == (day.date.day_number() <= today.day_number() + 1)
@@ -52,7 +52,7 @@ pub fn Planner.is_near(self, day: RoomDay) -> Bool {
 
 // Reads the bookings that can reach this day again. A calendar that fails mustn't leave the day
 // cold or hold up the others, so the run then goes on with the bookings that it has.
-pub fn Planner.refresh(edit self, day: RoomDay) {
+pub fn Tracker.refresh(edit self, day: RoomDay) {
   claim (@hall, @outdoor, @since) == (old @hall, old @outdoor, old @since)
   claim @has_seen_change == (old @has_seen_change or @bookings != old @bookings)
   claim @has_missed_read
@@ -74,7 +74,7 @@ pub fn Planner.refresh(edit self, day: RoomDay) {
 
 // Returns the day as a run that began now would plan it, or none if it's over. A day that isn't
 // near is returned as it is.
-pub fn Planner.current(self, day: RoomDay) -> RoomDay? {
+pub fn Tracker.current(self, day: RoomDay) -> RoomDay? {
   claim last Clock.now() returned now
     and wall_clock.earliest_to_come(@hall.zone(), now) is (today, _)
     and match result {
@@ -98,15 +98,15 @@ pub fn Planner.current(self, day: RoomDay) -> RoomDay? {
 }
 
 // It's one of the days that `from_bookings` makes from all the bookings that can reach its date.
-spec fn Planner.gives(self, day: RoomDay, now: Moment) -> Bool {
+spec fn Tracker.gives(self, day: RoomDay, now: Moment) -> Bool {
   until = @reach(day.date)
   near = @bookings.filter(booking => booking.start < until)
   if room_day.from_bookings(@hall, near, @outdoor, [day.date], now) returns days { days.has(day) }
 }
 
-fn Planner.today(self, now: Moment) -> Date { wall_clock.earliest_to_come(@zone, now).0 }
+fn Tracker.today(self, now: Moment) -> Date { wall_clock.earliest_to_come(@zone, now).0 }
 
-fn Planner.reach(self, date: Date) -> Moment { horizon(@hall, @outdoor, days_after(date, 1)) }
+fn Tracker.reach(self, date: Date) -> Moment { horizon(@hall, @outdoor, days_after(date, 1)) }
 
 // A booking that starts before this may need heat before `date`, for its warm-up.
 pub fn horizon(hall: Hall, outdoor: Celsius, date: Date) -> Moment {
