@@ -102,22 +102,38 @@ fn cold_spells(demand: Demand, timetable: Timetable, day: RoomDay) -> List<Cold>
     }
   }
 
-  // A late warm-up matters until the booking begins. Slots that are over get reused, so all that's
-  // known of the time before the last protected period is when the heat was off. But a shortened
-  // warm-up gets no benefit of the doubt, since its day keeps past heat in the slots.
-  known_from = if demand.is_shortened { 0 } else { timetable.last_interruption(day.now) }
-  judged_from = if demand.has_begun { day.now } else { 0 }
-  judged =
-    period.within_day(max(demand.period.start, judged_from), demand.period.end) else return []
+  judged = judged_minutes(demand, timetable, day.now)
   var spells = List<Cold>()
-  for minute in judged.start..judged.end {
-    is_known = minute >= known_from or timetable.is_off_within(minute, minute + 1)
-    if is_known and not timetable.heats(minute) {
+  for minute in max(demand.period.start, judged.off_from)..demand.period.end {
+    if judged.has(minute, timetable) and not timetable.heats(minute) {
       add_minute(edit spells, minute, cause_at(minute, timetable, day))
     }
   }
 
   spells
+}
+
+// The minutes that a booking can be listed for: those with the heat off from `off_from`, and all
+// of them from `all_from`.
+data JudgedMinutes { off_from: Minute, all_from: Minute } where off_from <= all_from
+
+fn JudgedMinutes.has(self, minute: Int, timetable: Timetable) -> Bool {
+  minute >= @all_from or (minute >= @off_from and timetable.switched_off_by(minute) is not none)
+}
+
+fn judged_minutes(demand: Demand, timetable: Timetable, now: Minute) -> JudgedMinutes {
+  // A late warm-up matters only until the booking begins.
+  if demand.has_begun { return JudgedMinutes { off_from: now, all_from: now } }
+
+  // A shortened one gets no benefit of the doubt, since its day keeps past heat in the slots.
+  if demand.is_shortened { return JudgedMinutes { off_from: 0, all_from: 0 } }
+
+  JudgedMinutes {
+    // Nothing can have heated a minute with the heat off, however long ago it was.
+    off_from: 0,
+    // Slots that are over get reused, so heat before an interruption may have left no trace.
+    all_from: timetable.last_interruption(now),
+  }
 }
 
 fn add_minute(edit spells: List<Cold>, minute: Int, cause: Cause) {
@@ -135,9 +151,8 @@ fn add_minute(edit spells: List<Cold>, minute: Int, cause: Cause) {
 
 fn cause_at(minute: Int, timetable: Timetable, day: RoomDay) -> Cause {
   if day.is_closed { return :closed }
-  for slot in timetable.slots {
-    if slot is :override_off(held) and held.has(minute) { return :override_off }
-    if slot is :frost(held) and held.has(minute) { return :frost }
+  if timetable.switched_off_by(minute) is some(slot) {
+    return if slot is :frost(_) { :frost } else { :override_off }
   }
 
   if minute < day.now { :too_late } else { :no_slot }

@@ -17,6 +17,12 @@ pub fn Slot.period(self) -> Period? {
 
 pub fn Slot.is_protected(self) -> Bool { self is not :empty | :booked(_) }
 
+// A frost period keeps the pipes from freezing, but doesn't make the room fit to use. So it has the
+// heat *off*, just as an override that's off does.
+fn Slot.time_off(self) -> Period? {
+  if self is :frost(period) | :override_off(period) { period } else { none }
+}
+
 pub fn Slot.overlaps(self, other: Slot) -> Bool {
   claim result
     == any minute in 0..minutes_per_day { occupies(self, minute) and occupies(other, minute) }
@@ -88,15 +94,19 @@ pub fn Timetable.capacity(self) -> Size {
   @slots.count(slot => not slot.is_protected())
 }
 
-// A frost period keeps the pipes from freezing, but doesn't make the room fit to use. The slots
-// can't say which of two overlapping periods wins, so the one that has the heat off is taken to.
+// The slots can't say which of two overlapping periods wins, so one with the heat off is taken to.
 pub fn Timetable.heats(self, minute: Int) -> Bool {
   claim result == ((@is_booked_at(minute) or @is_switched_on_at(minute)) and not @is_off_at(minute))
 
   @slots.any(slot => slot is :booked(period) | :override_on(period) and period.has(minute))
-    and not @slots.any(
-      slot => slot is :frost(period) | :override_off(period) and period.has(minute)
-    )
+    and @switched_off_by(minute) is none
+}
+
+// Returns the first slot that has the heat off at this minute.
+pub fn Timetable.switched_off_by(self, minute: Int) -> Slot? {
+  claim (result is not none) == @is_off_at(minute)
+
+  @slots.first_where(slot => slot.time_off() is some(held) and held.has(minute))
 }
 
 pub spec fn Timetable.is_booked_at(self, minute: Int) -> Bool {
@@ -128,7 +138,7 @@ pub fn Timetable.is_off_within(self, start: Int, end: Int) -> Bool {
   }
 
   @slots.any(slot => {
-    slot is :frost(held) | :override_off(held) and max(held.start, start) < min(held.end, end)
+    slot.time_off() is some(held) and max(held.start, start) < min(held.end, end)
   })
 }
 
