@@ -1,9 +1,5 @@
-// A cancellation as it really happens: between two runs, of which the second is later, and starts
-// from the slots that the first one left. Days that keep warmth are in warmth_rules.stet.
+// What canceling a booking does to the others. Days that keep warmth are in warmth_rules.stet.
 part of room_day
-
-// What a run gives `from_bookings`, besides the hall and the temperature.
-pub data Run { bookings: List<Booking>, dates: List<Date>, now: Moment }
 
 // **Canceling a booking leaves the others' demands as they were.** `day` and `later` are the same
 // room and date in two runs, and `later` has gained no booking.
@@ -80,6 +76,29 @@ pub proof fn so_does_any_part_of_a_later_run(
   require rewrite.has_same_protected(partway, resumed)
   require rewrite.keeps_heat(partway, resumed, later.wanted(resumed))
   claim follows_run(partway, found, now)
+}
+
+// **Nor does canceling it before the run.** This compares two updates that could be made at the
+// same time from the same slots, for `day` or for `fewer` bookings. So unlike the rule for a later
+// run, it covers minutes that are past, and holds whatever heat the slots began with.
+pub proof fn canceling_before_a_run_keeps_other_heat(
+  day: RoomDay,
+  fewer: RoomDay,
+  found: Timetable,
+  left: Timetable,
+  left_for_fewer: Timetable,
+  minute: Int,
+) {
+  require not day.keeps_warmth(found), fewer.rates == day.rates, fewer.is_closed == day.is_closed
+  require fewer.now == day.now, every demand in fewer.demands { day.demands.has(demand) }
+  require any demand in fewer.demands { keeps(demand, day, found, minute) }
+  require rewrite.is_finished(left, found, day.wanted(found))
+  require rewrite.is_finished(left_for_fewer, found, fewer.wanted(found))
+  claim if left.heats(minute) { left_for_fewer.heats(minute) }
+
+  if minute >= found.running_since(day.now) {
+    a_later_plan_keeps_other_heat(day, found, fewer, found, minute)
+  }
 }
 
 // Since a run found these slots, the caretaker has changed nothing, and nobody has booked heat
