@@ -1,40 +1,28 @@
 // The terms of the claims in demands.stet, and the promise that follows from them.
 part of room_day
 
-spec fn is_made_from(
-  day: RoomDay,
-  bookings: [Booking],
-  room: Room,
-  hall_zone: Zone,
-  closed: [Date],
-  outdoor: Celsius,
-  now: Moment,
-) -> Bool {
-  asked =
-    bookings.filter_map(each => demand_on(day.date, each, room, hall_zone, closed, outdoor, now))
-  day.room == room.name
-    and day.demands == asked.filter(demand => not demand.booking.has_ended(now))
-    and day.ended == asked.filter(demand => demand.booking.has_ended(now))
-    and day.rates == rates_on(day.date, room, hall_zone, outdoor)
-    and day.is_closed == closed.has(day.date)
+spec fn is_made_from(day: RoomDay, bookings: [Booking], conditions: Conditions) -> Bool {
+  asked = bookings.filter_map(each => demand_on(day.date, each, conditions))
+  day.room == conditions.room.name
+    and day.demands == asked.filter(demand => not demand.booking.has_ended(conditions.now))
+    and day.ended == asked.filter(demand => demand.booking.has_ended(conditions.now))
+    and day.rates == conditions.rates_on(day.date)
+    and day.is_closed == conditions.closed_dates.has(day.date)
 }
 
 // What one booking asks of a room on a date. No other booking comes into it.
-pub spec fn demand_on(
-  date: Date,
-  booking: Booking,
-  room: Room,
-  hall_zone: Zone,
-  closed: [Date],
-  outdoor: Celsius,
-  now: Moment,
-) -> Demand? {
-  span = try heated_span(booking, room, hall_zone, outdoor)
-  own_span = wall_clock.span(hall_zone, booking.start, booking.end)
-  if closure.lies_wholly_on(own_span, closed) { return none }
-  if closure.is_cut_off(date, own_span, closed) { return none }
+spec fn demand_on(date: Date, booking: Booking, conditions: Conditions) -> Demand? {
+  span = try conditions.heated_span(booking)
+  own_span = wall_clock.span(conditions.zone, booking.start, booking.end)
+  if closure.lies_wholly_on(own_span, conditions.closed_dates) { return none }
+  if closure.is_cut_off(date, own_span, conditions.closed_dates) { return none }
   own_time = own_span.on(date)
-  Demand { booking, period: try span.on(date), own_time, has_begun: booking.start <= now }
+  Demand {
+    booking,
+    period: try span.on(date),
+    own_time,
+    has_begun: booking.start <= conditions.now,
+  }
 }
 
 // What a run gives `from_bookings`, besides the hall and the temperature.
@@ -77,50 +65,33 @@ pub proof fn a_booking_asks_for_every_moment(
       and (moment < booking.start or demand.is_own_time(minute))
   }
 
-  prove not closure.lies_wholly_on(
-    wall_clock.span(hall.zone(), booking.start, booking.end),
-    hall.closed_dates,
-  )
-  prove not closure.is_cut_off(
-    day.date,
-    wall_clock.span(hall.zone(), booking.start, booking.end),
-    hall.closed_dates,
-  )
+  zone = hall.zone()
+  conditions = Conditions(room, hall, zone, outdoor, run.now)
+  own_span = wall_clock.span(zone, booking.start, booking.end)
+  prove not closure.lies_wholly_on(own_span, hall.closed_dates)
+  prove not closure.is_cut_off(day.date, own_span, hall.closed_dates)
   prove day.demands
     == run.bookings
-      .filter_map(
-        each => demand_on(day.date, each, room, hall.zone(), hall.closed_dates, outdoor, run.now)
-      )
+      .filter_map(each => demand_on(day.date, each, conditions))
       .filter(demand => not demand.booking.has_ended(run.now))
-  prove heated_span(booking, room, hall.zone(), outdoor) is not none
-  prove demand_on(day.date, booking, room, hall.zone(), hall.closed_dates, outdoor, run.now)
-      is some(demand)
+  prove conditions.heated_span(booking) is not none
+  prove demand_on(day.date, booking, conditions) is some(demand)
     and demand.period.has(minute)
     and (moment < booking.start or demand.is_own_time(minute))
 }
 
 // A day that takes in what the next booking asks is made from the bookings up to that one.
-proof fn one_more_booking(
-  day: RoomDay,
-  bookings: [Booking],
-  at: Size,
-  room: Room,
-  hall_zone: Zone,
-  closed: [Date],
-  outdoor: Celsius,
-  now: Moment,
-) {
-  require at < bookings.size,
-    is_made_from(day, bookings[..at], room, hall_zone, closed, outdoor, now)
+proof fn one_more_booking(day: RoomDay, bookings: [Booking], at: Size, conditions: Conditions) {
+  require at < bookings.size, is_made_from(day, bookings[..at], conditions)
   claim every next: RoomDay {
     if next == RoomDay { ..day, demands: next.demands, ended: next.ended }
-        and match demand_on(day.date, bookings[at], room, hall_zone, closed, outdoor, now) {
+        and match demand_on(day.date, bookings[at], conditions) {
           none => next == day
-          some(demand) if bookings[at].has_ended(now) =>
+          some(demand) if bookings[at].has_ended(conditions.now) =>
             next.demands == day.demands and next.ended == day.ended + [demand]
           some(demand) => next.demands == day.demands + [demand] and next.ended == day.ended
         } {
-      is_made_from(next, bookings[..at + 1], room, hall_zone, closed, outdoor, now)
+      is_made_from(next, bookings[..at + 1], conditions)
     }
   }
 }
