@@ -185,6 +185,10 @@ fn follow_calendar(
         and not plans.has_seen_change)
   }
 
+  claim before Controller.write(_, seen, write) {
+    write.slot is :empty or not hall.closed_dates.has(seen.date)
+  }
+
   // The calendar is read past the last day, by as long as any room takes to warm up.
   claim before Calendar.bookings(_, from, to) {
     any Clock.now() returned moment {

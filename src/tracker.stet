@@ -4,8 +4,14 @@ import time { Date }
 import zone { Zone }
 import ./calendar { Booking, Calendar }
 import ./hall { Celsius, Hall }
+import ./retries { Retries }
 import ./room_day { RoomDay }
+import ./timetable { Timetable }
 import ./wall_clock { days_after }
+
+// A day is *near* if it's today or tomorrow, when heat that a run takes out may be past before it
+// can be put back. A later day is safe, since the run starts over before it begins.
+pub type Timing = over | near | later
 
 // `bookings` are the calendar's from `since` on, as they were last read.
 pub type Tracker {
@@ -32,27 +38,45 @@ pub fn Tracker.new(
   Tracker { hall, zone: hall.zone(), outdoor, calendar, since, bookings }
 }
 
-pub fn Tracker.is_over(self, day: RoomDay) -> Bool {
+pub fn Tracker.timing(self, day: RoomDay) -> Timing {
   claim last Clock.now() returned now
     and wall_clock.earliest_to_come(@hall.zone(), now) is (today, _)
-    and result == (day.date < today)
+    and (result is :over) == (day.date < today)
+    and (result is :later) == (day.date.day_number() > today.day_number() + 1)
 
-  day.date < @today(Clock.now())
+  @timing_at(day.date, Clock.now())
 }
 
-// Whether it's today or tomorrow. Old bookings can do a later day no lasting harm, since the run
-// starts over before that day begins. But heat that's in the past by then can't be put back.
-pub fn Tracker.is_near(self, day: RoomDay) -> Bool {
-  claim last Clock.now() returned now
-    and wall_clock.earliest_to_come(@hall.zone(), now) is (today, _)
-    and result == (day.date.day_number() <= today.day_number() + 1)
+fn Tracker.timing_at(self, date: Date, now: Moment) -> Timing {
+  (today, _) = wall_clock.earliest_to_come(@zone, now)
+  if date < today { :over } else if date <= days_after(today, 1) { :near } else { :later }
+}
 
-  day.date <= days_after(@today(Clock.now()), 1)
+// Returns the day as it's to be written over these slots, or none if it's over. They may be a later
+// run's work, so the calendar is read again first, unless they're already right.
+pub fn Tracker.checked(
+  edit self,
+  day: RoomDay,
+  found: Timetable,
+  edit retries: Retries,
+) -> RoomDay? {
+  claim @has_seen_change == (old @has_seen_change or @bookings != old @bookings)
+  claim if result is some(made) and made != day {
+    made.is_closed == @hall.closed_dates.has(day.date)
+  }
+
+  planned = try @current(day)
+  if not planned.needs_write(found) { return planned }
+
+  asked_at = Clock.monotonic()
+  @refresh(day)
+  retries.leave_out(Clock.monotonic() - asked_at)
+  @current(day)
 }
 
 // Reads the bookings that can reach this day again. A calendar that fails mustn't leave the day
 // cold or hold up the others, so the run then goes on with the bookings that it has.
-pub fn Tracker.refresh(edit self, day: RoomDay) {
+fn Tracker.refresh(edit self, day: RoomDay) {
   claim (@hall, @outdoor, @since) == (old @hall, old @outdoor, old @since)
   claim @has_seen_change == (old @has_seen_change or @bookings != old @bookings)
   claim @has_missed_read
@@ -90,21 +114,24 @@ pub fn Tracker.current(self, day: RoomDay) -> RoomDay? {
   }
 
   now = Clock.now()
-  today = @today(now)
-  if day.date < today { return none }
-  if day.date > days_after(today, 1) { return day }
-  until = @reach(day.date)
-  day.remade(@hall, @bookings.filter(booking => booking.start < until), @outdoor, now)
+  match @timing_at(day.date, now) {
+    :over => none
+    :later => day
+    :near => {
+      until = @reach(day.date)
+      day.remade(@hall, @bookings.filter(booking => booking.start < until), @outdoor, now)
+    }
+  }
 }
 
 // It's one of the days that `from_bookings` makes from all the bookings that can reach its date.
 spec fn Tracker.gives(self, day: RoomDay, now: Moment) -> Bool {
   until = @reach(day.date)
-  near = @bookings.filter(booking => booking.start < until)
-  if room_day.from_bookings(@hall, near, @outdoor, [day.date], now) returns days { days.has(day) }
+  reaching = @bookings.filter(booking => booking.start < until)
+  if room_day.from_bookings(@hall, reaching, @outdoor, [day.date], now) returns days {
+    days.has(day)
+  }
 }
-
-fn Tracker.today(self, now: Moment) -> Date { wall_clock.earliest_to_come(@zone, now).0 }
 
 fn Tracker.reach(self, date: Date) -> Moment { horizon(@hall, @outdoor, days_after(date, 1)) }
 

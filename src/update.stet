@@ -93,7 +93,7 @@ pub fn program_days(
 // day is over.
 spec fn is_result_for(day: RoomDay, each: DayResult) -> Bool {
   if each.outcome is :over {
-    Tracker.is_over(_, day) returned true or Tracker.current(_, day) returned none
+    Tracker.timing(_, day) returned :over or Tracker.current(_, day) returned none
   } else {
     each.day == day
       or any Tracker.current(_, given) returned made { given == day and made == each.day }
@@ -168,15 +168,16 @@ fn program_day(
   // **Each plan goes by a time that's no earlier than the slots that it starts from.**
   claim before Tracker.current(_, given) { given == day }
   claim before rewrite_day(_, _, planned, _) {
-    last Tracker.current(_, _) returned some(made)
-      and made == planned
-      and (after Controller.read(_, _, _) returned _ { Tracker.current called })
+    (is_later_since_read(day) and planned == day)
+      or (last Tracker.current(_, _) returned some(made)
+        and made == planned
+        and (after Controller.read(_, _, _) returned _ { Tracker.current called }))
   }
 
   // **And by bookings that are no older either,** if it writes to today or tomorrow.
   claim before rewrite_day(_, given, planned, _) {
-    last Tracker.is_near(_, _) returned false
-      or not needs_write(planned, given.timetable)
+    is_later_since_read(day)
+      or not planned.needs_write(given.timetable)
       or ((after Controller.read(_, _, _) returned _ { Tracker.refresh(_, day) called })
         and (after Tracker.refresh(_, _) returned _ { Tracker.current called }))
   }
@@ -198,31 +199,36 @@ fn program_day(
   }
 
   over = DayResult { day, outcome: :over }
-  if tracker.is_over(day) { return over }
+  if tracker.timing(day) is :over { return over }
   var seen = controller.read(day.room, day.date)
+  if tracker.timing(day) is :later {
+    return programmed(day, rewrite_day(controller, seen, day, edit retries))
+  }
+
   loop {
     invariant seen.date == day.date
 
-    var planned = tracker.current(day) else return over
-    may_undo = tracker.is_near(day) and needs_write(planned, seen.timetable)
-    if may_undo {
-      asked_at = Clock.monotonic()
-      tracker.refresh(day)
-      retries.leave_out(Clock.monotonic() - asked_at)
-      planned = tracker.current(day) else return over
-    }
+    planned = tracker.checked(day, seen.timetable, edit retries) else return over
 
-    seen = rewrite_day(controller, seen, planned, edit retries)
+    // A day that the hall's file closes is still closed when it's planned afresh.
+    prove planned.is_closed or not day.is_closed or not tracker.hall.closed_dates.has(day.date)
+    left = rewrite_day(controller, seen, planned, edit retries)
 
     // A booking may have ended while a write was on its way, and then the day is planned again.
-    if not may_undo or tracker.current(day) == planned {
-      return DayResult { day: planned, outcome: :programmed(seen.timetable) }
-    }
+    has_written = left.timetable != seen.timetable
+    if not has_written or tracker.current(day) == planned { return programmed(planned, left) }
+    seen = left
   }
 }
 
-fn needs_write(day: RoomDay, timetable: Timetable) -> Bool {
-  rewrite.next_write(timetable, day.wanted(timetable), day.record_end(timetable)) is not none
+fn programmed(take day: RoomDay, left: Snapshot) -> DayResult {
+  DayResult { day, outcome: :programmed(left.timetable) }
+}
+
+spec fn is_later_since_read(day: RoomDay) -> Bool {
+  last Tracker.timing(_, asked) returned :later
+    and asked == day
+    and (after Controller.read(_, _, _) returned _ { Tracker.timing called })
 }
 
 spec fn is_last_shown(seen: Snapshot) -> Bool {

@@ -19,6 +19,10 @@ pub fn RoomDay.wanted(self, timetable: Timetable) -> List<Period> {
   warmth.fitted().wanted()
 }
 
+pub fn RoomDay.needs_write(self, timetable: Timetable) -> Bool {
+  rewrite.next_write(timetable, @wanted(timetable), @record_end(timetable)) is not none
+}
+
 fn RoomDay.wanted_from_cold(self, timetable: Timetable) -> List<Period> {
   claim rewrite.fits(timetable, result)
 
