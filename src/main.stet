@@ -3,21 +3,19 @@
 // CALENDAR_URL and CONTROLLER_URL say where the two services are. README.md has their APIs.
 import cli
 import client
-import error
 import io
 import settings
-import sockets
 import web
-import ./calendar { Booking, Calendar }
+import ./calendar { Calendar }
 import ./controller { Controller }
 import ./coverage
 import ./hall { Celsius, Hall }
 import ./hours
-import ./tracker { Tracker }
+import ./passes { DayCount, Job, has_failure }
 import ./report
 import ./room_day
-import ./update { DayResult }
-import ./wall_clock { days_after }
+import ./update
+import ./wall_clock
 
 // The only call that changes anything is `Controller.write`, whose callers have to prove it safe.
 claim never uses network except [
@@ -36,10 +34,6 @@ data Options {
 }
 
 Options is cli.Cli { hall as "HALL", outdoor as "--outdoor CELSIUS" }
-
-type DayCount = Int where 1 <= it <= 366
-
-const max_passes = 3
 
 table Exit       | code: u8 {
   all_covered    | 0
@@ -96,7 +90,7 @@ fn run(options: Options) -> Exit {
     last Calendar.bookings(_, from, _) returned listed
       and planned == listed
       and (any Clock.now() returned moment { at == moment })
-      and from == calendar_start(described, at)
+      and from == passes.calendar_start(described, at)
       and outdoor == options.outdoor
       and asked.size == options.days
       and wall_clock.earliest_to_come(described.zone(), at) is (first, _)
@@ -139,7 +133,11 @@ fn run(options: Options) -> Exit {
     fail Failure { exit: :bad_setup, message: "{e}" }
   }
 
-  (bookings, updated) = follow_calendar(options, hall, diary, heating)
+  job = Job { hall, outdoor: options.outdoor, days: options.days, is_dry_run: options.dry_run }
+  (bookings, updated) = passes.follow_calendar(job, diary, heating) catch problem {
+    fail Failure { exit: :incomplete, message: describe(problem) }
+  }
+
   results = updated.map(each => each.shortened())
   uncovered = coverage.uncovered(hall, bookings, results)
   sections = [
@@ -156,122 +154,12 @@ fn run(options: Options) -> Exit {
   if uncovered.is_empty() { :all_covered } else { :some_uncovered }
 }
 
-// A run that was held up may have undone a later one's work with its older bookings. So it reads
-// the calendar again after its last write, and starts over if that has changed.
-fn follow_calendar(
-  options: Options,
-  hall: Hall,
-  diary: Calendar,
-  heating: Controller,
-) -> (List<Booking>, List<DayResult>) {
-  // The results are the latest, and were planned from the calendar as it was last read.
-  claim if succeeds {
-    last update.program_days(_, _, _, _, _) returned made and made == result.1
+fn describe(problem: passes.Problem) -> LogLine {
+  match problem {
+    :unread(cause) => "can't read the calendar, so nothing was changed: {cause}"
+    :unread_again(cause) => "can't read the calendar again, so the heat may be out of date: {cause}"
+    :changed => "the calendar changed during the run, so run it again"
   }
-
-  claim if succeeds {
-    last Calendar.bookings(_, _, _) returned listed
-      and last room_day.from_bookings(_, planned, _, _, at) returned _
-      and planned == listed
-      and result.0 == listed.filter(booking => not booking.has_ended(at))
-  }
-
-  // A finished run saw no other bookings in between, so every day was planned from those.
-  claim if succeeds and not has_failure(result.1) {
-    options.dry_run
-      or (last update.program_days(_, plans, _, _, _) returned _
-        and last Calendar.bookings(_, _, _) returned listed
-        and plans.bookings == listed
-        and not plans.has_seen_change)
-  }
-
-  claim before Controller.write(_, seen, write) {
-    write.slot is :empty or not hall.closed_dates.has(seen.date)
-  }
-
-  // The calendar is read past the last day, by as long as any room takes to warm up.
-  claim before Calendar.bookings(_, from, to) {
-    any Clock.now() returned moment {
-      from == calendar_start(hall, moment)
-        and wall_clock.earliest_to_come(hall.zone(), moment) is (first, _)
-        and first.plus_days(options.days) is some(beyond)
-        and every room in hall.rooms {
-          to >= hall.zone().start_of_day(beyond) + 1m * room.warm_up_minutes(options.outdoor)
-        }
-    }
-  }
-
-  var is_in_doubt = false
-  for pass in 0..max_passes {
-    now = Clock.now()
-    (today, _) = wall_clock.earliest_to_come(hall.zone(), now)
-    dates = List.filled_by(options.days, ahead => days_after(today, ahead))
-
-    horizon = tracker.horizon(hall, options.outdoor, days_after(today, options.days))
-    since = calendar_start(hall, now)
-    bookings = diary.bookings(since, horizon) catch e {
-      fail unread_calendar(e, is_first_read: pass == 0)
-    }
-
-    days = room_day.from_bookings(hall, bookings, options.outdoor, dates, now)
-    var plans = Tracker(hall, options.outdoor, diary, since, bookings)
-    (results, was_signaled_late) = sockets.receive_signals([:int, :term, :hup], signals => {
-      made = update.program_days(
-        heating,
-        edit plans,
-        days,
-        is_dry_run: options.dry_run,
-        should_stop: () => signals.next(wait: 0s) is not none,
-      )
-      (made, signals.next(wait: 0s) is not none)
-    })
-
-    to_report = bookings.filter(booking => not booking.has_ended(now))
-    if options.dry_run or results.any(each => each.outcome is :failed(_)) {
-      return (to_report, results)
-    }
-
-    latest = diary.bookings(since, horizon) catch e {
-      fail unread_calendar(e, is_first_read: false)
-    }
-
-    if latest == bookings and not plans.has_seen_change {
-      if is_in_doubt { break }
-      return (to_report, results)
-    }
-
-    // Old bookings went unchecked, and may have cost past heat, which starting over can't put back.
-    if plans.has_missed_read { is_in_doubt = true }
-    if was_signaled_late { break }
-  }
-
-  fail Failure {
-    exit: :incomplete,
-    message: "the calendar changed during the run, so run it again",
-  }
-}
-
-// A booking that has ended today still matters if it may have left its room warm.
-fn calendar_start(hall: Hall, now: Moment) -> Moment {
-  claim result <= now
-
-  if not hall.has_cooling_rate() { return now }
-  (today, _) = wall_clock.earliest_to_come(hall.zone(), now)
-  min(hall.zone().start_of_day(today), now)
-}
-
-fn unread_calendar(cause: error.Error, is_first_read: Bool) -> Failure {
-  message: LogLine = if is_first_read {
-    "can't read the calendar, so nothing was changed: {cause}"
-  } else {
-    "can't read the calendar again, so the heat may be out of date: {cause}"
-  }
-
-  Failure { exit: :incomplete, message }
-}
-
-spec fn has_failure(results: [DayResult]) -> Bool {
-  any each in results { each.outcome is :failed(_) }
 }
 
 fn main() -> u8 {

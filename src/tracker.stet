@@ -13,6 +13,10 @@ import ./wall_clock { days_after }
 // can be put back. A later day is safe, since the run starts over before it begins.
 pub type Timing = over | near | later
 
+// What the calendar did during a pass. A change is *unchecked* if some write went ahead on the old
+// bookings, because the calendar couldn't be read first.
+pub type Drift = unchanged | changed | changed_unchecked
+
 // `bookings` are the calendar's from `since` on, as they were last read.
 pub type Tracker {
   pub readonly hall: Hall,
@@ -22,7 +26,7 @@ pub type Tracker {
   since: Moment,
   pub readonly bookings: List<Booking>,
   pub readonly has_seen_change: Bool = false,
-  pub readonly has_missed_read: Bool = false,
+  has_missed_read: Bool = false,
 }
   claim identical(@zone, @hall.zone())
 
@@ -131,6 +135,12 @@ spec fn Tracker.gives(self, day: RoomDay, now: Moment) -> Bool {
   if room_day.from_bookings(@hall, reaching, @outdoor, [day.date], now) returns days {
     days.has(day)
   }
+}
+
+// `latest` is the calendar once the pass is over. A change that has since been undone still counts.
+pub fn Tracker.drift(self, latest: [Booking]) -> Drift {
+  if latest == @bookings and not @has_seen_change { return :unchanged }
+  if @has_missed_read { :changed_unchecked } else { :changed }
 }
 
 fn Tracker.reach(self, date: Date) -> Moment { horizon(@hall, @outdoor, days_after(date, 1)) }
