@@ -105,7 +105,7 @@ fn cold_spells(demand: Demand, timetable: Timetable, day: RoomDay) -> List<Cold>
   judged = judged_minutes(demand, timetable, day.now)
   var spells = List<Cold>()
   for minute in max(demand.period.start, judged.off_from)..demand.period.end {
-    if judged.has(minute, timetable) and not timetable.heats(minute) {
+    if not timetable.heats(minute) and judged.has(minute, timetable) {
       add_minute(edit spells, minute, cause_at(minute, timetable, day))
     }
   }
