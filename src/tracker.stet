@@ -143,6 +143,10 @@ pub fn Tracker.drift(self, latest: [Booking]) -> Drift {
   if @has_missed_read { :changed_unchecked } else { :changed }
 }
 
+pub spec fn Tracker.hides_no_change_since(self, earlier: Tracker) -> Bool {
+  @has_seen_change or (@bookings == earlier.bookings and not earlier.has_seen_change)
+}
+
 fn Tracker.reach(self, date: Date) -> Moment { horizon(@hall, @outdoor, days_after(date, 1)) }
 
 // A booking that starts before this may need heat before `date`, for its warm-up.

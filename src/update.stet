@@ -127,8 +127,12 @@ fn program_with_retries(
     if is_dry_run { was_previewed(result) } else { was_programmed(result.day, timetable) }
   }
 
+  claim tracker.hides_no_change_since(old tracker)
+
   var retries = Retries.new()
   loop {
+    invariant tracker.hides_no_change_since(old tracker)
+
     {
       if is_dry_run { return preview_day(controller, day) }
       return program_day(controller, edit tracker, day, edit retries)
@@ -157,8 +161,8 @@ fn preview_day(controller: Controller, day: RoomDay) -> DayResult {
   DayResult { day, outcome: :programmed(timetable) }
 }
 
-// The plan is made once the slots have been read, so it's no older than any run that wrote them. If
-// another writes after that, the controller refuses this one.
+// A near day is planned once its slots have been read, so the plan is no older than any run that
+// wrote them. If another writes after that, the controller refuses this one.
 fn program_day(
   controller: Controller,
   edit tracker: Tracker,
@@ -198,6 +202,8 @@ fn program_day(
         or not (old tracker).hall.closed_dates.has(day.date))
   }
 
+  claim tracker.hides_no_change_since(old tracker)
+
   over = DayResult { day, outcome: :over }
   if tracker.timing(day) is :over { return over }
   var seen = controller.read(day.room, day.date)
@@ -207,6 +213,7 @@ fn program_day(
 
   loop {
     invariant seen.date == day.date
+    invariant tracker.hides_no_change_since(old tracker)
 
     planned = tracker.checked(day, seen.timetable, edit retries) else return over
 
