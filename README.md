@@ -1,17 +1,69 @@
 # Village Hall Heating
 
-`hall-heating` programs a hall's heating from its bookings. It reads an HTTP calendar, starts each room's heat early enough to warm it up, and joins the periods with the shortest gaps until each day fits the controller's slots. It rewrites the slots one at a time, and reports each hirer's heating hours to come and any booking left uncovered.
+`hall-heating` programs a village hall's heating from its bookings, so that each room is warm when its hirer arrives and isn't heated while it stands empty.
 
-A period can't be joined across a frost period or an override, so a day can be *short* of slots even after joining. A booking then gives up any warm-up that those periods cut off from it, and the report says so. [NOTES.md](NOTES.md) has the exact rule.
+It reads the bookings from a calendar, and starts each room's heat early enough to warm it up. The heating controller has only a few timer *slots* for each room's day, and each slot holds one period. So the program joins the periods with the shortest gaps between them until the day fits. It leaves frost periods and manual overrides, which are the *caretaker's periods*, in place. Then it reports each hirer's heating hours, and any booking that will lack heat.
 
 ## Running it
 
-Build it, and try it against a stand-in calendar and controller:
+Describe the hall in a file. This one is [demo/hall.json](demo/hall.json):
+
+    {
+      "time_zone": "Europe/London",
+      "rooms": [
+        {"name": "Main Hall", "target_celsius": 18, "degrees_per_hour": 10, "cooling_degrees_per_hour": 2},
+        {"name": "Annex", "target_celsius": 20, "degrees_per_hour": 17}
+      ]
+    }
+
+Each room has the temperature that it should reach, and the rate at which it warms up. Its cooling rate is optional, and lets it [keep its warmth](#rooms-that-keep-their-warmth) between bookings.
+
+Build the program, and try it against a stand-in calendar and controller:
 
     stet build
-    python3 demo/services.py tmp/main demo/hall.json --outdoor 3
+    python3 demo/services.py tmp/main demo/hall.json --outdoor 3 --days 4
 
-For a real hall, describe its time zone and rooms as [demo/hall.json](demo/hall.json) does, set `CALENDAR_URL` and `CONTROLLER_URL`, and leave out `python3 demo/services.py`. If `CALENDAR_TOKEN` or `CONTROLLER_TOKEN` is set, it's sent to that service as a bearer token, which needs an https or loopback address.
+It prints this report. Your dates will differ, since the sample bookings are always two and three days ahead. During British Summer Time, their heat is an hour later too.
+
+    Heating periods
+    ---------------
+    Fri 8 Jan   Main Hall  00:00-05:00 (frost)
+    Fri 8 Jan   Annex      00:00-05:00 (frost)
+    Sat 9 Jan   Main Hall  00:00-05:00 (frost)
+    Sat 9 Jan   Annex      00:00-05:00 (frost)
+    Sun 10 Jan  Main Hall  00:00-05:00 (frost), 06:30-12:00, 14:30-16:00, 18:30-21:00
+    Sun 10 Jan  Annex      00:00-05:00 (frost)
+    Mon 11 Jan  Main Hall  00:00-05:00 (frost)
+    Mon 11 Jan  Annex      00:00-05:00 (frost), 17:00-19:00
+
+    Heating hours to come
+    ---------------------
+    Choir         2h 30m
+    Tea dance     1h 30m
+    Toddlers      1h 20m
+    Yoga          4h 30m
+    Joined gaps   1h 40m
+    Total        11h 30m
+
+    Uncovered bookings
+    ------------------
+    None.
+
+### Reading the report
+
+**Heating periods** shows what the controller now holds. Yoga begins at 08:00 on Sunday, and the Main Hall takes 90 minutes to go from 3 °C to 18, so its heat starts at 06:30. That day has four bookings and three free slots, so Yoga's period is joined to that of the Toddlers, who come at 11:00. A day that couldn't be programmed says `FAILED`, and why.
+
+**Heating hours to come** gives each hirer the heat for their bookings and warm-ups. *Joined gaps* is the time that an empty room is heated to save a slot, here from 09:00 to 10:40. The hours are a forecast from now on, and aren't a bill.
+
+**Uncovered bookings** lists each booking that lacks some of its heat, with the time and the reason. It also lists one that names an unknown room, doesn't end after it starts, or is on a day that failed. With `--outdoor -25`, Yoga's warm-up would reach back into the frost period:
+
+    Sun 10 Jan 08:00  Main Hall  Yoga (b1)  no heat 03:42-05:00 on Sun 10 Jan: a frost period
+
+The reason `no slot is left` means that the day is *short* of slots. That can happen because periods can't be joined across one of the caretaker's.
+
+### For a real hall
+
+Set `CALENDAR_URL` and `CONTROLLER_URL` to [the two services](#the-services), and leave out `python3 demo/services.py`. If `CALENDAR_TOKEN` or `CONTROLLER_TOKEN` is set, it's sent to that service as a bearer token, which needs an https or loopback address.
 
 | Option | Meaning |
 |-|-|
@@ -19,9 +71,7 @@ For a real hall, describe its time zone and rooms as [demo/hall.json](demo/hall.
 | `--days N` | How many days to program, starting today. The default is 7, and the most is 366. |
 | `--dry-run` | Print the report, but change nothing. |
 
-Only slots that need to change are written, so it can be run as often as you like. Runs may overlap: a run reads the calendar again before it writes to today or tomorrow, and goes by the time then. After writing, it reads the calendar once more, and starts over if the bookings have changed.
-
-**Give `--outdoor` one figure all day, such as the forecast low.** In a room that keeps its warmth, a colder figure makes the morning's warm-up count as too short, so the next booking is warmed up from cold. Going from 3 to 2.9 in the afternoon can add over two hours of heat.
+Only slots that need to change are written, so you can run it as often as you like, and runs may overlap. After writing, a run reads the calendar once more, and starts over if the bookings have changed. **Give `--outdoor` one figure all day,** such as the forecast low.
 
 | Exit code | Meaning |
 |-|-|
@@ -29,10 +79,6 @@ Only slots that need to change are written, so it can be run as often as you lik
 | 1 | The controller is up to date, but some booking is uncovered. |
 | 2 | An option, a setting or the hall's file is wrong. Nothing was changed. |
 | 3 | A service failed, the calendar kept changing, the run was interrupted, or the report was lost. **Run it again,** since a half-written day may be missing some heat. |
-
-**A last-minute booking during an override can get a short warm-up and exit code 0.** The slots don't show what happened before midnight, or before the caretaker's latest period began, so that time is taken as heated when a late warm-up is judged, apart from today's frost periods and overrides that are off. A shortened warm-up is judged from its start.
-
-**No minute in a frost period or an override that's off counts as heated,** in the list or the hours, even if an override that's on overlaps it. The slots can't say which period wins, so this can warn needlessly, on a controller that lets the override that's on win.
 
 ## Days when the hall is closed
 
@@ -43,24 +89,74 @@ The hall's file may have `closed_dates`, beside `time_zone` and `rooms`:
 Each is a whole day on the hall's clock, for every room. They may come in any order, be repeated, or lie outside the days being programmed. Anything but a list of real dates in that form exits with 2.
 
 - No heat is booked on a closed day, and a run that programs it clears what was booked, past or to come. The caretaker's periods stay, so frost protection and an override that's on still work.
-- A booking that lies wholly on closed days won't take place. It gets no warm-up, even on the day before, and isn't in the report, unless it has an unknown room or no duration.
-- **A booking that's partly on a closed day, or whose warm-up is, loses that heat.** It's listed with `the hall is closed`, and the run exits with 1. So a market at 03:00 on the day after is only warmed from midnight. Once that midnight has passed, the lost warm-up is no longer listed.
+- A booking that lies wholly on closed days won't take place. It gets no warm-up, and isn't in the report, unless it has an unknown room or no duration.
+- **A booking that's partly on a closed day, or whose warm-up is, loses that heat.** It's listed with `the hall is closed`, and the run exits with 1. So a market at 03:00 on the day after is only warmed from midnight.
 - A booking gets no warm-up before a closed day on which it starts, or which its warm-up crosses, since the room would only cool again. That time isn't counted in the hours or listed.
 - If any of the days being programmed are closed, the report names them first, as in `Closed: Sat 25 Dec, Sun 26 Dec`.
 
 ## Rooms that keep their warmth
 
-A room in the hall's file may have `cooling_degrees_per_hour`, which is how fast it cools with the heat off. Like `degrees_per_hour`, it's from 0.01 to 100, with at most two decimal places. A room without it starts every warm-up from the outdoor temperature.
+A room's `cooling_degrees_per_hour` is how fast it cools with the heat off. A room without it starts every warm-up from the outdoor temperature.
 
-    {"name": "Main Hall", "target_celsius": 18, "degrees_per_hour": 3, "cooling_degrees_per_hour": 1}
+Once a booking and its warm-up have been heated in full, a later booking only has to win back what the room has lost since. Its warm-up takes the gap × cooling rate ÷ (cooling rate + heating rate), rounded up to a minute, and never more than the full one. So in the example, the Tea dance comes three hours after the Toddlers leave, and needs 30 minutes in place of 90.
 
-Once a booking and its warm-up have been heated in full, a later booking only has to win back what the room has lost since. Its warm-up takes the gap × cooling rate ÷ (cooling rate + heating rate), rounded up to a minute, and never more than the full one. So in this room, an hour's gap needs 15 minutes.
-
-- **Warmth isn't carried over midnight.** Each day's first booking gets the full warm-up, and a booking whose warm-up began the day before shortens nobody's.
+- Warmth isn't carried over midnight. Each day's first booking gets the full warm-up, and a booking whose warm-up began the day before shortens nobody's.
 - Today's past heat stays in its slots and is printed, since it's the only record that the room was heated. If that leaves too few slots for what's to come, the periods that have ended are emptied, and warm-ups grow again.
-- The setting does nothing on a closed day, on a day when the clocks change, or when the caretaker's periods cut the day into more stretches than it has slots for bookings.
+- A day *keeps warmth* in such a room unless the hall is closed, the clocks change, or the caretaker's periods cut the day into more parts than it has slots for bookings.
 
-[NOTES.md](NOTES.md) has the exact rules.
+## Known limits
+
+### On nights when the clocks change
+These three are bugs.
+- **A warm-up that starts late in the hour before the clocks go back is never reported.** In London, a 05:00 class with a five-hour warm-up that's first seen at 01:55 BST loses 55 minutes, and the run exits with 0.
+- **A fully heated booking can be listed for the hour that the clocks skip,** as it is if a frost period covers 01:00-02:00 that night.
+- **The longer of two gaps can be joined,** since gaps are measured on the hall's clock. That wastes up to an hour of heat.
+
+The hours are counted on that clock too, so they can be up to an hour out.
+
+### A cold room that isn't reported
+- **A booking that's first seen as it begins passes as heated.** The run exits with 0 though the room starts cold, since a missed warm-up is listed only until its booking begins.
+- Warm-up that was lost before midnight, even to a closed day, is no longer listed once midnight has passed.
+- A last-minute booking during an override can get too little warm-up and exit code 0. The slots don't show what happened before the caretaker's latest period began, so a full warm-up is taken to have been heated then, unless the caretaker had the heat off.
+
+### Heat that's lost or wasted
+- On a day that's short of slots, a booking gives up any warm-up that one of the caretaker's periods separates from it, even if a slot is then left empty. It's listed.
+- If the controller fails while a period is being split or joined, a hirer can be left without heat until the next run. That's listed, and the run exits with 3.
+- If two runs overlap with different temperatures or closed dates, the one that writes last decides, until the next run. So a run that began before a date was closed can still book it.
+- A run that's held up can erase the heat that a later run gave to a new booking after tomorrow. It normally puts that right, but if another day fails, it exits with 3 and doesn't list that booking.
+- In a room that keeps its warmth, a colder `--outdoor` later in the day makes the morning's warm-up count as too short. The next booking is then warmed up from cold, and may be listed as too late. Going from 3 to 2.9 can add three hours of heat.
+
+### False alarms
+- In a room with no cooling rate, one busy reply during a split can erase the record of a warm-up that's under way. The booking is then listed as `too late to warm up`, though the heat was off for only a moment.
+- If an override that's on overlaps a frost period or an override that's off, the heat is taken to be off. That warns needlessly on a controller that lets the first one win.
+
+### The services, and stopping a run
+- A room that only answers with errors costs about 12 seconds for each day, or over an hour for a year, and the other rooms' later days wait for it.
+- A slot that crosses midnight, such as a frost period of 22:00-06:00, fails its day, and takes as long.
+- A controller that asks for a wait of over two minutes gets none. That day fails, and the next is tried at once.
+- A redirect from the calendar isn't followed, and the run exits with 3.
+- Ctrl-C waits for the day in hand, which can take about two minutes with a silent or busy controller, even in a dry run. During the first or last read of the calendar, it ends the run at once, with no report and not with code 3.
+- The time zone rules are built into the program, so they may differ from the controller's where a country has lately changed its clocks.
+
+## What's proved, and what's only tested
+
+*Proved* means that the compiler has checked a promise for every possible hall, calendar and set of slots. *Tested* means that it has been tried on many examples. The proofs go by the hall's file as it was when the run began, and they don't rule out a crash.
+
+**The controller is left safe.** It's proved that the program never writes to a slot that doesn't exist, makes two slots overlap, or replaces one of the caretaker's periods, going by what the controller last showed it. A finished day holds just the planned periods. On the way there, planned heat is out only while a period is split or joined. A dry run writes nothing. The controller's reply to each write is also checked as the program runs.
+
+**Bookings get their heat.** It's proved that a full warm-up is just long enough to reach the target, and that no booking is overlooked, even across midnight or a clock change. If an open day has more slots for bookings than the caretaker is using, a finished run heats all that's to come of its bookings and warm-ups, outside the caretaker's periods. No slot goes on warm-up alone while a booking goes cold for want of one. These rely on two things that are only tested: that room names are matched rightly, and that a booking is given no more time than it needs.
+
+**Empty rooms aren't heated for nothing.** It's proved that a gap is joined only when every slot is in use, and that the shortest gaps on the hall's clock are chosen. On a day that keeps warmth, the choice of gaps is only tested. It's also only tested that no other plan would use less heat.
+
+**Canceling a booking takes no heat from another.** That's proved of heat still to come, from one finished run to a later one. It holds if the hall, the temperature and the caretaker's periods are the same, no booking was added to that room's day, and time hasn't gone backward. It leaves out warm-up that a booking had given up on a short day.
+
+**A shorter warm-up is enough.** It's proved that after a finished run, a booking that gets one and hasn't begun will find the room at its target or be listed, if the room warms and cools at the rates that were planned with. Handing each room's rates to the plan, and that each warm-up is as short as it can be, are only tested. A booking's past heat is proved to stay in the slots until its period ends, and only tested after that.
+
+**No heat is booked on a closed day.** That's proved even of a run that fails. It's also proved that a finished run clears such a day, and that no warm-up is planned before a closed day that would waste it. Reading the dates, and that open days are otherwise heated as usual, are only tested.
+
+**The report matches the slots.** It's proved that the list has every minute to come in which a booking or its warm-up lacks heat, and calls no minute cold that the slots show as heated. Each minute of booked heat to come is counted once, and none while the caretaker has the heat off. A run exits with 0 only if no day failed and the list is empty, and a real run only if the calendar was unchanged after its last write. Handing each day's bookings to the report is only tested. So are noticing a late warm-up, the reasons given, putting hours under the right name, and the printed text.
+
+**Dealing with the services is only tested.** That covers the messages and tokens, and recovery from errors, lost replies, interruptions and a busy controller. It also covers two runs at once, a run that's held up, and a caretaker who changes a slot during a run.
 
 ## The services
 
@@ -79,94 +175,6 @@ Once a booking and its warm-up have been heated in full, a later booking only ha
 
 `PUT /rooms/ROOM/days/2027-01-09/slots/2` replaces the second slot with the one in its body, and returns the day with a new version. It's sent with `If-Match: "7"`, and **the controller has to refuse it with 412 if the day's version is no longer 7.** That's what protects an override that's set in the middle of an update.
 
-## What's proved, and what's tested
+## Working on it
 
-The proofs cover all inputs, but don't rule out a panic. They go by the hall's file as it was when the run began, and by the time zone rules that are built into the program. [REVIEWS.md](REVIEWS.md) has the known bugs.
-
-- An *update* rewrites one room's slots for one day. After a failure it makes another *attempt*, which reads the slots afresh. An attempt plans again if time passes while it writes.
-- A booking's *own time* is from its start to its end. It *asks for* heat during that and its warm-up.
-- The *caretaker's periods* are frost periods and overrides. They cut the rest of a day into *stretches*.
-
-### The slots
-Proved:
-- Judged against the day as the controller last showed it, every write is to a slot that exists, overlaps no other slot, and replaces no frost period or override.
-- When a day's update succeeds, its booked slots hold just the planned periods. No plan takes more writes than twice the day's slots.
-- Partway through a plan's writes, planned heat is taken out only to split a period or to join periods (see [NOTES.md](NOTES.md)). A period that's already right is never touched, one that only changes its times goes straight from the old ones to the new, and no heat is added that isn't planned.
-- A dry run writes nothing, and judges each day by the slots that an update would end with.
-- In a real run, today and tomorrow are planned by the clock as it was after their slots were read. Before writing to them, the run reads the calendar after the slots too, unless such a read has failed.
-- A day is skipped only if it's over, the run says that it was interrupted, or another day of the same room has failed. That this takes a real signal, or two days running with no answer, is only tested.
-- A real run exits with 0 or 1 only if it read the calendar after its last write, and found the bookings that it had planned for.
-
-Only tested:
-- That each write of a split or a join is the one that loses least heat, and that on a day that keeps warmth, sparing past heat comes first.
-- The services' JSON, the addresses, the slot numbers and `If-Match`.
-- That a held-up run undoes nothing of a later run's (see [NOTES.md](NOTES.md)). For days after tomorrow, that relies on the run starting over before they begin.
-- Recovery from errors, lost replies, late writes, kills and signals, a busy controller, one that hangs up after each reply, two runs at once, and a caretaker who acts during an update. A fake controller checks the slot rules at every write.
-
-Checked at run time: after each write, the controller's reply has to show exactly that change.
-
-### Who gets heat
-Proved:
-- A full warm-up is the fewest minutes that reach the target at the room's rate.
-- The calendar is read past the last day by the longest warm-up. No booking that it lists in that time is dropped, unless it's canceled.
-- Every room is planned for every day that was asked for. On those days, a booking that hasn't ended, and isn't wholly on closed days, asks for each minute that the hall's clock shows from the start of its full warm-up to its end, across midnights and clock changes, and whatever the other bookings are. Only a day that keeps warmth, or a closed day that cuts off some of the warm-up, shortens that.
-
-Proved of an open day that doesn't keep warmth:
-- If a day has more slots for bookings than the caretaker is using, a finished update heats all that's still to come of its bookings and warm-ups, outside the caretaker's periods.
-- A booking gives up warm-up only on a day that's short of slots, and only in a stretch that holds none of its own time. All else that it asks for from now on is heated outside the caretaker's periods, unless earlier stretches have taken all the slots.
-- If a finished update leaves a booking cold for want of a slot, every booked slot heats some booking's own time, so none goes on warm-up alone.
-- Canceling bookings takes no heat from the rest, **once the day's update has finished** (see [NOTES.md](NOTES.md)). If one run heated a minute of theirs that's still to come, and that they hadn't given up, so does any later run that finishes the day, even after failed attempts in between, and whether or not the day is still short. That's for the same hall, outdoor temperature and caretaker's periods, with no booking added to that room's day.
-- Apart from bookings and the warm-up that they haven't given up, only gaps between them are heated, and only when every slot is in use. No joined gap is longer than one that could have been joined and wasn't.
-
-Only tested:
-- The calendar's query, and the matching of room names.
-- That a booking asks for no more minutes than it has to, and gives up its slot once it's over, unless the day keeps warmth.
-- That a booking's own time is no longer than from its start to its end, lies within what it asks for, and isn't over. The proof that no slot goes on warm-up alone relies on these.
-- That a later run never takes the hall's clock to be earlier, which the cancellation proof supposes.
-- That no other plan would cover the bookings with less heat, by comparing with an exhaustive search.
-
-### Days that keep warmth
-Proved:
-- A finished update heats all that's still to come of every booking and the warm-up that it gets, unless the caretaker has the heat off then. The report goes by the same warm-ups as the plan.
-- A shortened warm-up leaves nobody cold. After a finished update, a booking that has one and hasn't begun will find the room at its target, or is listed. That's for a room that follows the slots, and warms and cools at the rates that the day was planned with.
-- Canceling bookings shortens no other's warm-up, and takes none of their heat that's still to come, from one finished run to a later one. That's for the same hall, outdoor temperature and caretaker's periods, with no booking added to that room's day, and a clock that hasn't gone back.
-- No write books a past minute that wasn't booked when its plan was made. *Past* means before the minute in which that was, so a write that's held up can show heat for the minutes that it waited.
-- Past heat for a booking that the run has read from the calendar, or for its full warm-up, stays in the slots until its period has ended, outside the caretaker's periods.
-- From the present minute on, a gap is joined only when every slot is in use.
-
-Only tested:
-- That each day is planned with its room's two rates, as the hall's file gives them.
-- That a period that has ended keeps that past heat too, unless the slots are too few.
-- That a later run writes nothing if only the time has changed.
-- That each warm-up is as short as the rules allow, and which gaps are joined, by comparing with a slow model.
-- Telling which days keep warmth, and reading the calendar from the start of today.
-- That a booking's own time starts before what it asks for ends, which the proof about the room's temperature supposes.
-
-### Closed days
-Proved:
-- Every write to a date that the hall's file names as closed empties a slot, even in a run that fails. Only those dates are taken as closed. A run that began before a date was added can still book it.
-- A finished update leaves a closed day with no booked slot, and with the caretaker's periods as they were.
-- A booking whose own time lies wholly on closed days asks for no heat on any day. That its own time is no longer than from its start to its end is only tested.
-- A booking asks for no heat before a closed day, unless some of its own time is before that day too.
-
-Only tested:
-- Reading the dates, and the `Closed:` line.
-- That open days get the periods that they would if the bookings that won't take place were canceled, and the warm-up that's cut off were left out.
-- That a hall with no closed dates is programmed and reported just as it was before the setting existed.
-
-### The report
-Here a booking that lies wholly on closed days counts only if it has an unknown room or no duration. A minute counts as heated if a booked slot or an override that's on covers it, and no frost period or override that's off does.
-
-**The step that hands each day's bookings to the report is only tested.** What's proved of the report, here and above, supposes that it passes on every booking, with its planned warm-up and the day's slots.
-
-Proved:
-- Every day has a result, whatever the controller does. One that ends during the run is left out of all that follows. In a real run, a day counts as programmed only if its update finished, and it's judged by the slots that the controller last showed.
-- The list of uncovered bookings has every minute still to come that a booking asks for and the slots don't heat, every booking on a day that failed, and every booking with an unknown room or no duration, apart from those that have ended. It lists a minute as cold only if the slots now show no heat then, which for a past minute may not be what happened.
-- Until a booking begins, the list also has every minute of its warm-up that day, past or not, that's in a frost period or an override that's off.
-- A run exits with 0 only if no day failed and that list is empty, so that all that's still to come of every booking on those days is heated, or in a dry run would be. It exits with 1 only if no day failed and the list isn't empty, and with 2 only if it has written nothing.
-- Each minute of booked heat that's still to come on a programmed day is counted exactly once: for the first booking that asks for it, or else as a joined gap. An override that's on is counted only where a booking asks for it, and no minute with the heat off is counted.
-
-Only tested:
-- Reporting a warm-up that started late, and the cause that's given for each cold spell.
-- That each booking's hours go under the right hirer's name.
-- Printing the periods, the hours and the list as text.
+[SPEC.md](SPEC.md) is the owner's brief, and [NOTES.md](NOTES.md) has the exact rules. In src/, a run goes from main.stet through passes.stet to update.stet, which writes each day as room_day.stet plans it. The tests of the whole command are in src/command/. Check a change with `stet prove --thorough` and `stet test --thorough --scripts`. `stet prove --list-claims` gives the exact words of all that's proved.
