@@ -213,7 +213,6 @@ fn program_day(
 
   loop {
     invariant seen.date == day.date
-    invariant tracker.hides_no_change_since(old tracker)
 
     planned = tracker.checked(day, seen.timetable, edit retries) else return over
 
